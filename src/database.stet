@@ -1,6 +1,7 @@
 // The tables, and the accounts that are kept beside them.
 import server/db
 import server/idempotency_sql
+import server/jobs_sql
 import server/members
 import server/members_sql
 import server/session_sql
@@ -16,11 +17,28 @@ pub Migrations is db.Schema {
   steps = [
     db.app_id("a425ffa4815bba17"),
     idempotency_sql.create_table,
+    jobs_sql.create_calls_table,
     members_sql.create_table,
+    members_sql.create_reset_table,
     session_sql.create_table,
     db.step(
       "create_section",
       "create table section (id bigserial primary key, name text not null unique)",
+    ),
+    // Rules and deliveries know an officer by name, so a name is never changed or used again.
+    db.step(
+      "create_officer",
+      """
+        create table officer (
+          name text primary key,
+          member_id text not null unique references st_member,
+          is_active boolean not null default true,
+          level bigint not null default 0,
+          caveats text[] not null default '\{}',
+          roles text[] not null default '\{}',
+          chief_of bigint[] not null default '\{}',
+          is_communicator boolean not null default false)
+        """,
     ),
   ]
 }

@@ -1,12 +1,13 @@
 // Helpers for the tests that run the real server beside an empty database, on a simulated network
 // and clock.
-import json
+import json { Json }
 import keys { FakeKeys }
 import server/db { Schema }
 import server/scenarios { Reply, TestClient, anonymous, as_user }
 import server/test_db
 import ./database
 import ./main
+import ./markings { Classification }
 
 // The test database accepts any client, so its password is empty.
 pub fn server_keys() -> FakeKeys { FakeKeys.with_keys([("DATABASE_URL", "".bytes)]) }
@@ -24,4 +25,33 @@ pub fn try_log_in(name: Str, password: Str) -> Reply {
 
 pub fn log_in(name: Str) -> TestClient {
   as_user(name).with_login(try_log_in(name, password_of(name)))
+}
+
+pub fn invite(admin: TestClient, name: Str) -> Reply {
+  admin.post("/officers", json.object().put("name", name).finish())
+}
+
+pub fn join(name: Str, code: Str) -> Reply {
+  body = json.object().put("code", code).put("password", password_of(name)).finish()
+  anonymous().post("/join", body)
+}
+
+pub data Grants is Json {
+  is_active: Bool = true,
+  clearance: Classification = :top_secret,
+  caveats: List<Text> = [],
+  roles: List<Text> = [],
+  chief_of: List<Int> = [],
+  is_communicator: Bool = false,
+}
+
+pub fn grant(admin: TestClient, name: Str, grants: Grants) {
+  expect admin.put("/officers/{name}", json.encode(grants)).status() == 204
+}
+
+// Adds an officer, and signs them in.
+pub fn enroll(admin: TestClient, name: Str, grants: Grants = Grants {}) -> TestClient {
+  expect join(name, invite(admin, name).text_at("code")).status() == 204
+  grant(admin, name, grants)
+  log_in(name)
 }

@@ -14,10 +14,12 @@ import server/session_sql
 import ./access
 import ./accounts
 import ./database
+import ./officers
 import ./sections
 
 fn add_routes(edit router: http.Router<Text>) {
   accounts.add_routes(edit router)
+  officers.add_routes(edit router)
   sections.add_routes(edit router)
   router.health("/healthz", () => true)
 }

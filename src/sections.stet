@@ -2,13 +2,17 @@
 import error
 import json { Json }
 import sql { Row }
-import server/db { Tx }
-import server/http { Created }
+import server/db { Page, Tx }
+import server/http { Created, SignedIn }
+import server/owned { Wanted }
 import server/row_ids { Id }
 import server/verbs { Verbs }
 import ./access { Admin, Sections }
 
-pub fn add_routes(edit router: http.Router<Text>) { router.change("POST /sections", add_section) }
+pub fn add_routes(edit router: http.Router<Text>) {
+  router.change("POST /sections", add_section)
+  router.query("GET /sections", list_sections)
+}
 
 type SectionName = Text where 1 <= it.char_count() <= 100
 
@@ -22,4 +26,8 @@ fn add_section(admin: Admin, edit tx: Tx, new: NewSection) -> Created<Section> {
     """)
 
   Created(added else fail error.conflict(code: "name_taken"))
+}
+
+fn list_sections(_: SignedIn<Text>, edit tx: Tx, wanted: Wanted<100>) -> Page<Section> {
+  tx.page<Section>(access.sections(), "id", wanted.page())
 }
