@@ -1,0 +1,110 @@
+// The part of a rule that picks cables, such as
+//
+//     originator in ("PARIS", "BERLIN") and tag = "PGOV" and precedence >= "immediate"
+//
+// A test that could never mean what its author hoped is refused, since under a `not`, a misspelled
+// one would admit every cable.
+import error
+import filters { Comparison, Filter, Operand, Value }
+import ./envelopes { Envelope, Precedence }
+import ./markings { Classification, Code }
+
+// The filter is about an envelope's columns, in which a precedence or a classification is its rank,
+// and a list of codes is one text, such as "|PGOV|PREL|". So it means the same in memory and in
+// SQL.
+pub type Condition { pub readonly filter: Filter }
+
+// Fails with a 400 that says what's wrong.
+pub fn parse(text: Str) -> Condition {
+  filter = translate(filters.parse(text))
+  if filter.paths() is none { fail refusal("the condition is nested too deeply") }
+  Condition { filter }
+}
+
+pub fn Condition.matches(self, envelope: Envelope) -> Bool {
+  @filter.evaluate(name => column(envelope, name.text), (_, _) => none)
+    else panic("a parsed condition only compares an envelope's columns with values of their kinds")
+}
+
+fn column(envelope: Envelope, name: Str) -> Value? {
+  match name {
+    "originator" => some(:text(envelope.originator))
+    "tag_list" => some(:text(delimited(envelope.tags)))
+    "caveat_list" => some(:text(delimited(envelope.markings.caveats)))
+    "precedence" => some(:int(envelope.precedence.rank))
+    "classification" => some(:int(envelope.markings.classification.rank))
+    else => none
+  }
+}
+
+// No code has a bar in it.
+fn delimited(codes: [Text]) -> Text { "|{codes.join("|")}|" }
+
+// What a chief may write on the left of a comparison.
+type Field = originator | tag | caveat | precedence | classification
+
+// The parser has already limited the depth.
+fn translate(written: Filter) -> Filter fails error.Error {
+  match written {
+    :all_of(parts) => :all_of(parts.map(part => translate(part)))
+    :any_of(parts) => :any_of(parts.map(part => translate(part)))
+    :none_of(parts) => :none_of(parts.map(part => translate(part)))
+    :compare(left, comparison, :value(value)) => term(field_in(left), comparison, value)
+    :one_of(left, values) => {
+      field = field_in(left)
+      :any_of(values.map(value => term(field, :equal, value)))
+    }
+    else => fail refusal("each test has to be a field, a comparison and a value in quotes")
+  }
+}
+
+fn field_in(operand: Operand) -> Field {
+  if operand is :field(name) and name.levels_up == 0 and Field.from_name(name.text) is some(field) {
+    return field
+  }
+
+  fail refusal("the fields are originator, tag, caveat, precedence and classification")
+}
+
+fn term(field: Field, comparison: Comparison, value: Value) -> Filter {
+  :text(word) = value else fail refusal("a value has to be in quotes")
+  match field {
+    :originator => filters.compare("originator", :equal, :text(code_in(comparison, word)))
+    :tag => has_code("tag_list", code_in(comparison, word))
+    :caveat => has_code("caveat_list", code_in(comparison, word))
+    :precedence => {
+      precedence = Precedence.from_name(word)
+        else fail refusal("a precedence is routine, priority, immediate or flash")
+      compare_rank("precedence", comparison, precedence.rank)
+    }
+    :classification => {
+      level = Classification.from_name(word)
+        else fail refusal("a classification is unclassified, confidential, secret or top_secret")
+      compare_rank("classification", comparison, level.rank)
+    }
+  }
+}
+
+fn code_in(comparison: Comparison, word: Str) -> Code {
+  if comparison != :equal {
+    fail refusal("test an originator, a tag or a caveat by =, != or in")
+  }
+
+  Code.of(word) else fail refusal("write an originator, a tag or a caveat in capitals")
+}
+
+fn has_code(list: Str, code: Code) -> Filter {
+  filters.compare(list, :contains, :text(delimited([code])))
+}
+
+fn compare_rank(name: Str, comparison: Comparison, rank: Int) -> Filter {
+  if comparison is :contains | :starts_with | :like {
+    fail refusal("test a precedence or a classification by =, !=, <, <=, >, >= or in")
+  }
+
+  filters.compare(name, comparison, :int(rank))
+}
+
+fn refusal(reason: error.Sentence) -> error.Error {
+  error.bad_request(reason, code: "bad_condition")
+}
