@@ -1,0 +1,48 @@
+import ./markings { Classification, Markings }
+
+fn cable(classification: Classification, caveats: [Text]) -> Envelope {
+  markings = Markings { classification, caveats }
+  Envelope { originator: "PARIS", tags: ["PGOV"], precedence: :routine, markings }
+}
+
+fn officer(level: Classification, caveats: [Text], roles: [Text]) -> Reader {
+  Reader { is_active: true, clearance: Clearance { level, caveats }, roles }
+}
+
+fn staff() -> Readers {
+  Map.of_pairs([
+    ("ann", officer(:top_secret, ["NOFORN", "EXDIS"], ["DESK", "DUTY"])),
+    ("bo", officer(:top_secret, ["NOFORN"], ["DESK"])),
+    ("cy", officer(:confidential, ["NOFORN", "EXDIS"], ["DUTY"])),
+    ("di", Reader { ..officer(:top_secret, ["NOFORN", "EXDIS"], ["DESK"]), is_active: false }),
+  ])
+}
+
+fn terms(condition: Str, readers: [Text] = [], roles: [Text] = []) -> Terms {
+  Terms { condition: conditions.parse(condition), readers: Set.of(readers), roles: Set.of(roles) }
+}
+
+fn saved(rule_id: Int, take terms: Terms) -> Rule {
+  Rule { saved_as: RuleVersion { rule_id, version: 1 }, terms }
+}
+
+test "markings exclude a reader whom a rule admits" {
+  rules = [saved(1, terms("true", readers: ["ann", "bo", "cy", "di"]))]
+  expect distribute(cable(:unclassified, []), rules, staff()).keys() == ["ann", "bo", "cy"]
+  expect distribute(cable(:secret, []), rules, staff()).keys() == ["ann", "bo"]
+  expect distribute(cable(:confidential, ["NOFORN", "EXDIS"]), rules, staff()).keys()
+    == ["ann", "cy"]
+  expect distribute(cable(:unclassified, ["NODIS"]), rules, staff()).is_empty()
+}
+
+test "a reader whom several rules admit gets the cable under the first that matches" {
+  rules = [
+    saved(1, terms(`tag = "ECON"`, roles: ["DESK", "DUTY"])),
+    saved(2, terms(`tag = "PGOV"`, roles: ["DUTY"])),
+    saved(3, terms("true", readers: ["ann"], roles: ["DESK"])),
+  ]
+
+  deliveries = distribute(cable(:unclassified, []), rules, staff())
+  expect deliveries.map((name, by) => "{name} {by.rule_id}") == ["ann 2", "bo 3", "cy 2"]
+  expect distribute(cable(:unclassified, []), [], staff()).is_empty()
+}
