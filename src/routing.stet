@@ -106,3 +106,142 @@ fn first_naming(rules: [Rule], name: Str, reader: Reader) -> RuleVersion? {
 
   rules.first_where(rule => rule.terms.names(name, reader))?.saved_as
 }
+
+// ## A change to one rule
+
+// Who has a cable now. `by_this_rule` are those whose delivery records the rule that's changing.
+pub data Holders is Row { by_this_rule: Set<Text>, by_other_rules: Set<Text> }
+
+// What a change does to one reader's delivery of one cable. With `pass_to` they keep it, under
+// another rule.
+pub type Step = add | remove | pass_to(RuleVersion)
+
+spec fn Holders.has(self, name: Str) -> Bool {
+  @by_this_rule.has(name) or @by_other_rules.has(name)
+}
+
+spec fn draft_admits(draft: Terms?, envelope: Envelope, name: Str, reader: Reader) -> Bool {
+  draft is some(terms) and admits(terms, envelope, name, reader)
+}
+
+// The step that one reader is due, if any. `draft` is the rule's new terms, or none if it's being
+// deleted, and `others` are the rest of the saved rules.
+spec fn is_right_step(
+  step: Step?,
+  envelope: Envelope,
+  draft: Terms?,
+  others: [Rule],
+  holders: Holders,
+  name: Str,
+  reader: Reader,
+) -> Bool {
+  is_wanted = is_eligible(reader, envelope) and draft_admits(draft, envelope, name, reader)
+  is_wanted_elsewhere = is_eligible(reader, envelope)
+    and any rule in others { admits(rule.terms, envelope, name, reader) }
+  is_dropped = holders.by_this_rule.has(name) and not is_wanted
+
+  match step {
+    some(:add) => is_wanted and not holders.has(name)
+    some(:remove) => is_dropped and not is_wanted_elsewhere
+    some(:pass_to(recorded)) => is_dropped
+      and is_wanted_elsewhere
+      and is_admitted_by(recorded, others, envelope, name, reader)
+    none => not is_dropped and (holders.has(name) or not is_wanted)
+  }
+}
+
+// Returns what a change does to one cable's deliveries, by reader. A preview lists these steps, and
+// a save takes them.
+pub fn revise(
+  envelope: Envelope,
+  draft: Terms?,
+  others: [Rule],
+  readers: Readers,
+  holders: Holders,
+) -> Map<Text, Step> {
+  claim every name, reader in readers {
+    is_right_step(result.get(name), envelope, draft, others, holders, name, reader)
+  }
+
+  claim every name, _ in result { readers.has(name) }
+
+  // No change gives a cable to someone who has it already, or who lacks its level or a caveat.
+  claim every name, step in result {
+    if step is :add {
+      not holders.has(name) and is_cleared(readers[name].clearance, envelope.markings)
+    }
+  }
+
+  is_match = draft is some(terms) and terms.condition.matches(envelope)
+
+  // The other rules only matter to a delivery that this one might drop.
+  matching = if holders.by_this_rule.is_empty() { [] } else { rules_matching(envelope, others) }
+
+  var steps = Map<Text, Step>()
+  for name, reader in readers {
+    invariant every done, them in readers {
+      _rest.has(done)
+        or is_right_step(steps.get(done), envelope, draft, others, holders, done, them)
+    }
+
+    invariant every done, _ in steps { readers.has(done) and not _rest.has(done) }
+
+    is_admitted = is_match and draft is some(terms) and terms.names(name, reader)
+    step = step_for(envelope, is_admitted, matching, holders, name, reader)
+    prove is_right_step(step, envelope, draft, others, holders, name, reader)
+    if step is some(found) { steps[name] = found }
+  }
+
+  steps
+}
+
+fn step_for(
+  envelope: Envelope,
+  is_admitted: Bool,
+  matching: [Rule],
+  holders: Holders,
+  name: Str,
+  reader: Reader,
+) -> Step? {
+  if not holders.by_this_rule.has(name) {
+    is_new = is_admitted and not holders.by_other_rules.has(name) and reader.may_receive(envelope)
+    return if is_new { some(:add) } else { none }
+  }
+
+  if not reader.may_receive(envelope) { return some(:remove) }
+  if is_admitted { return none }
+  other = first_naming(matching, name, reader) else return some(:remove)
+  some(:pass_to(other))
+}
+
+// If a cable's holders are those whom the old rules would send it to, then after the steps they're
+// those whom the new rules would. So a preview also shows what the change would have sent to whom.
+pub proof fn a_change_catches_up(
+  envelope: Envelope,
+  before: Terms?,
+  draft: Terms?,
+  others: [Rule],
+  holders: Holders,
+  name: Text,
+  reader: Reader,
+  step: Step?,
+) {
+  require is_right_step(step, envelope, draft, others, holders, name, reader)
+  require holders.has(name) == would_get(envelope, before, others, name, reader)
+  require if holders.by_other_rules.has(name) { would_get(envelope, none, others, name, reader) }
+
+  claim would_get(envelope, draft, others, name, reader)
+    == (step is some(:add) or (holders.has(name) and step is not some(:remove)))
+}
+
+spec fn would_get(
+  envelope: Envelope,
+  terms: Terms?,
+  others: [Rule],
+  name: Str,
+  reader: Reader,
+) -> Bool {
+  is_eligible(reader, envelope)
+    and (draft_admits(terms, envelope, name, reader)
+      or any rule in others { admits(rule.terms, envelope, name, reader) })
+}

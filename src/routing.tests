@@ -46,3 +46,26 @@ test "a reader whom several rules admit gets the cable under the first that matc
   expect deliveries.map((name, by) => "{name} {by.rule_id}") == ["ann 2", "bo 3", "cy 2"]
   expect distribute(cable(:unclassified, []), [], staff()).is_empty()
 }
+
+fn holders(by_this_rule: [Text], by_other_rules: [Text]) -> Holders {
+  Holders { by_this_rule: Set.of(by_this_rule), by_other_rules: Set.of(by_other_rules) }
+}
+
+test "a change adds only cleared readers who don't have the cable" {
+  draft = terms("true", roles: ["DESK", "DUTY"])
+  steps = revise(cable(:secret, []), draft, [], staff(), holders([], ["ann"]))
+  expect steps == Map.of_pairs([("bo", Step.add)])
+}
+
+test "a dropped reader keeps the cable only if another rule admits them" {
+  others = [saved(2, terms("false", roles: ["DESK"])), saved(3, terms("true", readers: ["ann"]))]
+  draft: Terms? = each(none, some(terms(`tag = "ECON"`, roles: ["DESK"])), some(terms("true")))
+  steps = revise(cable(:secret, []), draft, others, staff(), holders(["ann", "bo"], []))
+  expect steps == Map.of_pairs([("ann", Step.pass_to(others[1].saved_as)), ("bo", Step.remove)])
+}
+
+test "saving a rule unchanged removes only those who may no longer have the cable" {
+  draft = terms("true", roles: ["DESK", "DUTY"])
+  steps = revise(cable(:secret, []), draft, [], staff(), holders(["ann", "bo", "cy", "di"], []))
+  expect steps == Map.of_pairs([("cy", Step.remove), ("di", Step.remove)])
+}
