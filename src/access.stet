@@ -2,6 +2,7 @@
 // functions, so a handler can't forget the condition.
 
 import error
+import json { Json }
 import sql { Row }
 import server/db { Tx }
 import server/http { SignedIn, Staff }
@@ -34,6 +35,24 @@ pub Officer is verbs.Caller<Text> {
   }
 }
 
+// A chief of the section in the path.
+pub check Chief {
+  pub readonly name: Text,
+  pub readonly clearance: Clearance,
+  pub readonly section_id: Int,
+}
+
+data InSection { section: Int }
+
+pub Chief is verbs.Caller<Text> {
+  checks = ["officer", "chief"]
+  fn admit(take by: SignedIn<Text>, given: InSection, edit tx: Tx) -> Chief {
+    rights = rights_of(by, edit tx)
+    if not rights.chief_of.has(given.section) { fail error.forbidden() }
+    Chief { name: rights.name, clearance: rights.clearance, section_id: given.section }
+  }
+}
+
 // ## Sections
 
 pub type Sections {}
@@ -60,4 +79,32 @@ pub fn officers_for_admin(_: Admin) -> sql.Writable<Officers, sql.Everyone> { Of
 
 pub fn own_record(me: Officer) -> sql.Rows<Officers> {
   Officers.rows().where("name = {me.name}").read_only()
+}
+
+pub data DirectoryEntry is Json, Row { name: Text, is_active: Bool, roles: List<Text> }
+
+// Whom a chief's rule can name.
+pub fn directory(_: Chief) -> sql.Rows<DirectoryEntry> {
+  "select name, is_active, roles from {Officers.rows()}"
+}
+
+// ## Rules
+
+pub type Rules {}
+
+Rules is tables.Shared {
+  name = "rule"
+  fixed = ["section_id"]
+}
+
+pub type RuleVersions {}
+RuleVersions is tables.Shared { name = "rule_version" }
+
+// Deleted rules are among these.
+pub fn section_rules(chief: Chief) -> sql.Writable<Rules, sql.Everyone> {
+  Rules.rows().restrict_to("section_id = {chief.section_id}")
+}
+
+pub fn section_rule_versions(chief: Chief) -> sql.Writable<RuleVersions, sql.Everyone> {
+  RuleVersions.rows().restrict_to("rule_id in (select rule.id from {section_rules(chief)})")
 }

@@ -1,5 +1,6 @@
 // The tables, and the accounts that are kept beside them.
 import server/db
+import server/db_rules
 import server/idempotency_sql
 import server/jobs_sql
 import server/members
@@ -40,5 +41,29 @@ pub Migrations is db.Schema {
           is_communicator boolean not null default false)
         """,
     ),
+    // A deleted rule stays, with all of its versions, since deliveries record them.
+    db.step(
+      "create_rule",
+      """
+        create table rule (
+          id bigserial primary key,
+          section_id bigint not null references section,
+          version bigint not null default 1,
+          deleted_at timestamptz,
+          deleted_by text references officer);
+        create index rule_by_section on rule (section_id, id) where deleted_at is null;
+        create table rule_version (
+          rule_id bigint not null references rule,
+          version bigint not null,
+          name text not null,
+          condition text not null,
+          readers text[] not null,
+          roles text[] not null,
+          saved_by text not null references officer,
+          saved_at timestamptz not null default now(),
+          primary key (rule_id, version))
+        """,
+    ),
+    db_rules.on_update("rule_version_is_final", "rule_version", "false"),
   ]
 }

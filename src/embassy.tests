@@ -55,3 +55,18 @@ pub fn enroll(admin: TestClient, name: Str, grants: Grants = Grants {}) -> TestC
   grant(admin, name, grants)
   log_in(name)
 }
+
+// Returns the path of the new section's rules. The first section's id is 1.
+pub fn add_section(admin: TestClient, name: Str) -> Text {
+  id = admin.post("/sections", json.object().put("name", name).finish()).int_at("id")
+  "/sections/{id}/rules"
+}
+
+pub fn rule(condition: Str, readers: [Text] = [], roles: [Text] = []) -> Text {
+  json.object()
+    .put("name", "a rule")
+    .put("condition", condition)
+    .put("readers", readers)
+    .put("roles", roles)
+    .finish()
+}

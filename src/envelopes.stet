@@ -12,7 +12,10 @@ pub table Precedence | rank: Int {
 }
 
 pub Precedence is Json
-pub Precedence is Row { fn written_as(self) -> Int { @rank } }
+
+pub Precedence is Row {
+  fn written_as(self) -> Int { @rank }
+}
 
 pub data Envelope is Row {
   originator: Text,

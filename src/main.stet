@@ -15,11 +15,13 @@ import ./access
 import ./accounts
 import ./database
 import ./officers
+import ./rules
 import ./sections
 
 fn add_routes(edit router: http.Router<Text>) {
   accounts.add_routes(edit router)
   officers.add_routes(edit router)
+  rules.add_routes(edit router)
   sections.add_routes(edit router)
   router.health("/healthz", () => true)
 }

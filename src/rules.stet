@@ -1,0 +1,138 @@
+// The routes with which a section's chiefs keep its rules.
+import error
+import json { Json }
+import sql { Row }
+import server/db { Page, Tx }
+import server/http { Created }
+import server/owned { Wanted }
+import server/row
+import server/verbs { Verbs }
+import ./access { Chief, DirectoryEntry }
+import ./conditions
+import ./markings { Codes }
+import ./officers { OfficerName }
+import ./routing { RuleVersion, Terms }
+
+pub fn add_routes(edit router: http.Router<Text>) {
+  router.query("GET /sections/:section/readers", list_readers)
+  router.query("GET /sections/:section/rules", list_rules)
+  router.query("GET /sections/:section/rules/:id/versions", list_versions)
+  router.change("POST /sections/:section/rules", add_rule)
+  router.change("PUT /sections/:section/rules/:id", edit_rule)
+  router.change("DELETE /sections/:section/rules/:id", delete_rule)
+}
+
+// ## Reading
+
+fn list_readers(chief: Chief, edit tx: Tx, wanted: Wanted<100>) -> Page<DirectoryEntry> {
+  tx.page<DirectoryEntry>(access.directory(chief), "name", wanted.page())
+}
+
+data RuleView is Json, Row {
+  rule_id: Int,
+  version: Int,
+  name: Text,
+  condition: Text,
+  readers: List<Text>,
+  roles: List<Text>,
+  saved_by: Text,
+  saved_at: Moment,
+}
+
+fn list_rules(chief: Chief, edit tx: Tx, wanted: Wanted<100>) -> Page<RuleView> {
+  current = access.section_rule_versions(chief).where("""
+    (rule_id, version) in (
+      select rule.id, rule.version from {access.section_rules(chief)} where rule.deleted_at is null)
+    """)
+
+  tx.page<RuleView>(current, "rule_id", wanted.page())
+}
+
+// This works for a deleted rule too, so that any delivery can be explained.
+fn list_versions(chief: Chief, edit tx: Tx, id: Int, wanted: Wanted<100>) -> Page<RuleView> {
+  _ = error.found(tx.one<Int>("select id from {access.section_rules(chief)} where id = {id}"))
+  versions = access.section_rule_versions(chief).where("rule_id = {id}")
+  tx.page<RuleView>(versions, "version", wanted.page())
+}
+
+// ## Saving
+
+const max_rules_per_section = 200
+
+type RuleName = Text where 1 <= it.char_count() <= 100
+type ConditionText = Text where it.size <= 2_000
+type OfficerNames = List<OfficerName> where it.size <= 500
+
+data Draft is Json {
+  name: RuleName,
+  condition: ConditionText,
+  readers: OfficerNames = [],
+  roles: Codes = [],
+}
+
+fn add_rule(chief: Chief, edit tx: Tx, draft: Draft) -> Created<RuleVersion> {
+  check_room(chief, edit tx)
+  _ = checked_terms(chief, edit tx, draft)
+  saved_as = row.required(tx.execute_one<RuleVersion>("""
+    insert into {access.section_rules(chief)} (section_id) values ({chief.section_id})
+    returning id as rule_id, version
+    """))
+
+  add_version(chief, edit tx, saved_as, draft)
+  Created(saved_as)
+}
+
+fn edit_rule(chief: Chief, edit tx: Tx, id: Int, draft: Draft) -> RuleVersion {
+  saved_as = error.found(tx.execute_one<RuleVersion>("""
+    update {access.section_rules(chief)} set version = version + 1
+    where id = {id} and deleted_at is null returning id as rule_id, version
+    """))
+
+  _ = checked_terms(chief, edit tx, draft)
+  add_version(chief, edit tx, saved_as, draft)
+  saved_as
+}
+
+fn delete_rule(chief: Chief, edit tx: Tx, id: Int) -> RuleVersion {
+  error.found(tx.execute_one<RuleVersion>("""
+    update {access.section_rules(chief)} set deleted_at = now(), deleted_by = {chief.name}
+    where id = {id} and deleted_at is null returning id as rule_id, version
+    """))
+}
+
+fn check_room(chief: Chief, edit tx: Tx) {
+  count = row.required(
+    tx.one<Int>("select count(*) from {access.section_rules(chief)} where deleted_at is null")
+  )
+
+  if count >= max_rules_per_section {
+    fail error.conflict(
+      "a section has at most {max_rules_per_section} rules",
+      code: "too_many_rules",
+    )
+  }
+}
+
+fn checked_terms(chief: Chief, edit tx: Tx, draft: Draft) -> Terms {
+  condition = conditions.parse(draft.condition)
+  if draft.readers.is_empty() and draft.roles.is_empty() {
+    fail error.bad_request("a rule has to name a reader or a role", code: "no_readers")
+  }
+
+  known =
+    tx.all<Text>("select name from {access.directory(chief)} where name = any({draft.readers})")
+  if not draft.readers.all(name => known.has(name)) {
+    fail error.bad_request("readers has a name that's no officer's", code: "unknown_reader")
+  }
+
+  Terms { condition, readers: Set.of(draft.readers), roles: Set.of(draft.roles) }
+}
+
+fn add_version(chief: Chief, edit tx: Tx, saved_as: RuleVersion, draft: Draft) {
+  tx.must_change("""
+    insert into {access.section_rule_versions(chief)}
+      (rule_id, version, name, condition, readers, roles, saved_by)
+    values ({saved_as.rule_id}, {saved_as.version}, {draft.name}, {draft.condition},
+      {draft.readers}::text[], {draft.roles}::text[], {chief.name})
+    """)
+}
