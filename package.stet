@@ -7,4 +7,5 @@ limits src/main.stet
 
   // One file says which rows a statement can reach.
   only src/access may use server/tables
+  only src/batches may use src/access.cables_for_intake
   nobody may use db.unchecked

@@ -53,6 +53,18 @@ pub Chief is verbs.Caller<Text> {
   }
 }
 
+// A member of the communications unit.
+pub check Communicator { pub readonly name: Text }
+
+pub Communicator is verbs.Caller<Text> {
+  checks = ["officer", "communicator"]
+  fn admit(take by: SignedIn<Text>, _given: (), edit tx: Tx) -> Communicator {
+    rights = rights_of(by, edit tx)
+    if not rights.is_communicator { fail error.forbidden() }
+    Communicator { name: rights.name }
+  }
+}
+
 // ## Sections
 
 pub type Sections {}
@@ -108,3 +120,16 @@ pub fn section_rules(chief: Chief) -> sql.Writable<Rules, sql.Everyone> {
 pub fn section_rule_versions(chief: Chief) -> sql.Writable<RuleVersions, sql.Everyone> {
   RuleVersions.rows().restrict_to("rule_id in (select rule.id from {section_rules(chief)})")
 }
+
+// ## Cables
+
+pub type Batches {}
+Batches is tables.Shared { name = "batch" }
+
+pub type Cables {}
+Cables is tables.Shared { name = "cable" }
+
+pub fn batches(_: Communicator) -> sql.Writable<Batches, sql.Everyone> { Batches.rows() }
+
+// These are for adding, comparing and counting. A communicator reads cables as any officer does.
+pub fn cables_for_intake(_: Communicator) -> sql.Writable<Cables, sql.Everyone> { Cables.rows() }

@@ -65,5 +65,37 @@ pub Migrations is db.Schema {
         """,
     ),
     db_rules.on_update("rule_version_is_final", "rule_version", "false"),
+    db.step(
+      "create_cable",
+      """
+        create table batch (
+          id bigserial primary key,
+          sent_by text not null references officer,
+          received_at timestamptz not null default now());
+        create table cable (
+          id bigserial primary key,
+          batch_id bigint not null references batch,
+          reference text not null unique,
+          originator text not null,
+          tags text[] not null,
+          precedence bigint not null,
+          classification bigint not null,
+          caveats text[] not null,
+          subject text not null,
+          body text not null,
+          distributed_at timestamptz);
+        create index cable_by_batch on cable (batch_id);
+        create index cable_by_time on cable (distributed_at)
+        """,
+    ),
+    // Otherwise a delivery's rule might stop matching its cable.
+    db_rules.on_update(
+      "envelope_is_final",
+      "cable",
+      """
+        new.originator = old.originator and new.tags = old.tags and new.precedence = old.precedence
+          and new.classification = old.classification and new.caveats = old.caveats
+        """,
+    ),
   ]
 }

@@ -6,6 +6,7 @@ import server/db { Schema }
 import server/scenarios { Reply, TestClient, anonymous, as_user }
 import server/test_db
 import ./database
+import ./envelopes { Precedence }
 import ./main
 import ./markings { Classification }
 
@@ -69,4 +70,19 @@ pub fn rule(condition: Str, readers: [Text] = [], roles: [Text] = []) -> Text {
     .put("readers", readers)
     .put("roles", roles)
     .finish()
+}
+
+pub data Cable is Json {
+  reference: Text,
+  originator: Text = "PARIS",
+  tags: List<Text> = ["PGOV"],
+  precedence: Precedence = :routine,
+  classification: Classification = :unclassified,
+  caveats: List<Text> = [],
+  subject: Text = "The minister's visit",
+  body: Text = "The minister arrives on Tuesday.",
+}
+
+pub fn send(communicator: TestClient, cables: [Cable]) -> Reply {
+  communicator.post("/batches", json.object().put("cables", cables).finish())
 }

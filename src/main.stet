@@ -13,6 +13,7 @@ import server/session { Sessions }
 import server/session_sql
 import ./access
 import ./accounts
+import ./batches
 import ./database
 import ./officers
 import ./rules
@@ -20,6 +21,7 @@ import ./sections
 
 fn add_routes(edit router: http.Router<Text>) {
   accounts.add_routes(edit router)
+  batches.add_routes(edit router)
   officers.add_routes(edit router)
   rules.add_routes(edit router)
   sections.add_routes(edit router)

@@ -1,0 +1,79 @@
+// The communications unit hands in cables, a batch at a time.
+import error
+import json { Json }
+import sql { Row }
+import server/db { Tx }
+import server/http { Accepted }
+import server/row
+import server/verbs { Verbs }
+import ./access { Communicator }
+import ./envelopes { Precedence }
+import ./markings { Classification, Code, Codes }
+
+pub fn add_routes(edit router: http.Router<Text>) {
+  router.with(http.Options { max_body: 16 << 20, cpu: 2s }, group => {
+    group.change("POST /batches", add_batch)
+  })
+
+  router.query("GET /batches/:id", show_batch)
+}
+
+type Subject = Text where 1 <= it.char_count() <= 500
+
+// Nothing has a default, so a cable can't lose its caveats by leaving them out.
+data NewCable is Json, Row {
+  reference: Code,
+  originator: Code,
+  tags: Codes,
+  precedence: Precedence,
+  classification: Classification,
+  caveats: Codes,
+  subject: Subject,
+  body: CableText,
+}
+
+type CableText = Text where it.size <= 200_000
+type NewCables = List<NewCable> where 1 <= it.size <= 1_000
+
+data NewBatch is Json { cables: NewCables }
+data CableInBatch is Row { batch_id: Int, cable: NewCable }
+data Receipt is Json { id: Int, new_cables: Int, repeats: Int }
+
+// The batch is saved whole or not at all. A cable that has come before is skipped, so it's always
+// safe to send a batch again.
+fn add_batch(sender: Communicator, edit tx: Tx, batch: NewBatch) -> Accepted<Receipt> {
+  id = row.required(
+    tx.execute_one<Int>(
+      "insert into {access.batches(sender)} (sent_by) values ({sender.name}) returning id"
+    )
+  )
+
+  rows = batch.cables.map(cable => CableInBatch { batch_id: id, cable })
+  repeats = tx.insert_all_new(access.cables_for_intake(sender), "reference", rows)
+  for at in repeats { check_repeat(sender, edit tx, batch.cables[at], at) }
+
+  Accepted(Receipt { id, new_cables: rows.size - repeats.size, repeats: repeats.size })
+}
+
+// To skip a cable that differs would lose it, or lose a correction to its markings.
+fn check_repeat(sender: Communicator, edit tx: Tx, cable: NewCable, at: Int) {
+  first = tx.one<NewCable>(
+    "select * from {access.cables_for_intake(sender)} where reference = {cable.reference}"
+  )
+
+  if row.required(first) != cable {
+    fail error.conflict("cables[{at}] has a different cable's reference", code: "reference_taken")
+  }
+}
+
+data Progress is Json, Row { id: Int, received_at: Moment, new_cables: Int, waiting: Int }
+
+fn show_batch(sender: Communicator, edit tx: Tx, id: Int) -> Progress {
+  error.found(tx.one<Progress>("""
+    select batch.id, batch.received_at, count(cable.id) as new_cables,
+      count(cable.id) - count(cable.distributed_at) as waiting
+    from {access.batches(sender)}
+    left join {access.cables_for_intake(sender)} on cable.batch_id = batch.id
+    where batch.id = {id} group by batch.id, batch.received_at
+    """))
+}

@@ -1,0 +1,45 @@
+import keys
+import server/scenarios
+import server/test_db
+import ./embassy { Cable, Grants, enroll, log_in, send, with_server }
+
+with scenarios, Keys, keys.KeyChecks = embassy.server_keys()
+
+test "only the communications unit sends and follows batches" {
+  with_server(() => {
+    admin = log_in("admin")
+    (comms, ann) = (enroll(admin, "comms", Grants { is_communicator: true }), enroll(admin, "ann"))
+    cables = [Cable { reference: "PARIS 1" }, Cable { reference: "PARIS 2" }]
+    expect send(ann, cables).status() == 403 and send(admin, cables).status() == 403
+    expect send(comms, cables).status() == 202
+    expect comms.get("/batches/1").int_at("new_cables") == 2
+    expect ann.get("/batches/1").status() == 403 and comms.get("/batches/2").status() == 404
+  })
+}
+
+test "a repeated cable is skipped, and a changed one refuses its whole batch" {
+  with_server(() => {
+    comms = enroll(log_in("admin"), "comms", Grants { is_communicator: true })
+    first = Cable { reference: "PARIS 1" }
+    expect send(comms, [first, first]).int_at("repeats") == 1
+    expect send(comms, [first, Cable { reference: "PARIS 2" }]).int_at("new_cables") == 1
+
+    changed = send(comms, [Cable { reference: "PARIS 3" }, Cable { ..first, caveats: ["NODIS"] }])
+    expect changed.status() == 409 and changed.contains("cables[1]")
+    expect test_db.rows("select id from cable").size == 2
+  })
+}
+
+test "a cable whose markings are missing or misspelled is refused" {
+  with_server(() => {
+    comms = enroll(log_in("admin"), "comms", Grants { is_communicator: true })
+    good = json.object().put("cables", [Cable { reference: "PARIS 1" }]).finish()
+    for wrong in ["", `"caveats":null,`, `"caveat":["NODIS"],`, `"caveats":["nodis"],`] {
+      expect comms.post("/batches", good.replace(`"caveats":[],`, wrong)).status() == 400
+    }
+
+    expect comms.post("/batches", good.replace("unclassified", "restricted")).status() == 400
+    expect send(comms, []).status() == 400
+    expect comms.post("/batches", good).status() == 202
+  })
+}
