@@ -9,7 +9,9 @@ import server/http { SignedIn, Staff }
 import server/row_ids
 import server/tables
 import server/verbs
-import ./markings { Clearance }
+import ./envelopes { Precedence }
+import ./markings { Classification, Clearance }
+import ./routing { RuleVersion }
 
 // ## Callers
 
@@ -133,3 +135,70 @@ pub fn batches(_: Communicator) -> sql.Writable<Batches, sql.Everyone> { Batches
 
 // These are for adding, comparing and counting. A communicator reads cables as any officer does.
 pub fn cables_for_intake(_: Communicator) -> sql.Writable<Cables, sql.Everyone> { Cables.rows() }
+
+fn cleared_cables(clearance: Clearance) -> sql.Rows<Cables> {
+  Cables.rows()
+    .where("classification <= {clearance.level} and caveats <@ {clearance.caveats}::text[]")
+    .read_only()
+}
+
+// ## Deliveries
+
+pub type Deliveries {}
+
+Deliveries is tables.Shared {
+  name = "delivery"
+  fixed = ["cable_id", "reader", "delivered_at"]
+}
+
+pub data QueueItem is Json, Row {
+  id: Int,
+  reference: Text,
+  originator: Text,
+  tags: List<Text>,
+  precedence: Precedence,
+  classification: Classification,
+  caveats: List<Text>,
+  subject: Text,
+  delivered_at: Moment,
+  admitted_by: RuleVersion,
+}
+
+pub data QueuedCable is Row { item: QueueItem, body: Text }
+
+// This is the only way to a cable's subject and text. It tests the reader's clearance again, so a
+// cable leaves their queue as soon as they lose its level or one of its caveats.
+pub fn queue(me: Officer) -> sql.Rows<QueuedCable> {
+  """
+    select delivery.cable_id as id, cable.reference, cable.originator, cable.tags, cable.precedence,
+      cable.classification, cable.caveats, cable.subject, cable.body, delivery.delivered_at,
+      delivery.rule_id, delivery.version
+    from {Deliveries.rows()} join {cleared_cables(me.clearance)} on cable.id = delivery.cable_id
+    where delivery.reader = {me.name} and delivery.withdrawn_at is null
+    """
+}
+
+// ## For deciding who gets a cable
+// These have no caller. package.stet says which modules may use each.
+
+pub fn all_officers() -> sql.Rows<Officers> { Officers.rows().read_only() }
+
+pub data SavedRule is Row {
+  saved_as: RuleVersion,
+  condition: Text,
+  readers: List<Text>,
+  roles: List<Text>,
+}
+
+// The current version of every section's rules.
+pub fn all_rules() -> sql.Rows<SavedRule> {
+  """
+    select rule.id as rule_id, rule.version, saved.condition, saved.readers, saved.roles
+    from {Rules.rows()}
+    join {RuleVersions.rows()} saved on saved.rule_id = rule.id and saved.version = rule.version
+    where rule.deleted_at is null
+    """
+}
+
+pub fn all_cables() -> sql.Writable<Cables, sql.Everyone> { Cables.rows() }
+pub fn all_deliveries() -> sql.Writable<Deliveries, sql.Everyone> { Deliveries.rows() }

@@ -7,6 +7,7 @@ import server/http { Accepted }
 import server/row
 import server/verbs { Verbs }
 import ./access { Communicator }
+import ./distribution
 import ./envelopes { Precedence }
 import ./markings { Classification, Code, Codes }
 
@@ -52,6 +53,7 @@ fn add_batch(sender: Communicator, edit tx: Tx, batch: NewBatch) -> Accepted<Rec
   repeats = tx.insert_all_new(access.cables_for_intake(sender), "reference", rows)
   for at in repeats { check_repeat(sender, edit tx, batch.cables[at], at) }
 
+  distribution.schedule(edit tx, id)
   Accepted(Receipt { id, new_cables: rows.size - repeats.size, repeats: repeats.size })
 }
 

@@ -97,5 +97,22 @@ pub Migrations is db.Schema {
           and new.classification = old.classification and new.caveats = old.caveats
         """,
     ),
+    // The primary key is why no cable is delivered twice. A delivery that a rule's change removes
+    // is only marked as withdrawn, so a later change brings back the same one.
+    db.step(
+      "create_delivery",
+      """
+        create table delivery (
+          cable_id bigint not null references cable,
+          reader text not null references officer,
+          rule_id bigint not null,
+          version bigint not null,
+          delivered_at timestamptz not null default now(),
+          withdrawn_at timestamptz,
+          primary key (cable_id, reader),
+          foreign key (rule_id, version) references rule_version);
+        create index delivery_by_reader on delivery (reader, delivered_at, cable_id)
+        """,
+    ),
   ]
 }

@@ -3,7 +3,7 @@
 import json { Json }
 import keys { FakeKeys }
 import server/db { Schema }
-import server/scenarios { Reply, TestClient, anonymous, as_user }
+import server/scenarios { Reply, TestClient, anonymous, as_user, becomes_true }
 import server/test_db
 import ./database
 import ./envelopes { Precedence }
@@ -85,4 +85,34 @@ pub data Cable is Json {
 
 pub fn send(communicator: TestClient, cables: [Cable]) -> Reply {
   communicator.post("/batches", json.object().put("cables", cables).finish())
+}
+
+pub fn wait_for_batch(communicator: TestClient, id: Int) {
+  expect becomes_true(15m, () => communicator.get("/batches/{id}").int_at("waiting") == 0)
+}
+
+pub fn send_and_wait(communicator: TestClient, cables: [Cable]) {
+  wait_for_batch(communicator, send(communicator, cables).int_at("id"))
+}
+
+// The references of the cables on the first page of a queue.
+pub fn queue_of(reader: TestClient) -> List<Text> {
+  page = reader.get("/queue")
+  List.filled_by(page.int_at("items.size"), at => page.text_at("items.{at}.reference"))
+}
+
+pub data Embassy { admin: TestClient, comms: TestClient, chief: TestClient, rules: Text }
+
+// An embassy with one section, whose chief is cleared for top secret and NOFORN.
+pub fn open_embassy() -> Embassy {
+  admin = log_in("admin")
+  rules = add_section(admin, "Political")
+  comms = enroll(admin, "comms", Grants { is_communicator: true })
+  chief = enroll(admin, "chief", Grants { caveats: ["NOFORN"], chief_of: [1] })
+  Embassy { admin, comms, chief, rules }
+}
+
+// Returns the new rule's path.
+pub fn Embassy.add_rule(self, body: Str) -> Text {
+  "{@rules}/{@chief.post(@rules, body).int_at("rule_id")}"
 }

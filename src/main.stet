@@ -15,7 +15,9 @@ import ./access
 import ./accounts
 import ./batches
 import ./database
+import ./distribution
 import ./officers
+import ./queues
 import ./rules
 import ./sections
 
@@ -23,8 +25,10 @@ fn add_routes(edit router: http.Router<Text>) {
   accounts.add_routes(edit router)
   batches.add_routes(edit router)
   officers.add_routes(edit router)
+  queues.add_routes(edit router)
   rules.add_routes(edit router)
   sections.add_routes(edit router)
+  router.background(distribution.run)
   router.health("/healthz", () => true)
 }
 
