@@ -9,5 +9,6 @@ limits src/main.stet
   only src/access may use server/tables
   only src/batches may use src/access.cables_for_intake
   only src/rulebook may use src/access.all_officers, src/access.all_rules
-  only src/distribution may use src/access.all_cables, src/access.all_deliveries
+  only src/distribution may use src/access.all_cables
+  only src/distribution, src/revisions may use src/access.all_deliveries
   nobody may use db.unchecked

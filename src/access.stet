@@ -9,7 +9,7 @@ import server/http { SignedIn, Staff }
 import server/row_ids
 import server/tables
 import server/verbs
-import ./envelopes { Precedence }
+import ./envelopes { Envelope, Precedence }
 import ./markings { Classification, Clearance }
 import ./routing { RuleVersion }
 
@@ -140,6 +140,19 @@ fn cleared_cables(clearance: Clearance) -> sql.Rows<Cables> {
   Cables.rows()
     .where("classification <= {clearance.level} and caveats <@ {clearance.caveats}::text[]")
     .read_only()
+}
+
+const recent = 168h  // seven days
+
+pub data RecentCable is Row { id: Int, reference: Text, envelope: Envelope }
+
+// The cables that a chief's change reaches back to. A chief sees only their envelopes, and nothing
+// at all of a cable that they aren't cleared for.
+pub fn recent_cables(chief: Chief) -> sql.Rows<RecentCable> {
+  """
+    select id, reference, originator, tags, precedence, classification, caveats
+    from {cleared_cables(chief.clearance)} where distributed_at > now() - {recent}
+    """
 }
 
 // ## Deliveries

@@ -116,3 +116,19 @@ pub fn open_embassy() -> Embassy {
 pub fn Embassy.add_rule(self, body: Str) -> Text {
   "{@rules}/{@chief.post(@rules, body).int_at("rule_id")}"
 }
+
+// A preview's deliveries, each as "REFERENCE +reader" or "REFERENCE -reader".
+pub fn listed(preview: Reply) -> List<Text> {
+  expect preview.status() == 200
+  var lines = List<Text>()
+  decoded = json.decode<Preview>(preview.body) catch e { panic("not a preview: {e}") }
+  for cable in decoded.cables {
+    for name in cable.added { lines.push("{cable.reference} +{name}") }
+    for name in cable.removed { lines.push("{cable.reference} -{name}") }
+  }
+
+  lines
+}
+
+data ListedCable is Json { reference: Text, added: List<Text>, removed: List<Text> }
+data Preview is Json { cables: List<ListedCable> }

@@ -11,6 +11,7 @@ import ./access { Chief, DirectoryEntry }
 import ./conditions
 import ./markings { Codes }
 import ./officers { OfficerName }
+import ./revisions { Change, Preview }
 import ./routing { RuleVersion, Terms }
 
 pub fn add_routes(edit router: http.Router<Text>) {
@@ -20,6 +21,13 @@ pub fn add_routes(edit router: http.Router<Text>) {
   router.change("POST /sections/:section/rules", add_rule)
   router.change("PUT /sections/:section/rules/:id", edit_rule)
   router.change("DELETE /sections/:section/rules/:id", delete_rule)
+
+  // These may go through a week of cables.
+  router.with(http.Options { time_limit: 5m, cpu: 5s }, group => {
+    group.query("POST /sections/:section/rules/preview", preview_add)
+    group.query("POST /sections/:section/rules/:id/preview", preview_edit)
+    group.query("GET /sections/:section/rules/:id/preview-delete", preview_delete)
+  })
 }
 
 // ## Reading
@@ -55,9 +63,7 @@ fn list_versions(chief: Chief, edit tx: Tx, id: Int, wanted: Wanted<100>) -> Pag
   tx.page<RuleView>(versions, "version", wanted.page())
 }
 
-// ## Saving
-
-const max_rules_per_section = 200
+// ## Previewing
 
 type RuleName = Text where 1 <= it.char_count() <= 100
 type ConditionText = Text where it.size <= 2_000
@@ -69,6 +75,35 @@ data Draft is Json {
   readers: OfficerNames = [],
   roles: Codes = [],
 }
+
+fn preview_add(chief: Chief, edit tx: Tx, draft: Draft) -> Preview {
+  check_room(chief, edit tx)
+  terms = checked_terms(chief, edit tx, draft)
+  revisions.preview(chief, edit tx, Change { rule_id: none, draft: terms })
+}
+
+fn preview_edit(chief: Chief, edit tx: Tx, id: Int, draft: Draft) -> Preview {
+  check_exists(chief, edit tx, id)
+  terms = checked_terms(chief, edit tx, draft)
+  revisions.preview(chief, edit tx, Change { rule_id: id, draft: terms })
+}
+
+fn preview_delete(chief: Chief, edit tx: Tx, id: Int) -> Preview {
+  check_exists(chief, edit tx, id)
+  revisions.preview(chief, edit tx, Change { rule_id: id, draft: none })
+}
+
+fn check_exists(chief: Chief, edit tx: Tx, id: Int) {
+  _ = error.found(
+    tx.one<Int>(
+      "select id from {access.section_rules(chief)} where id = {id} and deleted_at is null"
+    )
+  )
+}
+
+// ## Saving
+
+const max_rules_per_section = 200
 
 fn add_rule(chief: Chief, edit tx: Tx, draft: Draft) -> Created<RuleVersion> {
   check_room(chief, edit tx)

@@ -1,0 +1,165 @@
+// What a change to one rule does to the deliveries of recent cables.
+import error
+import filters
+import json { Json }
+import sql { Row }
+import server/db { Tx }
+import server/db_query
+import ./access { Chief, RecentCable }
+import ./envelopes { Precedence }
+import ./markings { Classification }
+import ./routing { Holders, Step, Terms }
+import ./rulebook
+
+// A rule that isn't saved yet has no id, and one that's being deleted has no draft.
+pub data Change { rule_id: Int?, draft: Terms? }
+
+// ## Previewing
+
+pub data CableChange is Json {
+  id: Int,
+  reference: Text,
+  originator: Text,
+  tags: List<Text>,
+  precedence: Precedence,
+  classification: Classification,
+  caveats: List<Text>,
+  added: List<Text>,
+  removed: List<Text>,
+}
+
+pub data Preview is Json { cables: List<CableChange> }
+
+pub fn preview(chief: Chief, edit tx: Tx, change: Change) -> Preview {
+  var cables = List<CableChange>()
+  each_revision(chief, edit tx, change, (_, cable, steps) => {
+    if listing(cable, steps) is some(listed) { cables.push(listed) }
+  })
+
+  Preview { cables }
+}
+
+// Returns none if nobody gains or loses the cable.
+fn listing(cable: RecentCable, steps: Map<Text, Step>) -> CableChange? {
+  (added, removed) = (readers_with(steps, :add), readers_with(steps, :remove))
+  if added.is_empty() and removed.is_empty() { return none }
+
+  envelope = cable.envelope
+  CableChange {
+    id: cable.id,
+    reference: cable.reference,
+    originator: envelope.originator,
+    tags: envelope.tags,
+    precedence: envelope.precedence,
+    classification: envelope.markings.classification,
+    caveats: envelope.markings.caveats,
+    added,
+    removed,
+  }
+}
+
+fn readers_with(steps: Map<Text, Step>, wanted: Step) -> List<Text> {
+  claim every name: Text { result.has(name) == (steps.get(name) == some(wanted)) }
+
+  var names = List<Text>()
+  for name, step in steps {
+    if step == wanted { names.push(name) }
+  }
+
+  names
+}
+
+// ## Finding the steps
+
+const cables_per_read = 50
+
+data HeldCable is Row { cable: RecentCable, holders: Holders }
+
+// Calls `visit` with each recent cable that the change may affect, in order, and its steps.
+fn each_revision(
+  chief: Chief,
+  edit tx: Tx,
+  change: Change,
+  visit: fn(edit Tx, RecentCable, Map<Text, Step>) fails error.Error,
+) {
+  readers = rulebook.load_readers(edit tx)
+  others =
+    rulebook.load_rules(edit tx).filter(rule => some(rule.saved_as.rule_id) != change.rule_id)
+  for ids in affected_ids(chief, edit tx, change).chunks(cables_per_read) {
+    cables = tx.all<HeldCable>("""
+      select cable.*,
+        array(
+          select delivery.reader from {current_deliveries()}
+          where delivery.cable_id = cable.id and delivery.rule_id = {change.rule_id}
+        ) as by_this_rule,
+        array(
+          select delivery.reader from {current_deliveries()}
+          where delivery.cable_id = cable.id and delivery.rule_id is distinct from {change.rule_id}
+        ) as by_other_rules
+      from {access.recent_cables(chief)} cable where cable.id = any({ids}) order by cable.id
+      """)
+
+    for held in cables {
+      steps = routing.revise(held.cable.envelope, change.draft, others, readers, held.holders)
+      visit(edit tx, held.cable, steps)
+    }
+  }
+}
+
+fn current_deliveries() -> sql.Writable<access.Deliveries, sql.Everyone> {
+  access.all_deliveries().where("withdrawn_at is null")
+}
+
+data CableId is Row { id: Int }
+
+// The recent cables that the draft matches, and those that the rule has delivered.
+fn affected_ids(chief: Chief, edit tx: Tx, change: Change) -> List<Int> {
+  filter = change.draft?.condition.filter else filters.no_rows()
+
+  // A condition's length already limits its terms.
+  limits = db_query.Limits { max_terms: 2_000 }
+  matching = db_query.build("cables", filter, [], _ => searchable_cables(chief), limits)
+  tx.all<Int>("""
+    select matching.id from {matching.rows<CableId>()} matching
+    union
+    select cable.id from {access.recent_cables(chief)} cable
+    where exists (
+      select 1 from {current_deliveries()}
+      where delivery.cable_id = cable.id and delivery.rule_id = {change.rule_id})
+    order by 1
+    """)
+}
+
+// The columns that a condition's filter is about (see conditions.stet).
+data Searchable is Row {
+  id: Int,
+  originator: Text,
+  precedence: Int,
+  classification: Int,
+  tag_list: Text,
+  caveat_list: Text,
+}
+
+fn searchable_cables(chief: Chief) -> db_query.Table {
+  from constants
+
+  rows: sql.Rows<Searchable> = """
+    select id, originator, precedence, classification,
+      '|' || array_to_string(tags, '|') || '|' as tag_list,
+      '|' || array_to_string(caveats, '|') || '|' as caveat_list
+    from {access.recent_cables(chief)}
+    """
+
+  db_query.table(
+    rows,
+    fields: [
+      db_query.column("id", :int),
+      db_query.column("originator", :text),
+      db_query.column("precedence", :int),
+      db_query.column("classification", :int),
+      db_query.column("tag_list", :text),
+      db_query.column("caveat_list", :text),
+    ],
+    rule: filters.everything(),
+  )
+}
