@@ -1,14 +1,16 @@
 // What a change to one rule does to the deliveries of recent cables.
+import codec
 import error
 import filters
 import json { Json }
+import sha256 { Sha256 }
 import sql { Row }
 import server/db { Tx }
 import server/db_query
 import ./access { Chief, RecentCable }
 import ./envelopes { Precedence }
 import ./markings { Classification }
-import ./routing { Holders, Step, Terms }
+import ./routing { Holders, RuleVersion, Step, Terms }
 import ./rulebook
 
 // A rule that isn't saved yet has no id, and one that's being deleted has no draft.
@@ -28,16 +30,30 @@ pub data CableChange is Json {
   removed: List<Text>,
 }
 
-pub data Preview is Json { cables: List<CableChange> }
+pub data Preview is Json { summary: Summary, fingerprint: Text, cables: List<CableChange> }
+pub data Summary is Json { added: Int = 0, removed: Int = 0 }
 
 pub fn preview(chief: Chief, edit tx: Tx, change: Change) -> Preview {
-  var cables = List<CableChange>()
+  var cables = List<CableChange>(), tally = Tally {}
   each_revision(chief, edit tx, change, (_, cable, steps) => {
-    if listing(cable, steps) is some(listed) { cables.push(listed) }
+    listed = listing(cable, steps) else return
+    tally.count(listed)
+    cables.push(listed)
   })
 
-  Preview { cables }
+  Preview { summary: tally.summary, fingerprint: tally.fingerprint(), cables }
 }
+
+// Sums up a list of changes, so that a save can tell whether it's doing what a preview showed.
+type Tally { summary: Summary = Summary {}, hash: Sha256 = Sha256() }
+
+fn Tally.count(edit self, listed: CableChange) {
+  @summary.added += listed.added.size
+  @summary.removed += listed.removed.size
+  @hash.add(json.encode(listed))
+}
+
+fn Tally.fingerprint(self) -> Text { codec.hex(@hash.digest()) }
 
 // Returns none if nobody gains or loses the cable.
 fn listing(cable: RecentCable, steps: Map<Text, Step>) -> CableChange? {
@@ -67,6 +83,59 @@ fn readers_with(steps: Map<Text, Step>, wanted: Step) -> List<Text> {
   }
 
   names
+}
+
+// ## Saving
+
+data Admission is Row { cable_id: Int, reader: Text, admitted_by: RuleVersion }
+
+// Takes the steps for a rule that has just been saved, or deleted if there's no draft. Fails with
+// 409 if they aren't those of the preview whose fingerprint is `previewed`.
+pub fn apply(
+  chief: Chief,
+  edit tx: Tx,
+  saved_as: RuleVersion,
+  draft: Terms?,
+  previewed: Text?,
+) -> Summary {
+  var tally = Tally {}
+  each_revision(
+    chief,
+    edit tx,
+    Change { rule_id: saved_as.rule_id, draft },
+    (same, cable, steps) => {
+      if listing(cable, steps) is some(listed) { tally.count(listed) }
+      take_steps(edit same, cable.id, steps, saved_as)
+    },
+  )
+
+  if previewed is some(fingerprint) and fingerprint != tally.fingerprint() {
+    fail error.conflict("saving would no longer do what the preview showed", code: "stale_preview")
+  }
+
+  tally.summary
+}
+
+fn take_steps(edit tx: Tx, cable_id: Int, steps: Map<Text, Step>, saved_as: RuleVersion) {
+  var admissions = List<Admission>(), removed = List<Text>()
+  for reader, step in steps {
+    match step {
+      :add => admissions.push(Admission { cable_id, reader, admitted_by: saved_as })
+      :pass_to(other) => admissions.push(Admission { cable_id, reader, admitted_by: other })
+      :remove => removed.push(reader)
+    }
+  }
+
+  _ = tx.insert_all(access.all_deliveries(), admissions, on_conflict: """
+    (cable_id, reader) do update
+    set rule_id = excluded.rule_id, version = excluded.version, withdrawn_at = null
+    """)
+
+  if removed.is_empty() { return }
+  tx.must_change("""
+    update {access.all_deliveries()} set withdrawn_at = now()
+    where cable_id = {cable_id} and reader = any({removed})
+    """)
 }
 
 // ## Finding the steps

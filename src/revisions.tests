@@ -1,5 +1,6 @@
 import keys
 import server/scenarios { day, kill, start, wait }
+import server/test_db
 import ./embassy {
   Cable, Grants, enroll, listed, log_in, open_embassy, queue_of, rule, send_and_wait, with_server,
 }
@@ -60,5 +61,70 @@ test "a cable is recent for seven days" {
       shown = log_in("chief").post("/sections/1/rules/preview", rule("true", readers: ["chief"]))
       expect listed(shown).size == expected
     }
+  })
+}
+
+test "a save withdraws a delivery, and a later one brings the same delivery back" {
+  with_server(() => {
+    post = open_embassy()
+    ann = enroll(post.admin, "ann", Grants { caveats: ["NOFORN"] })
+    path = post.add_rule(rule(`tag = "PGOV"`, readers: ["ann"]))
+    send_and_wait(post.comms, traffic())
+    first_delivered = ann.get("/queue/1").text_at("cable.delivered_at")
+    wait(1m)
+
+    saved = post.chief.put(path, rule(`tag = "ECON"`, readers: ["ann"]))
+    expect saved.json_at("summary") == `{"added":1,"removed":1}`
+    expect queue_of(ann) == ["C", "B"] and ann.get("/queue/1").status() == 404
+    expect ann.get("/queue/2").int_at("cable.admitted_by.version") == 1
+    expect ann.get("/queue/3").int_at("cable.admitted_by.version") == 2
+
+    _ = post.add_rule(rule("true", readers: ["ann"]))
+    expect queue_of(ann) == ["C", "B", "A"]
+    expect ann.get("/queue/1").text_at("cable.delivered_at") == first_delivered
+    expect test_db.rows("select reader from delivery").size == 3
+
+    // The second rule admits her to all three, so deleting the first costs her nothing.
+    expect post.chief.delete(path).json_at("summary") == `{"added":0,"removed":0}`
+    for id in 1..=3 {
+      expect ann.get("/queue/{id}").int_at("cable.admitted_by.rule_id") == 2
+    }
+  })
+}
+
+test "a save is refused if it would no longer do what its preview showed" {
+  with_server(() => {
+    post = open_embassy()
+    draft = rule(`tag = "ECON"`, readers: ["chief"])
+    stale = post.chief.post("{post.rules}/preview", draft).text_at("fingerprint")
+    send_and_wait(post.comms, traffic())
+    expect post.chief.post("{post.rules}?preview={stale}", draft).contains("stale_preview")
+    expect post.chief.post("{post.rules}?preview=", draft).contains("stale_preview")
+    expect queue_of(post.chief).is_empty() and post.chief.get(post.rules).int_at("items.size") == 0
+
+    fresh = post.chief.post("{post.rules}/preview", draft).text_at("fingerprint")
+    expect post.chief.post("{post.rules}?preview={fresh}", draft).status() == 201
+    expect queue_of(post.chief) == ["C", "B"]
+  })
+}
+
+test "a save reaches every recent cable, however many reads that takes" {
+  with_server(() => {
+    post = open_embassy()
+    send_and_wait(post.comms, List.filled_by(120, at => Cable { reference: "A {at}" }))
+    path = post.add_rule(rule("true", readers: ["chief"]))
+    expect test_db.rows("select reader from delivery").size == 120
+    expect post.chief.delete(path).int_at("summary.removed") == 120
+    expect queue_of(post.chief).is_empty()
+  })
+}
+
+test "the longest condition can be saved" {
+  with_server(() => {
+    post = open_embassy()
+    send_and_wait(post.comms, traffic())
+    longest = `tag in (` + `"X",`.repeat(496) + `"ECON")`
+    expect post.chief.post(post.rules, rule(longest, readers: ["chief"])).int_at("summary.added")
+      == 2
   })
 }

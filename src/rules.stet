@@ -11,22 +11,22 @@ import ./access { Chief, DirectoryEntry }
 import ./conditions
 import ./markings { Codes }
 import ./officers { OfficerName }
-import ./revisions { Change, Preview }
+import ./revisions { Change, Preview, Summary }
 import ./routing { RuleVersion, Terms }
 
 pub fn add_routes(edit router: http.Router<Text>) {
   router.query("GET /sections/:section/readers", list_readers)
   router.query("GET /sections/:section/rules", list_rules)
   router.query("GET /sections/:section/rules/:id/versions", list_versions)
-  router.change("POST /sections/:section/rules", add_rule)
-  router.change("PUT /sections/:section/rules/:id", edit_rule)
-  router.change("DELETE /sections/:section/rules/:id", delete_rule)
 
   // These may go through a week of cables.
   router.with(http.Options { time_limit: 5m, cpu: 5s }, group => {
     group.query("POST /sections/:section/rules/preview", preview_add)
     group.query("POST /sections/:section/rules/:id/preview", preview_edit)
     group.query("GET /sections/:section/rules/:id/preview-delete", preview_delete)
+    group.change("POST /sections/:section/rules", add_rule)
+    group.change("PUT /sections/:section/rules/:id", edit_rule)
+    group.change("DELETE /sections/:section/rules/:id", delete_rule)
   })
 }
 
@@ -105,34 +105,54 @@ fn check_exists(chief: Chief, edit tx: Tx, id: Int) {
 
 const max_rules_per_section = 200
 
-fn add_rule(chief: Chief, edit tx: Tx, draft: Draft) -> Created<RuleVersion> {
+// With a preview's fingerprint, a change is only saved if it still does just what that listed. An
+// empty one mustn't turn the check off.
+data Previewed { preview: Text? = none }
+Previewed is http.Query { null_is_none = false }
+
+data Saved is Json { rule_id: Int, version: Int, summary: Summary }
+
+fn add_rule(chief: Chief, edit tx: Tx, previewed: Previewed, draft: Draft) -> Created<Saved> {
   check_room(chief, edit tx)
-  _ = checked_terms(chief, edit tx, draft)
+  terms = checked_terms(chief, edit tx, draft)
   saved_as = row.required(tx.execute_one<RuleVersion>("""
     insert into {access.section_rules(chief)} (section_id) values ({chief.section_id})
     returning id as rule_id, version
     """))
 
   add_version(chief, edit tx, saved_as, draft)
-  Created(saved_as)
+  Created(finish(chief, edit tx, saved_as, terms, previewed))
 }
 
-fn edit_rule(chief: Chief, edit tx: Tx, id: Int, draft: Draft) -> RuleVersion {
+fn edit_rule(chief: Chief, edit tx: Tx, id: Int, previewed: Previewed, draft: Draft) -> Saved {
   saved_as = error.found(tx.execute_one<RuleVersion>("""
     update {access.section_rules(chief)} set version = version + 1
     where id = {id} and deleted_at is null returning id as rule_id, version
     """))
 
-  _ = checked_terms(chief, edit tx, draft)
+  terms = checked_terms(chief, edit tx, draft)
   add_version(chief, edit tx, saved_as, draft)
-  saved_as
+  finish(chief, edit tx, saved_as, terms, previewed)
 }
 
-fn delete_rule(chief: Chief, edit tx: Tx, id: Int) -> RuleVersion {
-  error.found(tx.execute_one<RuleVersion>("""
+fn delete_rule(chief: Chief, edit tx: Tx, id: Int, previewed: Previewed) -> Saved {
+  last = error.found(tx.execute_one<RuleVersion>("""
     update {access.section_rules(chief)} set deleted_at = now(), deleted_by = {chief.name}
     where id = {id} and deleted_at is null returning id as rule_id, version
     """))
+
+  finish(chief, edit tx, last, none, previewed)
+}
+
+fn finish(
+  chief: Chief,
+  edit tx: Tx,
+  saved_as: RuleVersion,
+  draft: Terms?,
+  previewed: Previewed,
+) -> Saved {
+  summary = revisions.apply(chief, edit tx, saved_as, draft, previewed.preview)
+  Saved { rule_id: saved_as.rule_id, version: saved_as.version, summary }
 }
 
 fn check_room(chief: Chief, edit tx: Tx) {
