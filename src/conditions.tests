@@ -1,4 +1,5 @@
 import ./markings { Markings }
+import ./model { Message, Pick }
 
 fn from_paris() -> Envelope {
   Envelope {
@@ -67,4 +68,16 @@ test "a condition of any depth is refused, or can be tested" {
   }
 
   expect condition.matches(from_paris()) == (depth % 2 == 0)
+}
+
+test "a condition picks the cables that the model does" (pick: Pick, message: Message) {
+  cable = message.cable("A")
+  envelope = Envelope {
+    originator: cable.originator,
+    tags: cable.tags,
+    precedence: cable.precedence,
+    markings: Markings { classification: cable.classification, caveats: cable.caveats },
+  }
+
+  expect parse(pick.text()).matches(envelope) == pick.picks(message)
 }
