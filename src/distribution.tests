@@ -1,6 +1,8 @@
+import error
 import keys
 import tasks
-import server/scenarios
+import server/db
+import server/scenarios { wait }
 import server/test_db
 import ./embassy {
   Cable, Grants, enroll, grant, open_embassy, queue_of, rule, send, send_and_wait, wait_for_batch,
@@ -73,5 +75,89 @@ test "overlapping batches that are sent at once deliver each cable once" {
 
     first = post.chief.get("/queue?limit=50")
     expect post.chief.get("/queue?after={first.text_at("next")}").int_at("items.size") == 10
+  })
+}
+
+test "whatever fails, an accepted batch is delivered, and only once" {
+  set_time_limit(120s)
+  with_server(() => {
+    post = open_embassy()
+    _ = post.add_rule(rule("true", readers: ["chief", "comms"]))
+    cables = numbered("A", 2)
+    is_accepted = simulate(() => {
+      reply = send(post.comms, cables)
+      wait(1s)
+      reply.end is :status(202)
+    })
+
+    // The unit only sends a batch again if it wasn't told that it had arrived.
+    if not is_accepted { expect send(post.comms, cables).status() == 202 }
+    expect scenarios.becomes_true(15m, () => queue_of(post.chief).size >= 2)
+    wait(1m)
+    for reader in [post.chief, post.comms] { expect queue_of(reader) == ["A 1", "A 0"] }
+  })
+}
+
+test "a batch that's accepted just before a crash and a long outage is still delivered" {
+  with_server(() => {
+    post = open_embassy()
+    _ = post.add_rule(rule("true", readers: ["chief"]))
+    id = send(post.comms, numbered("A", 60)).int_at("id")
+    scenarios.kill()
+    wait(scenarios.day * 10)
+    scenarios.start([])
+    wait_for_batch(embassy.log_in("comms"), id)
+    expect queue_of(embassy.log_in("chief")).size == 60
+  })
+}
+
+// Whichever comes first, the queues end as the last rules say.
+test "two chiefs' changes that race a batch leave no delivery behind, and miss none" {
+  set_time_limit(120s)
+  with_server(() => {
+    post = open_embassy()
+    (ann, bo) = (enroll(post.admin, "ann"), enroll(post.admin, "bo", Grants { chief_of: [1] }))
+    first = post.add_rule(rule("true", readers: ["ann"]))
+    second = post.add_rule(rule("true", readers: ["ann"]))
+    send_and_wait(post.comms, numbered("A", 1))
+
+    delay = each(0ms, 1ms, 2ms, 5ms, 250ms, 500ms)
+    statuses = tasks.map_index(3, task => {
+      if task > 0 { wait(delay) }
+      match task {
+        0 => send(post.comms, numbered("B", 30)).status()
+        1 => post.chief.delete(first).status()
+        else => bo.put(second, rule("true", readers: ["bo"])).status()
+      }
+    })
+
+    expect statuses == [202, 200, 200]
+    wait_for_batch(post.comms, 2)
+    expect queue_of(ann).is_empty() and queue_of(bo).size == 31
+  })
+}
+
+test "the database refuses a second delivery, and a change to what a delivery rests on" {
+  with_server(() => {
+    post = open_embassy()
+    _ = post.add_rule(rule("true", readers: ["chief"]))
+    send_and_wait(post.comms, numbered("A", 1))
+    with db.Pool = db.new_pool(), db.Db = test_db.of_scene() {
+      again = NewDelivery {
+        cable_id: 1,
+        reader: "chief",
+        admitted_by: RuleVersion { rule_id: 1, version: 1 },
+      }
+
+      expect db.transaction(tx => tx.insert(access.all_deliveries(), again)) fails error.Error {
+        status: 409,
+        ..,
+      }
+
+      expect db.execute("update {access.all_cables()} set originator = 'ROME'") fails error.Error {
+        status: 500,
+        ..,
+      }
+    }
   })
 }

@@ -1,10 +1,14 @@
 // Tests of the whole server against the rules in NOTES.md.
+import json
 import keys
+import server/access_test { Customer }
 import server/scenarios { Reply, TestClient }
 import ./embassy {
   Embassy, Grants, enroll, grant, listed, open_embassy, send_and_wait, with_server,
 }
 import ./model { Holding, Message, Person, Policy, Word }
+import ./envelopes
+import ./markings
 
 with scenarios, Keys, keys.KeyChecks = embassy.server_keys()
 
@@ -125,4 +129,63 @@ test "queues and previews agree with the model" (
       before = after
     }
   })
+}
+
+// Each section's rules admit both chiefs, so only a caveat keeps their cables apart. The names of
+// sections and officers are no secret, so they don't have `name` in them.
+fn set_up_section(name: Str) -> Customer {
+  (admin, comms, code) = (embassy.log_in("admin"), embassy.log_in("comms"), name.upper_ascii())
+  id = admin.get("/sections").int_at("items.size") + 1
+  rules = embassy.add_section(admin, "Section {id}")
+  officer = "chief{id}"
+  password = embassy.password_of(officer)
+  _ = enroll(admin, officer, Grants { caveats: [code], roles: ["DESK"], chief_of: [id] }).post(
+    "/password",
+    json.object().put("old_password", password).put("password", password).finish(),
+  )
+
+  chief = embassy.log_in(officer)
+  for operator in ["=", "!="] {
+    condition = "caveat = '{code}' and precedence {operator} 'flash'"
+    _ = chief.post(rules, embassy.rule(condition, roles: ["DESK"]))
+  }
+
+  send_and_wait(comms, List.filled_by(4, at => embassy.Cable {
+    reference: "{code} {at}",
+    tags: ["PGOV", "PREL"],
+    precedence: envelopes.Precedence.all[at],
+    classification: markings.Classification.all[at],
+    caveats: [code, code],
+    subject: "For {name}",
+    body: "Only {name} may read this.",
+  }))
+
+  _ = chief.get("/queue?after={chief.get("/queue?limit=1").text_at("next")}")
+  Customer {
+    people: [chief],
+    staff: [admin, comms],
+    staff_only: ["POST /sections", "/officers/*", "/batches/*"],
+  }
+}
+
+fn with_communicator(scene: fn()) {
+  with_server(() => {
+    _ = enroll(embassy.log_in("admin"), "comms", Grants { is_communicator: true })
+    scene()
+  })
+}
+
+// This finds each route by itself, and fails if a chief can reach another section's rules or
+// another officer's cables.
+test "each route keeps sections and queues apart" {
+  set_time_limit(5m)
+  access_test.run(with_communicator, set_up_section, [
+    :shared_input("POST /join", "code"),
+    :shared_reply("GET /sections"),
+    :shared_reply("GET /sections/:section/readers"),
+
+    // A rule may name any officer, which this test takes for a leak even if `readers` is listed as
+    // a shared input. rules.tests checks that these routes keep sections apart.
+    :shared("POST PUT /sections/:section/rules/*"),
+  ])
 }

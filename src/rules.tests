@@ -43,6 +43,12 @@ test "only a section's own chiefs reach its rules" {
 
     expect bo.put("{consular}/1", body).status() == 404
       and bo.delete("{consular}/1").status() == 404
+    expect bo.post("{consular}/1/preview", body).status() == 404
+    expect bo.put("{political}/1", body).status() == 403
+    for path in ["{political}/preview", "{political}/1/preview"] {
+      expect bo.post(path, body).status() == 403
+    }
+
     expect bo.get("{consular}/1/versions").status() == 404
     expect bo.get(consular).int_at("items.size") == 0
 
