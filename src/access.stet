@@ -6,6 +6,7 @@ import json { Json }
 import sql { Row }
 import server/db { Tx }
 import server/http { SignedIn, Staff }
+import server/row
 import server/row_ids
 import server/tables
 import server/verbs
@@ -19,7 +20,7 @@ import ./routing { RuleVersion }
 pub type Admin = Staff<Text>
 pub const admin_role = 1
 
-// An officer's rights are read in the request's own transaction, so they're never out of date.
+// An officer's rights are read afresh for each request.
 pub check Officer { pub readonly name: Text, pub readonly clearance: Clearance }
 
 data Rights is Row { name: Text, clearance: Clearance, chief_of: List<Int>, is_communicator: Bool }
@@ -65,6 +66,21 @@ pub Communicator is verbs.Caller<Text> {
     if not rights.is_communicator { fail error.forbidden() }
     Communicator { name: rights.name }
   }
+}
+
+// ## Taking turns
+
+// Shows that no other transaction is writing rules or deliveries, on any copy of the server. So a
+// cable is distributed wholly before a rule changes, or wholly after. Readers never wait for this.
+pub check Turn {}
+
+data Turns is Row { id: Int }
+Turns is tables.Shared { name = "turn" }
+
+// Call this before reading the rules or the deliveries that a write depends on.
+pub fn take_turn(edit tx: Tx) -> Turn {
+  _ = row.required(tx.find_for_update<Turns>(Turns.rows(), 1))
+  Turn {}
 }
 
 // ## Sections
@@ -115,12 +131,24 @@ pub type RuleVersions {}
 RuleVersions is tables.Shared { name = "rule_version" }
 
 // Deleted rules are among these.
-pub fn section_rules(chief: Chief) -> sql.Writable<Rules, sql.Everyone> {
+pub fn section_rules(chief: Chief) -> sql.Rows<Rules> { rules_of(chief).read_only() }
+
+pub fn section_versions(chief: Chief) -> sql.Rows<RuleVersions> { versions_of(chief).read_only() }
+
+pub fn rules_to_write(chief: Chief, _: Turn) -> sql.Writable<Rules, sql.Everyone> {
+  rules_of(chief)
+}
+
+pub fn versions_to_write(chief: Chief, _: Turn) -> sql.Writable<RuleVersions, sql.Everyone> {
+  versions_of(chief)
+}
+
+fn rules_of(chief: Chief) -> sql.Writable<Rules, sql.Everyone> {
   Rules.rows().restrict_to("section_id = {chief.section_id}")
 }
 
-pub fn section_rule_versions(chief: Chief) -> sql.Writable<RuleVersions, sql.Everyone> {
-  RuleVersions.rows().restrict_to("rule_id in (select rule.id from {section_rules(chief)})")
+fn versions_of(chief: Chief) -> sql.Writable<RuleVersions, sql.Everyone> {
+  RuleVersions.rows().restrict_to("rule_id in (select rule.id from {rules_of(chief)})")
 }
 
 // ## Cables
@@ -213,5 +241,9 @@ pub fn all_rules() -> sql.Rows<SavedRule> {
     """
 }
 
-pub fn all_cables() -> sql.Writable<Cables, sql.Everyone> { Cables.rows() }
-pub fn all_deliveries() -> sql.Writable<Deliveries, sql.Everyone> { Deliveries.rows() }
+pub fn current_deliveries() -> sql.Rows<Deliveries> {
+  Deliveries.rows().where("withdrawn_at is null").read_only()
+}
+
+pub fn all_cables(_: Turn) -> sql.Writable<Cables, sql.Everyone> { Cables.rows() }
+pub fn all_deliveries(_: Turn) -> sql.Writable<Deliveries, sql.Everyone> { Deliveries.rows() }

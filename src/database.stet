@@ -114,5 +114,10 @@ pub Migrations is db.Schema {
         create index delivery_by_reader on delivery (reader, delivered_at, cable_id)
         """,
     ),
+    // This row is only there to be locked (see `access.take_turn`).
+    db.step(
+      "create_turn",
+      "create table turn (id bigint primary key); insert into turn values (1)",
+    ),
   ]
 }

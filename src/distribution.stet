@@ -20,7 +20,7 @@ pub fn schedule(edit tx: Tx, batch_id: Int) { BatchJobs {}.add(edit tx, "{batch_
 
 pub fn run() {
   // A few jobs at a time leave most of the database's connections to readers.
-  options = jobs.Options { waits: jobs.doubling(1s, 1m), give_up: :not_ever, max_concurrent: 2 }
+  options = jobs.Options { waits: jobs.doubling(1s, 1m), give_up: :not_ever, max_concurrent: 4 }
   BatchJobs {}.run_calls(:exact, (_: Text, job: jobs.Job<Int>) => deliver_batch(job.value), options)
 }
 
@@ -37,8 +37,9 @@ data NewDelivery is Row { cable_id: Int, reader: Text, admitted_by: RuleVersion 
 
 // Delivers the batch's most urgent waiting cables, and returns whether there may be more.
 fn deliver_some(edit tx: Tx, batch_id: Int) -> Bool {
+  turn = access.take_turn(edit tx)
   waiting = tx.all<WaitingCable>("""
-    select id, originator, tags, precedence, classification, caveats from {access.all_cables()}
+    select id, originator, tags, precedence, classification, caveats from {access.all_cables(turn)}
     where batch_id = {batch_id} and distributed_at is null
     order by precedence desc, id limit {cables_per_transaction}
     """)
@@ -48,8 +49,10 @@ fn deliver_some(edit tx: Tx, batch_id: Int) -> Bool {
     deliveries = routing.distribute(cable.envelope, rules, readers)
       .map((reader, admitted_by) => NewDelivery { cable_id: cable.id, reader, admitted_by })
 
-    _ = tx.insert_all(access.all_deliveries(), deliveries)
-    tx.must_change("update {access.all_cables()} set distributed_at = now() where id = {cable.id}")
+    _ = tx.insert_all(access.all_deliveries(turn), deliveries)
+    tx.must_change(
+      "update {access.all_cables(turn)} set distributed_at = now() where id = {cable.id}"
+    )
   }
 
   waiting.size == cables_per_transaction

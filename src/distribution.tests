@@ -149,15 +149,15 @@ test "the database refuses a second delivery, and a change to what a delivery re
         admitted_by: RuleVersion { rule_id: 1, version: 1 },
       }
 
-      expect db.transaction(tx => tx.insert(access.all_deliveries(), again)) fails error.Error {
-        status: 409,
-        ..,
-      }
+      expect db.transaction(tx => {
+        turn = access.take_turn(edit tx)
+        tx.insert(access.all_deliveries(turn), again)
+      }) fails error.Error { status: 409, .. }
 
-      expect db.execute("update {access.all_cables()} set originator = 'ROME'") fails error.Error {
-        status: 500,
-        ..,
-      }
+      expect db.transaction(tx => {
+        turn = access.take_turn(edit tx)
+        tx.execute("update {access.all_cables(turn)} set originator = 'ROME'")
+      }) fails error.Error { status: 500, .. }
     }
   })
 }

@@ -42,9 +42,9 @@ pub fn main() {
   // Check the settings first, since a migration can't be undone.
   http_config.validate(host)
 
-  // Transactions behave as if they ran one at a time, across all copies of the server. So what a
-  // handler has checked is still true when it commits.
-  var opened = db.open_from_settings(db.all_serializable())
+  // Whatever writes rules or deliveries takes one lock first (`access.take_turn`). If transactions
+  // were serializable instead, a long save would lose to every cable that arrived during it.
+  var opened = db.open_from_settings(db.all_read_committed())
   opened.migrate<database.Migrations>()
 
   with Db = opened {

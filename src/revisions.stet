@@ -7,7 +7,7 @@ import sha256 { Sha256 }
 import sql { Row }
 import server/db { Tx }
 import server/db_query
-import ./access { Chief, RecentCable }
+import ./access { Chief, RecentCable, Turn }
 import ./envelopes { Precedence }
 import ./markings { Classification }
 import ./routing { Holders, RuleVersion, Step, Terms }
@@ -93,6 +93,7 @@ data Admission is Row { cable_id: Int, reader: Text, admitted_by: RuleVersion }
 // 409 if they aren't those of the preview whose fingerprint is `previewed`.
 pub fn apply(
   chief: Chief,
+  turn: Turn,
   edit tx: Tx,
   saved_as: RuleVersion,
   draft: Terms?,
@@ -105,7 +106,7 @@ pub fn apply(
     Change { rule_id: saved_as.rule_id, draft },
     (same, cable, steps) => {
       if listing(cable, steps) is some(listed) { tally.count(listed) }
-      take_steps(edit same, cable.id, steps, saved_as)
+      take_steps(turn, edit same, cable.id, steps, saved_as)
     },
   )
 
@@ -116,7 +117,13 @@ pub fn apply(
   tally.summary
 }
 
-fn take_steps(edit tx: Tx, cable_id: Int, steps: Map<Text, Step>, saved_as: RuleVersion) {
+fn take_steps(
+  turn: Turn,
+  edit tx: Tx,
+  cable_id: Int,
+  steps: Map<Text, Step>,
+  saved_as: RuleVersion,
+) {
   var admissions = List<Admission>(), removed = List<Text>()
   for reader, step in steps {
     match step {
@@ -126,15 +133,17 @@ fn take_steps(edit tx: Tx, cable_id: Int, steps: Map<Text, Step>, saved_as: Rule
     }
   }
 
-  _ = tx.insert_all(access.all_deliveries(), admissions, on_conflict: """
+  _ = tx.insert_all(access.all_deliveries(turn), admissions, on_conflict: """
     (cable_id, reader) do update
     set rule_id = excluded.rule_id, version = excluded.version, withdrawn_at = null
     """)
 
   if removed.is_empty() { return }
+
+  // With `reader = any(…)`, Postgres may go through each of those readers' whole queue.
   tx.must_change("""
-    update {access.all_deliveries()} set withdrawn_at = now()
-    where cable_id = {cable_id} and reader = any({removed})
+    update {access.all_deliveries(turn)} set withdrawn_at = now()
+    where cable_id = {cable_id} and array_position({removed}::text[], reader) is not null
     """)
 }
 
@@ -158,11 +167,11 @@ fn each_revision(
     cables = tx.all<HeldCable>("""
       select cable.*,
         array(
-          select delivery.reader from {current_deliveries()}
+          select delivery.reader from {access.current_deliveries()}
           where delivery.cable_id = cable.id and delivery.rule_id = {change.rule_id}
         ) as by_this_rule,
         array(
-          select delivery.reader from {current_deliveries()}
+          select delivery.reader from {access.current_deliveries()}
           where delivery.cable_id = cable.id and delivery.rule_id is distinct from {change.rule_id}
         ) as by_other_rules
       from {access.recent_cables(chief)} cable where cable.id = any({ids}) order by cable.id
@@ -173,10 +182,6 @@ fn each_revision(
       visit(edit tx, held.cable, steps)
     }
   }
-}
-
-fn current_deliveries() -> sql.Writable<access.Deliveries, sql.Everyone> {
-  access.all_deliveries().where("withdrawn_at is null")
 }
 
 data CableId is Row { id: Int }
@@ -193,7 +198,7 @@ fn affected_ids(chief: Chief, edit tx: Tx, change: Change) -> List<Int> {
     union
     select cable.id from {access.recent_cables(chief)} cable
     where exists (
-      select 1 from {current_deliveries()}
+      select 1 from {access.current_deliveries()}
       where delivery.cable_id = cable.id and delivery.rule_id = {change.rule_id})
     order by 1
     """)

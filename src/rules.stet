@@ -7,7 +7,7 @@ import server/http { Created }
 import server/owned { Wanted }
 import server/row
 import server/verbs { Verbs }
-import ./access { Chief, DirectoryEntry }
+import ./access { Chief, DirectoryEntry, Turn }
 import ./conditions
 import ./markings { Codes }
 import ./officers { OfficerName }
@@ -20,7 +20,7 @@ pub fn add_routes(edit router: http.Router<Text>) {
   router.query("GET /sections/:section/rules/:id/versions", list_versions)
 
   // These may go through a week of cables.
-  router.with(http.Options { time_limit: 5m, cpu: 5s }, group => {
+  router.with(http.Options { time_limit: 5m, cpu: 5s, memory: 1 << 30 }, group => {
     group.query("POST /sections/:section/rules/preview", preview_add)
     group.query("POST /sections/:section/rules/:id/preview", preview_edit)
     group.query("GET /sections/:section/rules/:id/preview-delete", preview_delete)
@@ -48,7 +48,7 @@ data RuleView is Json, Row {
 }
 
 fn list_rules(chief: Chief, edit tx: Tx, wanted: Wanted<100>) -> Page<RuleView> {
-  current = access.section_rule_versions(chief).where("""
+  current = access.section_versions(chief).where("""
     (rule_id, version) in (
       select rule.id, rule.version from {access.section_rules(chief)} where rule.deleted_at is null)
     """)
@@ -59,7 +59,7 @@ fn list_rules(chief: Chief, edit tx: Tx, wanted: Wanted<100>) -> Page<RuleView> 
 // This works for a deleted rule too, so that any delivery can be explained.
 fn list_versions(chief: Chief, edit tx: Tx, id: Int, wanted: Wanted<100>) -> Page<RuleView> {
   _ = error.found(tx.one<Int>("select id from {access.section_rules(chief)} where id = {id}"))
-  versions = access.section_rule_versions(chief).where("rule_id = {id}")
+  versions = access.section_versions(chief).where("rule_id = {id}")
   tx.page<RuleView>(versions, "version", wanted.page())
 }
 
@@ -113,45 +113,49 @@ Previewed is http.Query { null_is_none = false }
 data Saved is Json { rule_id: Int, version: Int, summary: Summary }
 
 fn add_rule(chief: Chief, edit tx: Tx, previewed: Previewed, draft: Draft) -> Created<Saved> {
+  turn = access.take_turn(edit tx)
   check_room(chief, edit tx)
   terms = checked_terms(chief, edit tx, draft)
   saved_as = row.required(tx.execute_one<RuleVersion>("""
-    insert into {access.section_rules(chief)} (section_id) values ({chief.section_id})
+    insert into {access.rules_to_write(chief, turn)} (section_id) values ({chief.section_id})
     returning id as rule_id, version
     """))
 
-  add_version(chief, edit tx, saved_as, draft)
-  Created(finish(chief, edit tx, saved_as, terms, previewed))
+  add_version(chief, turn, edit tx, saved_as, draft)
+  Created(finish(chief, turn, edit tx, saved_as, terms, previewed))
 }
 
 fn edit_rule(chief: Chief, edit tx: Tx, id: Int, previewed: Previewed, draft: Draft) -> Saved {
+  turn = access.take_turn(edit tx)
   saved_as = error.found(tx.execute_one<RuleVersion>("""
-    update {access.section_rules(chief)} set version = version + 1
+    update {access.rules_to_write(chief, turn)} set version = version + 1
     where id = {id} and deleted_at is null returning id as rule_id, version
     """))
 
   terms = checked_terms(chief, edit tx, draft)
-  add_version(chief, edit tx, saved_as, draft)
-  finish(chief, edit tx, saved_as, terms, previewed)
+  add_version(chief, turn, edit tx, saved_as, draft)
+  finish(chief, turn, edit tx, saved_as, terms, previewed)
 }
 
 fn delete_rule(chief: Chief, edit tx: Tx, id: Int, previewed: Previewed) -> Saved {
+  turn = access.take_turn(edit tx)
   last = error.found(tx.execute_one<RuleVersion>("""
-    update {access.section_rules(chief)} set deleted_at = now(), deleted_by = {chief.name}
+    update {access.rules_to_write(chief, turn)} set deleted_at = now(), deleted_by = {chief.name}
     where id = {id} and deleted_at is null returning id as rule_id, version
     """))
 
-  finish(chief, edit tx, last, none, previewed)
+  finish(chief, turn, edit tx, last, none, previewed)
 }
 
 fn finish(
   chief: Chief,
+  turn: Turn,
   edit tx: Tx,
   saved_as: RuleVersion,
   draft: Terms?,
   previewed: Previewed,
 ) -> Saved {
-  summary = revisions.apply(chief, edit tx, saved_as, draft, previewed.preview)
+  summary = revisions.apply(chief, turn, edit tx, saved_as, draft, previewed.preview)
   Saved { rule_id: saved_as.rule_id, version: saved_as.version, summary }
 }
 
@@ -183,9 +187,9 @@ fn checked_terms(chief: Chief, edit tx: Tx, draft: Draft) -> Terms {
   Terms { condition, readers: Set.of(draft.readers), roles: Set.of(draft.roles) }
 }
 
-fn add_version(chief: Chief, edit tx: Tx, saved_as: RuleVersion, draft: Draft) {
+fn add_version(chief: Chief, turn: Turn, edit tx: Tx, saved_as: RuleVersion, draft: Draft) {
   tx.must_change("""
-    insert into {access.section_rule_versions(chief)}
+    insert into {access.versions_to_write(chief, turn)}
       (rule_id, version, name, condition, readers, roles, saved_by)
     values ({saved_as.rule_id}, {saved_as.version}, {draft.name}, {draft.condition},
       {draft.readers}::text[], {draft.roles}::text[], {chief.name})

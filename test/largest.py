@@ -3,6 +3,7 @@
 
 OFFICERS and BATCHES set the embassy's size, for timing a larger one by hand.
 """
+import itertools
 import json
 import os
 import subprocess
@@ -10,6 +11,7 @@ import threading
 import time
 import urllib.error
 import urllib.request
+from concurrent.futures import ThreadPoolExecutor, wait
 
 OFFICERS = int(os.environ.get("OFFICERS", 500))
 BATCHES = int(os.environ.get("BATCHES", 2))
@@ -70,12 +72,12 @@ def enroll(admin, name, **grants):
     return log_in(name)
 
 
-def batch(number, body):
+def batch(number, body, size):
     return {"cables": [
         {"reference": f"PARIS {number}-{at}", "originator": "PARIS", "tags": [f"T{at % 20}"],
          "precedence": "routine", "classification": "secret", "caveats": [],
          "subject": "A visit", "body": body}
-        for at in range(BATCH_SIZE)]}
+        for at in range(size)]}
 
 
 def rule(condition, **whom):
@@ -112,8 +114,8 @@ def run():
     reading = threading.Thread(target=keep_reading, args=(reader, stop, waits), daemon=True)
     reading.start()
 
-    def send(number, body="Text."):
-        return call(comms, "POST", "/batches", batch(number, body), 202)
+    def send(number, body="Text.", size=BATCH_SIZE):
+        return call(comms, "POST", "/batches", batch(number, body, size), 202)
 
     def wait_for(receipt):
         wait_until(lambda: call(comms, "GET", f"/batches/{receipt['id']}")["waiting"] == 0)
@@ -140,6 +142,20 @@ def run():
     timed("finish that batch", lambda: wait_for(receipt))
     again = call(chief, "POST", rules + "/preview", widest)["summary"]
     assert again["added"] * (BATCHES - 1) == saved["summary"]["added"] * BATCHES, again
+
+    # A save that takes several seconds still finishes while cables keep arriving.
+    everyone = rule("tag in ('T3', 'T4', 'T5')", readers=names[:500])
+    with ThreadPoolExecutor() as pool:
+        saving = pool.submit(timed, "long save", lambda: call(chief, "POST", rules, everyone, 201))
+        for number in itertools.count(BATCHES + 1):
+            receipt = send(number, size=5)
+            if wait([saving], timeout=0.5).done:
+                break
+    print(saving.result()["summary"])
+    for earlier in range(receipt["id"]):
+        wait_for({"id": earlier + 1})
+    path = f"{rules}/{saving.result()['rule_id']}/preview"
+    assert call(chief, "POST", path, everyone)["cables"] == [], "the rule missed a cable"
 
     stop.set()
     reading.join()
