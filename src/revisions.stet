@@ -57,6 +57,17 @@ fn Tally.fingerprint(self) -> Text { codec.hex(@hash.digest()) }
 
 // Returns none if nobody gains or loses the cable.
 fn listing(cable: RecentCable, steps: Map<Text, Step>) -> CableChange? {
+  claim if result is none {
+    every _, step in steps { step is :pass_to(_) }
+  }
+
+  claim if result is some(listed) {
+    listed.id == cable.id and every name: Text {
+      listed.added.has(name) == (steps.get(name) is some(:add))
+        and listed.removed.has(name) == (steps.get(name) is some(:remove))
+    }
+  }
+
   (added, removed) = (readers_with(steps, :add), readers_with(steps, :remove))
   if added.is_empty() and removed.is_empty() { return none }
 
