@@ -22,10 +22,13 @@ pub fn add_routes(edit router: http.Router<Text>) {
   router.query("GET /me", show_me)
 }
 
-pub type OfficerName = Text where is_name(it), "must be 1 to 40 small letters, digits or -._"
+pub type OfficerName = Text
+  where is_name(it), "must be a small letter, then up to 39 more, digits or -._"
 
 fn is_name(text: Str) -> Bool {
-  1 <= text.size <= 40 and text.bytes.all(byte => byte is 'a'..='z' | '0'..='9' | '-' | '.' | '_')
+  text.size <= 40
+    and text.get(0) is some('a'..='z')
+    and text.bytes.all(byte => byte is 'a'..='z' | '0'..='9' | '-' | '.' | '_')
 }
 
 data Invitation is Json { name: OfficerName }

@@ -16,6 +16,9 @@ test "an invitation works once, and gives no grants" {
     // Nobody can get into an account that has a password by inviting its owner again.
     expect invite(admin, "ann").status() == 409 and invite(admin, "admin").status() == 409
     expect invite(admin, "Ann").status() == 400
+
+    // No path could name this officer.
+    expect invite(admin, "..").status() == 400
   })
 }
 
