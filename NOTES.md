@@ -4,6 +4,8 @@
 - **Does saving a rule reach back?** The spec says that a preview shows what a change "would have sent", and also that it lists the deliveries that saving "would add or remove". We take both at their word: saving adds and withdraws deliveries of recent cables. The other reading is that a rule only ever applies to later cables.
 - **How recent is recent?** We chose seven days from a cable's distribution.
 - **What of a recent cable that the chief isn't cleared for?** Listing it would tell the chief about it, and changing it unlisted would make the preview inexact. So that chief's change leaves its deliveries as they are. The saved rule still applies to every later cable, whatever its markings.
+- **May a rule name officers outside its section?** We allow it. Officers have no section of their own here, only the ones that they're chief of.
+- **What of a forgotten password?** There's no mail to reset one by, and an administrator who could set one could read that officer's queue. So the officer is made inactive, and invited under a new name.
 
 ## Rules that must always hold
 1. I get a cable only if a saved rule that matches it names me or one of my roles.
@@ -13,3 +15,21 @@
 5. The rule recorded for my delivery really matches that cable.
 6. My preview lists exactly the deliveries that saving the rule would add or remove.
 7. Once a batch is accepted, each cable in it reaches everyone who should get it, and nobody waits for that to read their queue.
+
+## Other rules that a user would notice
+- The administrator has no queue, but grants every clearance and sees each invitation's code, so has to be trusted. Grant an officer nothing until they say that they've joined.
+- An invitation lasts seven days, and inviting someone again before they've joined replaces it. A session lasts twelve hours.
+- An officer's name is up to 40 small letters, digits or `-._`, begins with a letter, and is never changed or used again.
+- A reference, an originator, a tag, a caveat or a role is up to 40 capitals, digits, single spaces or `-./,'`. Any other spelling is refused, in a condition too. There's no list of known ones.
+- An inactive officer is signed out, and gets no cables.
+- Losing a level or a caveat hides the cables that need it at once, and regaining it shows them again.
+- Gaining a clearance or a role brings no earlier cables, and losing a role takes none away. The next save of a rule brings that rule's recent deliveries up to date with those, and its preview lists them.
+- If several rules admit a reader, the oldest is recorded. A delivery keeps the version that admitted it for as long as its rule goes on admitting the reader.
+- A delivery that was removed and is added again keeps its first time and its place in the queue, and records the rule that brought it back.
+- A delivery that a change doesn't reach stays, even if its rule is deleted. A deleted rule's versions can still be read.
+- A preview shows a cable's reference, originator, tags, precedence and markings, and never its subject or text.
+- A cable is distributed by the rules as they are when its turn comes, which may be after it was accepted. Within a batch, higher precedence goes first.
+- Distribution and other saves wait while a rule is being saved, for about a second for each 30,000 deliveries that it adds or removes. A save that takes five minutes is undone.
+- A cable that comes again is skipped if it's identical. If anything differs, its whole batch is refused with 409, so a correction needs a new reference.
+- A batch has up to 16 MiB, a subject 500 characters, and a cable's text 200,000 bytes. A section has up to 200 rules, and a rule a condition of 2,000 bytes and 500 readers. Any list of codes has up to 100.
+- Cables are kept for good.

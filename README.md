@@ -1,3 +1,81 @@
 # Cable distribution rules
 
-An HTTP service, on Postgres, that sends an embassy's incoming cables to the right readers and nobody else.
+An HTTP service, on Postgres, that sends an embassy's incoming cables to the right readers and nobody else. Section chiefs keep rules that pick cables and name readers or roles. The communications unit hands in batches, a background job distributes them, and officers read their queues. A reader who lacks a cable's level or one of its caveats never gets it, whatever the rules say.
+
+## Running it
+Build it with `stet build`, and give it a database (Postgres 14 or later) and its first administrator:
+
+    export ADMIN_NAME=admin ADMIN_PASSWORD='choose a long password'
+    DATABASE_URL=postgres://cables@localhost/cables tmp/main
+
+It listens on 127.0.0.1:8080, unless HOST and PORT say otherwise. Once it's deployed, set HOSTS to the names that it answers to. To try it on a development database, run `sh kit/bin/with-database tmp/main` instead.
+
+In this tour one officer does every job. It needs curl and jq, and the same two settings.
+
+    api() { curl -s -X "$2" "127.0.0.1:8080$3" ${1:+-H "Authorization: Bearer $1"} ${4:+--json "$4"}; echo; }
+    log_in() { api "" POST /login "{\"name\": \"$1\", \"password\": \"$2\"}" | jq -r .token; }
+
+    admin=$(log_in "$ADMIN_NAME" "$ADMIN_PASSWORD")
+    api $admin POST /sections '{"name": "Political"}'
+    code=$(api $admin POST /officers '{"name": "ann"}' | jq -r .code)
+    api "" POST /join "{\"code\": \"$code\", \"password\": \"a password of her own\"}"
+    api $admin PUT /officers/ann '{"is_active": true, "clearance": "secret", "caveats": ["NOFORN"],
+      "roles": ["DESK"], "chief_of": [1], "is_communicator": true}'
+
+    ann=$(log_in ann "a password of her own")
+    api $ann POST /batches '{"cables": [{"reference": "27 PARIS 101", "originator": "PARIS",
+      "tags": ["PGOV"], "precedence": "immediate", "classification": "secret", "caveats": ["NOFORN"],
+      "subject": "A visit", "body": "The minister arrives on Tuesday."}]}'
+    sleep 1
+
+    rule='{"name": "Politics", "condition": "tag = \"PGOV\"", "roles": ["DESK"]}'
+    api $ann POST /sections/1/rules/preview "$rule"
+    api $ann POST /sections/1/rules "$rule"
+    api $ann GET /queue/1
+
+## Routes
+Send a login's `token` as a bearer token. A list takes `limit`, and the last page's `next` as `after`.
+
+| Who | Route | What it does |
+|-|-|-|
+| Anyone | `POST /join`, `POST /login` | Sets a first `password` by an invitation's `code`, or signs in |
+| Signed in | `POST /logout`, `POST /password`, `GET /sections` | A new `password` needs the `old_password` |
+| Administrator | `POST /sections`, `POST /officers`, `GET /officers` | Adds a section, invites an officer, or lists them |
+| | `PUT /officers/:name` | Replaces all of an officer's grants |
+| Officer | `GET /me`, `GET /queue`, `GET /queue/:id` | Their grants, their queue with the newest first, or one cable. Each cable says which rule admitted it |
+| Communicator | `POST /batches`, `GET /batches/:id` | Hands in up to 1,000 cables, or shows how many are still waiting |
+| Section's chief | `GET /sections/:section/readers` | The officers and their roles |
+| | `GET /sections/:section/rules`, `GET …/rules/:id/versions` | The current rules, or every version of one |
+| | `POST …/rules`, `PUT …/rules/:id`, `DELETE …/rules/:id` | Saves a change |
+| | `POST …/rules/preview`, `POST …/rules/:id/preview`, `GET …/rules/:id/preview-delete` | Previews the same three changes |
+
+## Rules
+A rule has a `name`, a `condition`, and the `readers` (by name) or `roles` who get what it matches.
+
+    originator in ("PARIS", "BERLIN") and tag = "PGOV" and not caveat = "NODIS" or precedence >= "immediate"
+
+| Field | Values | Tests |
+|-|-|-|
+| `originator`, `tag`, `caveat` | Codes in capitals. `tag = "PGOV"` means that it's among the cable's tags | `=`, `!=`, `in`, `not in` |
+| `precedence` | `routine`, `priority`, `immediate`, `flash` | Those, and `<`, `<=`, `>`, `>=` |
+| `classification` | `unclassified`, `confidential`, `secret`, `top_secret` | The same |
+
+Join tests with `and`, `or`, `not` and parentheses. `true` matches every cable.
+
+A saved change applies to all later cables. It also adds and removes deliveries of the last seven days' cables, as far as the chief is cleared for them, and that's what a preview lists. Save with `?preview=` and the preview's `fingerprint`, and the change is refused with 409 if it would no longer do just that.
+
+## What's proved, and what's tested
+These are **proved** of the functions that decide, for any cable, rules and officers that they're given:
+- Those who get a new cable are exactly the active officers who have its level and all of its caveats, and whom a matching rule names, by name or by role. The rule that's recorded is one of those.
+- A change to a rule never adds a reader who lacks the level or a caveat, or who has the cable already. It adds every other active officer whom the changed rule admits.
+- A change only removes a delivery that records that rule, and only if its reader is no longer cleared and active, or no rule admits them any more. If just another rule does, that one is recorded.
+- If a cable is with those whom the old rules would send it to, each under a rule that admits them, it ends up with those whom the new rules would.
+- A preview's entry for a cable lists exactly the readers whom the change adds and removes.
+
+In those, "matching" is whatever the condition's evaluator says. These are **only tested**:
+- What a condition means, finding the recent cables that it matches, and loading and saving the rows, so also that a save does what its preview listed. Generated runs of the whole server are compared with a plain model of the spec.
+- Who may call each route, and that a queue hides a cable once its reader loses the level or a caveat.
+- That an accepted batch is delivered despite crashes, lost replies and saves that race it.
+- That reading goes on meanwhile. With 500 officers and 200 rules, 1,000 cables for 25 readers each were distributed in under 2 s, and no read took over 0.2 s.
+
+The database **checks on every write** that a reader has at most one delivery of a cable, and that neither a rule's version nor a cable's originator, tags, precedence or markings ever change.
