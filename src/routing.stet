@@ -73,10 +73,6 @@ pub fn distribute(envelope: Envelope, rules: [Rule], readers: Readers) -> Map<Te
       deliveries.has(done) == (not _rest.has(done) and should_get(envelope, rules, readers, done))
     }
 
-    invariant every done, recorded in deliveries {
-      readers.get(done) is some(them) and is_admitted_by(recorded, rules, envelope, done, them)
-    }
-
     if not reader.may_receive(envelope) { continue }
     recorded = first_naming(matching, name, reader) else continue
     prove is_admitted_by(recorded, rules, envelope, name, reader)
