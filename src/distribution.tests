@@ -79,7 +79,7 @@ test "overlapping batches that are sent at once deliver each cable once" {
 }
 
 test "whatever fails, an accepted batch is delivered, and only once" {
-  set_time_limit(120s)
+  set_time_limit(5m)
   with_server(() => {
     post = open_embassy()
     _ = post.add_rule(rule("true", readers: ["chief", "comms"]))

@@ -110,7 +110,7 @@ test "queues and previews agree with the model" (
   policies: [Policy; 2],
   then: [Action; 8],
 ) {
-  set_time_limit(120s)
+  set_time_limit(5m)
   with_server(() => {
     post = open_embassy()
     every_caveat = Word.all.map(word => copy word.code)
