@@ -24,7 +24,7 @@
 - An inactive officer is signed out, and gets no cables.
 - Losing a level or a caveat hides the cables that need it at once, and regaining it shows them again.
 - Gaining a clearance or a role brings no earlier cables, and losing a role takes none away. The next save of a rule brings that rule's recent deliveries up to date with those, and its preview lists them.
-- If several rules admit a reader, the oldest is recorded. A delivery keeps the version that admitted it for as long as its rule goes on admitting the reader.
+- If several rules admit a reader, the oldest is recorded, both for a new cable and when a delivery's own rule drops its reader. A delivery that a save adds records the rule that was saved. A delivery keeps the version that admitted it for as long as its rule goes on admitting the reader.
 - A delivery that was removed and is added again keeps its first time and its place in the queue, and records the rule that brought it back.
 - A delivery that a change doesn't reach stays, even if its rule is deleted. A deleted rule's versions can still be read.
 - A preview shows a cable's reference, originator, tags, precedence and markings, and never its subject or text.

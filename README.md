@@ -66,9 +66,9 @@ A saved change applies to all later cables. It also adds and removes deliveries 
 
 ## What's proved, and what's tested
 These are **proved** of the functions that decide, for any cable, rules and officers that they're given:
-- Those who get a new cable are exactly the active officers who have its level and all of its caveats, and whom a matching rule names, by name or by role. The rule that's recorded is one of those.
+- Those who get a new cable are exactly the active officers who have its level and all of its caveats, and whom a matching rule names, by name or by role. The rule that's recorded is the oldest of those.
 - A change to a rule never adds a reader who lacks the level or a caveat, or who has the cable already. It adds every other active officer whom the changed rule admits.
-- A change only removes a delivery that records that rule, and only if its reader is no longer cleared and active, or no rule admits them any more. If just another rule does, that one is recorded.
+- A change only removes a delivery that records that rule, and only if its reader is no longer cleared and active, or no rule admits them any more. If only other rules do, the oldest of them is recorded.
 - If a cable is with those whom the old rules would send it to, each under a rule that admits them, it ends up with those whom the new rules would.
 - A preview's entry for a cable lists exactly the readers whom the change adds and removes.
 

@@ -36,6 +36,19 @@ spec fn is_admitted_by(
   }
 }
 
+// Rules are numbered as they're added, and editing one doesn't change its number.
+spec fn is_oldest(
+  recorded: RuleVersion,
+  rules: [Rule],
+  envelope: Envelope,
+  name: Str,
+  reader: Reader,
+) -> Bool {
+  every rule in rules {
+    if admits(rule.terms, envelope, name, reader) { recorded.rule_id <= rule.saved_as.rule_id }
+  }
+}
+
 spec fn is_eligible(reader: Reader, envelope: Envelope) -> Bool {
   reader.is_active and is_cleared(reader.clearance, envelope.markings)
 }
@@ -48,7 +61,7 @@ spec fn should_get(envelope: Envelope, rules: [Rule], readers: Readers, name: St
 
 // ## A new cable
 
-// Returns each reader who gets the cable, with the first of `rules` that admits them.
+// Returns each reader who gets the cable, with the oldest of `rules` that admits them.
 pub fn distribute(envelope: Envelope, rules: [Rule], readers: Readers) -> Map<Text, RuleVersion> {
   // Those who get it are exactly those who are cleared for it, and whom some rule admits.
   claim every name: Text {
@@ -58,6 +71,11 @@ pub fn distribute(envelope: Envelope, rules: [Rule], readers: Readers) -> Map<Te
   // The rule that's recorded matches the cable, and names the reader or one of their roles.
   claim every name, recorded in result {
     readers.get(name) is some(reader) and is_admitted_by(recorded, rules, envelope, name, reader)
+  }
+
+  // No older rule admits them, in whatever order the rules are given.
+  claim every name, recorded in result {
+    readers.get(name) is some(reader) and is_oldest(recorded, rules, envelope, name, reader)
   }
 
   // Whatever the rules say, nobody gets a cable whose level or caveats they lack.
@@ -74,8 +92,9 @@ pub fn distribute(envelope: Envelope, rules: [Rule], readers: Readers) -> Map<Te
     }
 
     if not reader.may_receive(envelope) { continue }
-    recorded = first_naming(matching, name, reader) else continue
+    recorded = oldest_naming(matching, name, reader) else continue
     prove is_admitted_by(recorded, rules, envelope, name, reader)
+    prove is_oldest(recorded, rules, envelope, name, reader)
     deliveries[name] = recorded
   }
 
@@ -94,13 +113,25 @@ fn rules_matching(envelope: Envelope, rules: [Rule]) -> List<Rule> {
   rules.filter(rule => rule.terms.condition.matches(envelope))
 }
 
-fn first_naming(rules: [Rule], name: Str, reader: Reader) -> RuleVersion? {
+fn oldest_naming(rules: [Rule], name: Str, reader: Reader) -> RuleVersion? {
   claim (result is none) == every rule in rules { not rule.terms.names(name, reader) }
   claim if result is some(found) {
     any rule in rules { rule.saved_as == found and rule.terms.names(name, reader) }
   }
 
-  rules.first_where(rule => rule.terms.names(name, reader))?.saved_as
+  claim if result is some(found) {
+    every rule in rules {
+      if rule.terms.names(name, reader) { found.rule_id <= rule.saved_as.rule_id }
+    }
+  }
+
+  var oldest: RuleVersion? = none
+  for rule in rules {
+    if oldest is some(found) and found.rule_id <= rule.saved_as.rule_id { continue }
+    if rule.terms.names(name, reader) { oldest = rule.saved_as }
+  }
+
+  oldest
 }
 
 // ## A change to one rule
@@ -142,6 +173,7 @@ spec fn is_right_step(
     some(:pass_to(recorded)) => is_dropped
       and is_wanted_elsewhere
       and is_admitted_by(recorded, others, envelope, name, reader)
+      and is_oldest(recorded, others, envelope, name, reader)
     none => not is_dropped and (holders.has(name) or not is_wanted)
   }
 }
@@ -206,7 +238,7 @@ fn step_for(
 
   if not reader.may_receive(envelope) { return some(:remove) }
   if is_admitted { return none }
-  other = first_naming(matching, name, reader) else return some(:remove)
+  other = oldest_naming(matching, name, reader) else return some(:remove)
   some(:pass_to(other))
 }
 

@@ -35,14 +35,14 @@ test "markings exclude a reader whom a rule admits" {
   expect distribute(cable(:unclassified, ["NODIS"]), rules, staff()).is_empty()
 }
 
-test "a reader whom several rules admit gets the cable under the first that matches" {
-  rules = [
+test "a reader whom several rules admit gets the cable under the oldest that matches" {
+  rules: List<Rule> = [
     saved(1, terms(`tag = "ECON"`, roles: ["DESK", "DUTY"])),
     saved(2, terms(`tag = "PGOV"`, roles: ["DUTY"])),
     saved(3, terms("true", readers: ["ann"], roles: ["DESK"])),
   ]
 
-  deliveries = distribute(cable(:unclassified, []), rules, staff())
+  deliveries = distribute(cable(:unclassified, []), each(rules, rules.reversed()), staff())
   expect deliveries.map((name, by) => "{name} {by.rule_id}") == ["ann 2", "bo 3", "cy 2"]
   expect distribute(cable(:unclassified, []), [], staff()).is_empty()
 }
@@ -62,6 +62,12 @@ test "a dropped reader keeps the cable only if another rule admits them" {
   draft: Terms? = each(none, some(terms(`tag = "ECON"`, roles: ["DESK"])), some(terms("true")))
   steps = revise(cable(:secret, []), draft, others, staff(), holders(["ann", "bo"], []))
   expect steps == Map.of_pairs([("ann", Step.pass_to(others[1].saved_as)), ("bo", Step.remove)])
+}
+
+test "a delivery passes to the oldest other rule that admits its reader" {
+  others = [3, 2, 4].map(id => saved(id, terms("true", readers: ["ann"])))
+  steps = revise(cable(:secret, []), none, others, staff(), holders(["ann"], []))
+  expect steps == Map.of_pairs([("ann", Step.pass_to(others[1].saved_as))])
 }
 
 test "saving a rule unchanged removes only those who may no longer have the cable" {

@@ -12,7 +12,6 @@ pub fn load_readers(edit tx: Tx) -> Readers {
   Map.of(rows, row => (row.name, row.reader))
 }
 
-// The oldest rule comes first, so it's the one that's recorded if several admit a reader.
 pub fn load_rules(edit tx: Tx) -> List<Rule> {
   tx.all<SavedRule>("select * from {access.all_rules()} order by rule_id").map(saved => {
     condition = conditions.parse(saved.condition) catch _ {
