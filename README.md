@@ -78,4 +78,7 @@ In those, "matching" is whatever the condition's evaluator says. These are **onl
 - That an accepted batch is delivered despite crashes, lost replies and saves that race it.
 - That reading goes on meanwhile. With 500 officers and 200 rules, 1,000 cables for 25 readers each were distributed in under 2 s, and no read took over 0.2 s.
 
-The database **checks on every write** that a reader has at most one delivery of a cable, and that neither a rule's version nor a cable's originator, tags, precedence or markings ever change.
+The database **checks on every write**, whatever code makes it:
+- When a delivery is added, brought back or passed to another rule, its reader is active and has the cable's level and every caveat, and it records the current version of a rule that names them. It can't tell whether that rule's condition matches.
+- A reader has at most one delivery of a cable, and no delivery is ever deleted.
+- Neither a rule's version nor a cable's originator, tags, precedence or markings ever change.

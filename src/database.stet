@@ -119,5 +119,54 @@ pub Migrations is db.Schema {
       "create_turn",
       "create table turn (id bigint primary key); insert into turn values (1)",
     ),
+    // A delivery can only be added, brought back or passed on if its reader is active and cleared
+    // for the cable, and it records the current version of a rule that names them.
+    //
+    // Correct code can fail this too, if an officer's grants change after it has read them. So it
+    // reports a conflict, and the transaction is run again.
+    //
+    // It checks a cable's rows together and by index, which adds about a tenth to a save's time.
+    // db_rules goes row by row, which more than doubled that.
+    db.step(
+      "delivery_is_due",
+      """
+        create function check_deliveries_are_due() returns trigger language plpgsql
+        set enable_seqscan = off as $$
+        declare
+          sent record;
+          marked record;
+          named record;
+        begin
+          for sent in
+            select cable_id, rule_id, version, array_agg(reader) as readers
+            from written where withdrawn_at is null group by cable_id, rule_id, version
+          loop
+            select classification, caveats into strict marked from cable where id = sent.cable_id;
+            select saved.readers, saved.roles into named
+            from rule join rule_version saved
+              on saved.rule_id = rule.id and saved.version = rule.version
+            where rule.id = sent.rule_id and rule.version = sent.version and deleted_at is null;
+
+            if not found or cardinality(sent.readers) <> (
+              select count(*) from officer
+              where name = any(sent.readers) and is_active
+                and level >= marked.classification and caveats @> marked.caveats
+                and (roles && named.roles or name in (select unnest(named.readers))))
+            then
+              raise serialization_failure using message = 'a delivery is not due to its reader';
+            end if;
+          end loop;
+          return null;
+        end $$;
+        create trigger new_delivery_is_due after insert on delivery
+          referencing new table as written
+          for each statement execute function check_deliveries_are_due();
+        create trigger changed_delivery_is_due after update on delivery
+          referencing new table as written
+          for each statement execute function check_deliveries_are_due()
+        """,
+    ),
+    // Otherwise the same cable could be delivered again, as if it were new.
+    db_rules.on_delete("delivery_is_kept", "delivery", "false"),
   ]
 }
