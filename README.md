@@ -72,6 +72,9 @@ These are **proved** of the functions that decide, for any cable, rules and offi
 - If a cable is with those whom the old rules would send it to, each under a rule that admits them, it ends up with those whom the new rules would.
 - A preview's entry for a cable lists exactly the readers whom the change adds and removes.
 
+This is **proved** of the job and of every save, since only src/deliveries.stet may write a delivery:
+- Each delivery that's added, brought back or passed on is for an active officer who has the cable's level and every caveat. It records a saved rule that matches the cable and names them. That's judged by the cable, the rules and the officers as they were read from the database.
+
 In those, "matching" is whatever the condition's evaluator says. These are **only tested**:
 - What a condition means, finding the recent cables that it matches, and loading and saving the rows, so also that a save does what its preview listed. Generated runs of the whole server are compared with a plain model of the spec.
 - Who may call each route, and that a queue hides a cable once its reader loses the level or a caveat.

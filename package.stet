@@ -10,6 +10,6 @@ limits src/main.stet
   only src/batches may use src/access.cables_for_intake
   only src/rulebook may use src/access.all_officers, src/access.all_rules
   only src/distribution may use src/access.all_cables
-  only src/distribution, src/revisions may use src/access.all_deliveries
+  only src/deliveries may use src/access.all_deliveries
   only src/revisions may use src/access.current_deliveries
   nobody may use db.unchecked

@@ -1,11 +1,10 @@
 // The background job that delivers a batch's cables.
-import sql { Row }
 import server/db { Tx }
 import server/jobs
 import server/jobs_sql
 import ./access
-import ./envelopes { Envelope }
-import ./routing { RuleVersion }
+import ./deliveries
+import ./routing
 import ./rulebook
 
 data BatchJobs {}
@@ -32,24 +31,22 @@ fn deliver_batch(batch_id: Int) {
 
 const cables_per_transaction = 25
 
-data WaitingCable is Row { id: Int, envelope: Envelope }
-data NewDelivery is Row { cable_id: Int, reader: Text, admitted_by: RuleVersion }
-
 // Delivers the batch's most urgent waiting cables, and returns whether there may be more.
 fn deliver_some(edit tx: Tx, batch_id: Int) -> Bool {
+  // No save can come between reading the rules and delivering by them.
+  claim before rulebook.load(_) { access.take_turn returned _ }
+
   turn = access.take_turn(edit tx)
-  waiting = tx.all<WaitingCable>("""
+  waiting = tx.all<deliveries.Cable>("""
     select id, originator, tags, precedence, classification, caveats from {access.all_cables(turn)}
     where batch_id = {batch_id} and distributed_at is null
     order by precedence desc, id limit {cables_per_transaction}
     """)
 
-  (rules, readers) = (rulebook.load_rules(edit tx), rulebook.load_readers(edit tx))
+  book = rulebook.load(edit tx)
   for cable in waiting {
-    deliveries = routing.distribute(cable.envelope, rules, readers)
-      .map((reader, admitted_by) => NewDelivery { cable_id: cable.id, reader, admitted_by })
-
-    _ = tx.insert_all(access.all_deliveries(turn), deliveries)
+    admitted = routing.distribute(cable.envelope, book.rules, book.readers)
+    deliveries.add(turn, edit tx, book, cable, admitted)
     tx.must_change(
       "update {access.all_cables(turn)} set distributed_at = now() where id = {cable.id}"
     )

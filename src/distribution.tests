@@ -143,15 +143,8 @@ test "the database refuses a second delivery, and a change to what a delivery re
     _ = post.add_rule(rule("true", readers: ["chief"]))
     send_and_wait(post.comms, numbered("A", 1))
     with db.Pool = db.new_pool(), db.Db = test_db.of_scene() {
-      again = NewDelivery {
-        cable_id: 1,
-        reader: "chief",
-        admitted_by: RuleVersion { rule_id: 1, version: 1 },
-      }
-
       expect db.transaction(tx => {
-        turn = access.take_turn(edit tx)
-        tx.insert(access.all_deliveries(turn), again)
+        tx.execute("insert into delivery values (1, 'chief', 1, 1)")
       }) fails error.Error { status: 409, .. }
 
       expect db.transaction(tx => {

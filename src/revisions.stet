@@ -8,10 +8,11 @@ import sql { Row }
 import server/db { Tx }
 import server/db_query
 import ./access { Chief, RecentCable, Turn }
-import ./envelopes { Precedence }
+import ./deliveries { Admitted }
+import ./envelopes { Envelope, Precedence }
 import ./markings { Classification }
-import ./routing { Holders, RuleVersion, Step, Terms }
-import ./rulebook
+import ./routing { Holders, Rule, RuleVersion, Step, Terms }
+import ./rulebook { Rulebook }
 
 // A rule that isn't saved yet has no id, and one that's being deleted has no draft.
 pub data Change { rule_id: Int?, draft: Terms? }
@@ -35,7 +36,8 @@ pub data Summary is Json { added: Int = 0, removed: Int = 0 }
 
 pub fn preview(chief: Chief, edit tx: Tx, change: Change) -> Preview {
   var cables = List<CableChange>(), tally = Tally {}
-  each_revision(chief, edit tx, change, (_, cable, steps) => {
+  book = rulebook.load(edit tx)
+  each_revision(chief, edit tx, book, change, (_, cable, steps) => {
     listed = listing(cable, steps) else return
     tally.count(listed)
     cables.push(listed)
@@ -98,28 +100,23 @@ fn readers_with(steps: Map<Text, Step>, wanted: Step) -> List<Text> {
 
 // ## Saving
 
-data Admission is Row { cable_id: Int, reader: Text, admitted_by: RuleVersion }
+// Takes the steps for a rule that has just been saved or deleted. Fails with 409 if they aren't
+// those of the preview whose fingerprint is `previewed`.
+pub fn apply(chief: Chief, turn: Turn, edit tx: Tx, rule_id: Int, previewed: Text?) -> Summary {
+  // The rule is read back, so that a delivery records just the version whose terms admitted it.
+  book = rulebook.load(edit tx)
+  saved: read Rule? = book.rules.first_where(rule => rule.saved_as.rule_id == rule_id)
 
-// Takes the steps for a rule that has just been saved, or deleted if there's no draft. Fails with
-// 409 if they aren't those of the preview whose fingerprint is `previewed`.
-pub fn apply(
-  chief: Chief,
-  turn: Turn,
-  edit tx: Tx,
-  saved_as: RuleVersion,
-  draft: Terms?,
-  previewed: Text?,
-) -> Summary {
   var tally = Tally {}
-  each_revision(
-    chief,
-    edit tx,
-    Change { rule_id: saved_as.rule_id, draft },
-    (same, cable, steps) => {
-      if listing(cable, steps) is some(listed) { tally.count(listed) }
-      take_steps(turn, edit same, cable.id, steps, saved_as)
-    },
-  )
+  change = Change { rule_id, draft: saved?.terms }
+  each_revision(chief, edit tx, book, change, (same, cable, steps) => {
+    if listing(cable, steps) is some(listed) { tally.count(listed) }
+
+    target = deliveries.Cable { id: cable.id, envelope: cable.envelope }
+    admitted = admitted_by(steps, saved, cable.envelope, book)
+    deliveries.add_or_renew(turn, edit same, book, target, admitted)
+    deliveries.withdraw(turn, edit same, cable.id, readers_with(steps, :remove))
+  })
 
   if previewed is some(fingerprint) and fingerprint != tally.fingerprint() {
     fail error.conflict("saving would no longer do what the preview showed", code: "stale_preview")
@@ -128,34 +125,37 @@ pub fn apply(
   tally.summary
 }
 
-fn take_steps(
-  turn: Turn,
-  edit tx: Tx,
-  cable_id: Int,
+// The deliveries that the steps add or pass on. `saved` is none if the rule was deleted.
+fn admitted_by(
   steps: Map<Text, Step>,
-  saved_as: RuleVersion,
-) {
-  var admissions = List<Admission>(), removed = List<Text>()
-  for reader, step in steps {
-    match step {
-      :add => admissions.push(Admission { cable_id, reader, admitted_by: saved_as })
-      :pass_to(other) => admissions.push(Admission { cable_id, reader, admitted_by: other })
-      :remove => removed.push(reader)
+  saved: read Rule?,
+  envelope: Envelope,
+  book: Rulebook,
+) -> Admitted {
+  proved require routing.are_justified(steps, envelope, saved?.terms, book.rules, book.readers)
+  proved require if saved is some(rule) {
+    any same in book.rules { identical(same, rule) }
+  }
+
+  claim deliveries.are_due(result, envelope, book)
+  claim every name: Text {
+    result.get(name) == match steps.get(name) {
+      some(:add) => saved?.saved_as
+      some(:pass_to(other)) => some(other)
+      some(:remove) | none => none
     }
   }
 
-  _ = tx.insert_all(access.all_deliveries(turn), admissions, on_conflict: """
-    (cable_id, reader) do update
-    set rule_id = excluded.rule_id, version = excluded.version, withdrawn_at = null
-    """)
+  var admitted = Map<Text, RuleVersion>()
+  for name, step in steps {
+    match step {
+      :add => admitted[name] = saved?.saved_as else panic("deleting a rule adds no reader")
+      :pass_to(other) => admitted[name] = other
+      :remove => {}
+    }
+  }
 
-  if removed.is_empty() { return }
-
-  // With `reader = any(…)`, Postgres may go through each of those readers' whole queue.
-  tx.must_change("""
-    update {access.all_deliveries(turn)} set withdrawn_at = now()
-    where cable_id = {cable_id} and array_position({removed}::text[], reader) is not null
-    """)
+  admitted
 }
 
 // ## Finding the steps
@@ -168,12 +168,11 @@ data HeldCable is Row { cable: RecentCable, holders: Holders }
 fn each_revision(
   chief: Chief,
   edit tx: Tx,
+  book: Rulebook,
   change: Change,
   visit: fn(edit Tx, RecentCable, Map<Text, Step>) fails error.Error,
 ) {
-  readers = rulebook.load_readers(edit tx)
-  others =
-    rulebook.load_rules(edit tx).filter(rule => some(rule.saved_as.rule_id) != change.rule_id)
+  others = book.rules_except(change.rule_id)
   for ids in affected_ids(chief, edit tx, change).chunks(cables_per_read) {
     cables = tx.all<HeldCable>("""
       select cable.*,
@@ -189,10 +188,17 @@ fn each_revision(
       """)
 
     for held in cables {
-      steps = routing.revise(held.cable.envelope, change.draft, others, readers, held.holders)
-      visit(edit tx, held.cable, steps)
+      visit(edit tx, held.cable, steps_for(held, change.draft, others, book))
     }
   }
+}
+
+fn steps_for(held: HeldCable, draft: Terms?, others: [Rule], book: Rulebook) -> Map<Text, Step> {
+  claim if routing.are_among(others, book.rules) {
+    routing.are_justified(result, held.cable.envelope, draft, book.rules, book.readers)
+  }
+
+  routing.revise(held.cable.envelope, draft, others, book.readers, held.holders)
 }
 
 data CableId is Row { id: Int }

@@ -59,6 +59,19 @@ spec fn should_get(envelope: Envelope, rules: [Rule], readers: Readers, name: St
     and any rule in rules { admits(rule.terms, envelope, name, reader) }
 }
 
+// What has to be true of a delivery when it's written.
+pub spec fn is_due(
+  recorded: RuleVersion,
+  envelope: Envelope,
+  rules: [Rule],
+  readers: Readers,
+  name: Str,
+) -> Bool {
+  readers.get(name) is some(reader)
+    and is_eligible(reader, envelope)
+    and is_admitted_by(recorded, rules, envelope, name, reader)
+}
+
 // ## A new cable
 
 // Returns each reader who gets the cable, with the oldest of `rules` that admits them.
@@ -192,6 +205,7 @@ pub fn revise(
   }
 
   claim every name, _ in result { readers.has(name) }
+  claim are_justified(result, envelope, draft, others, readers)
 
   // No change gives a cable to someone who has it already, or who lacks its level or a caveat.
   claim every name, step in result {
@@ -240,6 +254,32 @@ fn step_for(
   if is_admitted { return none }
   other = oldest_naming(matching, name, reader) else return some(:remove)
   some(:pass_to(other))
+}
+
+// Each reader whom the steps add is due the cable under the draft, and each whom they pass on is
+// due it under one of `rules`.
+pub spec fn are_justified(
+  steps: Map<Text, Step>,
+  envelope: Envelope,
+  draft: Terms?,
+  rules: [Rule],
+  readers: Readers,
+) -> Bool {
+  every name, step in steps {
+    match step {
+      :add => readers.get(name) is some(reader)
+        and is_eligible(reader, envelope)
+        and draft_admits(draft, envelope, name, reader)
+      :pass_to(recorded) => is_due(recorded, envelope, rules, readers, name)
+      :remove => true
+    }
+  }
+}
+
+pub spec fn are_among(some_rules: [Rule], rules: [Rule]) -> Bool {
+  every rule in some_rules {
+    any same in rules { identical(same, rule) }
+  }
 }
 
 // If a cable's holders are those whom the old rules would send it to, then after the steps they're

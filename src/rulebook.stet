@@ -5,14 +5,27 @@ import ./access { SavedRule }
 import ./conditions
 import ./routing { Reader, Readers, Rule, Terms }
 
+// Every section's current rules, and all of the officers. Only `load` can make one.
+pub check Rulebook { pub readonly rules: List<Rule>, pub readonly readers: Readers }
+
+pub fn load(edit tx: Tx) -> Rulebook {
+  Rulebook { rules: load_rules(edit tx), readers: load_readers(edit tx) }
+}
+
+pub fn Rulebook.rules_except(self, rule_id: Int?) -> List<Rule> {
+  claim routing.are_among(result, @rules)
+
+  @rules.filter(rule => some(rule.saved_as.rule_id) != rule_id)
+}
+
 data NamedReader is Row { name: Text, reader: Reader }
 
-pub fn load_readers(edit tx: Tx) -> Readers {
+fn load_readers(edit tx: Tx) -> Readers {
   rows = tx.all<NamedReader>("select * from {access.all_officers()} order by name")
   Map.of(rows, row => (row.name, row.reader))
 }
 
-pub fn load_rules(edit tx: Tx) -> List<Rule> {
+fn load_rules(edit tx: Tx) -> List<Rule> {
   tx.all<SavedRule>("select * from {access.all_rules()} order by rule_id").map(saved => {
     condition = conditions.parse(saved.condition) catch _ {
       panic("a condition is only saved if it parses")

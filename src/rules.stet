@@ -115,14 +115,14 @@ data Saved is Json { rule_id: Int, version: Int, summary: Summary }
 fn add_rule(chief: Chief, edit tx: Tx, previewed: Previewed, draft: Draft) -> Created<Saved> {
   turn = access.take_turn(edit tx)
   check_room(chief, edit tx)
-  terms = checked_terms(chief, edit tx, draft)
+  _ = checked_terms(chief, edit tx, draft)
   saved_as = row.required(tx.execute_one<RuleVersion>("""
     insert into {access.rules_to_write(chief, turn)} (section_id) values ({chief.section_id})
     returning id as rule_id, version
     """))
 
   add_version(chief, turn, edit tx, saved_as, draft)
-  Created(finish(chief, turn, edit tx, saved_as, terms, previewed))
+  Created(finish(chief, turn, edit tx, saved_as, previewed))
 }
 
 fn edit_rule(chief: Chief, edit tx: Tx, id: Int, previewed: Previewed, draft: Draft) -> Saved {
@@ -132,9 +132,9 @@ fn edit_rule(chief: Chief, edit tx: Tx, id: Int, previewed: Previewed, draft: Dr
     where id = {id} and deleted_at is null returning id as rule_id, version
     """))
 
-  terms = checked_terms(chief, edit tx, draft)
+  _ = checked_terms(chief, edit tx, draft)
   add_version(chief, turn, edit tx, saved_as, draft)
-  finish(chief, turn, edit tx, saved_as, terms, previewed)
+  finish(chief, turn, edit tx, saved_as, previewed)
 }
 
 fn delete_rule(chief: Chief, edit tx: Tx, id: Int, previewed: Previewed) -> Saved {
@@ -144,7 +144,7 @@ fn delete_rule(chief: Chief, edit tx: Tx, id: Int, previewed: Previewed) -> Save
     where id = {id} and deleted_at is null returning id as rule_id, version
     """))
 
-  finish(chief, turn, edit tx, last, none, previewed)
+  finish(chief, turn, edit tx, last, previewed)
 }
 
 fn finish(
@@ -152,10 +152,9 @@ fn finish(
   turn: Turn,
   edit tx: Tx,
   saved_as: RuleVersion,
-  draft: Terms?,
   previewed: Previewed,
 ) -> Saved {
-  summary = revisions.apply(chief, turn, edit tx, saved_as, draft, previewed.preview)
+  summary = revisions.apply(chief, turn, edit tx, saved_as.rule_id, previewed.preview)
   Saved { rule_id: saved_as.rule_id, version: saved_as.version, summary }
 }
 
