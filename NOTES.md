@@ -32,5 +32,5 @@
 - Distribution and other saves wait while a rule is being saved, for about a second for each 30,000 deliveries that it adds or removes. A save that takes five minutes is undone.
 - A change of grants never waits for a save or for distribution. If it takes away what a delivery that's about to be written needs, that work starts again with the new grants.
 - A cable that comes again is skipped if it's identical. If anything differs, its whole batch is refused with 409, so a correction needs a new reference.
-- A batch has up to 16 MiB, a subject 500 characters, and a cable's text 200,000 bytes. A section has up to 200 rules, and a rule a condition of 2,000 bytes and 500 readers. Any list of codes has up to 100.
+- A batch has up to 16 MiB, a subject 500 characters, and a cable's text 200,000 bytes. A section has up to 200 rules, and a rule a condition of 2,000 bytes and 500 readers. Any list of codes has up to 100. A condition may nest 20 deep, and one that's much deeper is refused with 400.
 - Cables are kept for good.

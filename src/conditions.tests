@@ -1,5 +1,8 @@
+import keys
+import server/scenarios
+import ./embassy { Embassy, Grants, listed, open_embassy, rule, send_and_wait, with_server }
 import ./markings { Markings }
-import ./model { Message, Pick }
+import ./model { Formula, Message, Pick, Word }
 
 fn from_paris() -> Envelope {
   Envelope {
@@ -70,14 +73,88 @@ test "a condition of any depth is refused, or can be tested" {
   expect condition.matches(from_paris()) == (depth % 2 == 0)
 }
 
-test "a condition picks the cables that the model does" (pick: Pick, message: Message) {
+fn envelope_of(message: Message) -> Envelope {
   cable = message.cable("A")
-  envelope = Envelope {
+  Envelope {
     originator: cable.originator,
     tags: cable.tags,
     precedence: cable.precedence,
     markings: Markings { classification: cable.classification, caveats: cable.caveats },
   }
+}
 
-  expect parse(pick.text()).matches(envelope) == pick.picks(message)
+test "a condition picks the cables that the model does" (pick: Pick, message: Message) {
+  condition = parse(pick.text())
+  for tried in model.assorted_messages() + [message] {
+    expect condition.matches(envelope_of(tried)) == pick.picks(tried)
+  }
+}
+
+// ## In SQL
+
+fn with_assorted_cables(scene: fn(Embassy)) {
+  with_server(() => {
+    post = open_embassy()
+    every_caveat = Word.all.map(word => copy word.code)
+    embassy.grant(post.admin, "chief", Grants { caveats: every_caveat, chief_of: [1] })
+    messages = model.assorted_messages()
+    send_and_wait(post.comms, List.filled_by(messages.size, at => messages[at].cable("{at}")))
+    scene(post)
+  })
+}
+
+// A preview lists a cable only if both SQL and the evaluator in memory pick it. So if either picks
+// one too many, that only shows as one too few for the opposite condition.
+fn check_previews(post: Embassy, formula: Formula) {
+  for tried in [formula, :opposite(formula)] {
+    var expected = List<Text>()
+    for at, message in model.assorted_messages() {
+      if tried.picks(message) { expected.push("{at} +chief") }
+    }
+
+    shown = post.chief.post("{post.rules}/preview", rule(tried.text(), readers: ["chief"]))
+    expect listed(shown) == expected
+  }
+}
+
+test "each comparison finds the same cables in SQL, in memory and in the model"
+    with scenarios, Keys, keys.KeyChecks = embassy.server_keys() {
+  set_time_limit(120s)
+  with_assorted_cables(post => {
+    for single in model.every_test() { check_previews(post, :one(single)) }
+  })
+}
+
+test "generated conditions find the same cables in SQL, in memory and in the model" (
+  picks: [Pick; 10],
+) with scenarios, Keys, keys.KeyChecks = embassy.server_keys() {
+  set_time_limit(120s)
+  with_assorted_cables(post => {
+    for pick in picks { check_previews(post, pick) }
+  })
+}
+
+// SQL's limit is lower than the parser's, so a rule that only parses mustn't be saved.
+test "a deep condition is previewed and saved rightly, or refused by both"
+    with scenarios, Keys, keys.KeyChecks = embassy.server_keys() {
+  set_time_limit(120s)
+  opening = each("not (", "tag='X' or not (", "not (tag!='X' and ", "tag!='X' and (tag='X' or ")
+  with_server(() => {
+    post = open_embassy()
+    send_and_wait(post.comms, [embassy.Cable { reference: "A" }])
+    path = post.add_rule(rule("false", readers: ["chief"]))
+    for depth in 0..60 {
+      text = opening.repeat(depth) + `tag not in ("X", "Y")` + ")".repeat(depth)
+      draft = rule(text, readers: ["chief"])
+      (shown, saved) = (post.chief.post("{path}/preview", draft), post.chief.put(path, draft))
+      if shown.status() != 200 {
+        expect depth > 20 and shown.status() == 400 and saved.status() == 400
+        continue
+      }
+
+      is_match = depth % 2 == 0 or not opening.contains("not")
+      expect saved.json_at("summary") == shown.json_at("summary")
+      expect embassy.queue_of(post.chief).size == if is_match { 1 } else { 0 }
+    }
+  })
 }

@@ -4,10 +4,11 @@ import ./embassy { Cable, Grants }
 import ./envelopes { Precedence }
 import ./markings { Classification }
 
-// One word begins another, and one ends another, to catch a match on part of a code.
+// One word begins another, and one ends another, to catch a match on part of a code. The long one
+// has punctuation that means something in SQL.
 pub table Word | code: Str {
   short        | "NO"
-  long         | "NO FORN"
+  long         | "NO, D'A FORN"
   ending       | "FORN"
 }
 
@@ -29,20 +30,34 @@ pub data Message {
   tags: Few<Word>,
   precedence: Precedence,
   level: Classification,
-  caveat: Word?,
+  caveats: Few<Word>,
 }
 
-pub type Test =
-  | anything
-  | sent_by(Word)
-  | tagged(Word)
-  | not_tagged(Word)
-  | tagged_either(Word, Word)
-  | marked(Word)
-  | at_least(Precedence)
-  | below(Classification)
+pub table Order | sign: Str {
+  less          | "<"
+  at_most       | "<="
+  greater       | ">"
+  at_least      | ">="
+}
 
-pub type Pick = one(Test) | both(Test, Test) | either(Test, Test) | neither(Test, Test)
+pub type Among<T> = equal(T) | unequal(T) | one_of(T, T) | none_of(T, T)
+
+// Every test that README.md lists.
+pub type Test =
+  | constant(Bool)
+  | originator(Among<Word>)
+  | tag(Among<Word>)
+  | caveat(Among<Word>)
+  | precedence(Among<Precedence>)
+  | level(Among<Classification>)
+  | precedence_order(Order, Precedence)
+  | level_order(Order, Classification)
+
+pub type Formula = one(Test) | opposite(Formula) | both(Formula, Formula) | either(Formula, Formula)
+
+// The server refuses a longer condition. This leaves room to put a `not` around one.
+pub type Pick = Formula where it.text().size <= 1_990
+
 pub data Policy { pick: Pick, person: Person, role: Word? }
 
 // ## What the spec says
@@ -54,25 +69,44 @@ fn is_before<T: Equal>(order: [T], a: T, b: T) -> Bool {
   (order.find(a) else panic("unlisted")) < (order.find(b) else panic("unlisted"))
 }
 
-fn Test.passes(self, message: Message) -> Bool {
+fn Order.holds<T: Equal>(self, order: [T], a: T, b: T) -> Bool {
   match self {
-    :anything => true
-    :sent_by(word) => message.originator == word
-    :tagged(word) => message.tags.has(word)
-    :not_tagged(word) => not message.tags.has(word)
-    :tagged_either(a, b) => message.tags.has(a) or message.tags.has(b)
-    :marked(word) => message.caveat == some(word)
-    :at_least(least) => not is_before(precedences, message.precedence, least)
-    :below(level) => is_before(levels, message.level, level)
+    :less => is_before(order, a, b)
+    :at_most => a == b or is_before(order, a, b)
+    :greater => is_before(order, b, a)
+    :at_least => a == b or is_before(order, b, a)
   }
 }
 
-pub fn Pick.picks(self, message: Message) -> Bool {
+// `has` says whether the cable has a value.
+fn Among.holds<T>(self, has: fn(T) -> Bool) -> Bool {
+  match self {
+    :equal(a) => has(a)
+    :unequal(a) => not has(a)
+    :one_of(a, b) => has(a) or has(b)
+    :none_of(a, b) => not has(a) and not has(b)
+  }
+}
+
+fn Test.passes(self, message: Message) -> Bool {
+  match self {
+    :constant(answer) => answer
+    :originator(among) => among.holds(word => message.originator == word)
+    :tag(among) => among.holds(word => message.tags.has(word))
+    :caveat(among) => among.holds(word => message.caveats.has(word))
+    :precedence(among) => among.holds(precedence => message.precedence == precedence)
+    :level(among) => among.holds(level => message.level == level)
+    :precedence_order(order, precedence) => order.holds(precedences, message.precedence, precedence)
+    :level_order(order, level) => order.holds(levels, message.level, level)
+  }
+}
+
+pub fn Formula.picks(self, message: Message) -> Bool {
   match self {
     :one(a) => a.passes(message)
-    :both(a, b) => a.passes(message) and b.passes(message)
-    :either(a, b) => a.passes(message) or b.passes(message)
-    :neither(a, b) => not a.passes(message) and not b.passes(message)
+    :opposite(a) => not a.picks(message)
+    :both(a, b) => a.picks(message) and b.picks(message)
+    :either(a, b) => a.picks(message) or b.picks(message)
   }
 }
 
@@ -82,31 +116,52 @@ pub fn Policy.admits(self, message: Message, person: Person, holding: Holding) -
 
 pub fn Holding.may_see(self, message: Message) -> Bool {
   if is_before(levels, @level, message.level) { return false }
-  @caveats.has(message.caveat else return true)
+  Word.all.all(word => @caveats.has(word) or not message.caveats.has(word))
 }
 
 // ## As the server is told it
 
-fn Test.text(self) -> Text {
+fn quoted(word: Str) -> Text {
+  if word.contains("'") { "\"{word}\"" } else { "'{word}'" }
+}
+
+fn Among.text<T>(self, word: fn(T) -> Text) -> Text {
   match self {
-    :anything => "true"
-    :sent_by(word) => "originator = '{word.code}'"
-    :tagged(word) => "tag = '{word.code}'"
-    :not_tagged(word) => "tag != '{word.code}'"
-    :tagged_either(a, b) => "tag in ('{a.code}', '{b.code}')"
-    :marked(word) => "caveat = '{word.code}'"
-    :at_least(least) => "precedence >= '{least.name}'"
-    :below(level) => "classification < '{level.name}'"
+    :equal(a) => "= {word(a)}"
+    :unequal(a) => "!= {word(a)}"
+    :one_of(a, b) => "in ({word(a)}, {word(b)})"
+    :none_of(a, b) => "not in ({word(a)}, {word(b)})"
   }
 }
 
-pub fn Pick.text(self) -> Text {
+fn Test.text(self) -> Text {
+  match self {
+    :constant(answer) => "{answer}"
+    :originator(among) => "originator {among.text(word => quoted(word.code))}"
+    :tag(among) => "tag {among.text(word => quoted(word.code))}"
+    :caveat(among) => "caveat {among.text(word => quoted(word.code))}"
+    :precedence(among) => "precedence {among.text(precedence => quoted(precedence.name))}"
+    :level(among) => "classification {among.text(level => quoted(level.name))}"
+    :precedence_order(order, precedence) => "precedence {order.sign} {quoted(precedence.name)}"
+    :level_order(order, level) => "classification {order.sign} {quoted(level.name)}"
+  }
+}
+
+// This has as few parentheses as it can, since `not` binds tightest and `or` loosest.
+pub fn Formula.text(self) -> Text {
   match self {
     :one(a) => a.text()
-    :both(a, b) => "{a.text()} and {b.text()}"
+    :opposite(a) => "not {a.text_in_parentheses_if(a is :both(_, _) | :either(_, _))}"
+    :both(a, b) => {
+      left = a.text_in_parentheses_if(a is :either(_, _))
+      "{left} and {b.text_in_parentheses_if(b is :either(_, _))}"
+    }
     :either(a, b) => "{a.text()} or {b.text()}"
-    :neither(a, b) => "not ({a.text()} or {b.text()})"
   }
+}
+
+fn Formula.text_in_parentheses_if(self, is_needed: Bool) -> Text {
+  if is_needed { "({@text()})" } else { @text() }
 }
 
 pub fn Policy.body(self) -> Text {
@@ -124,6 +179,52 @@ pub fn Message.cable(self, reference: Str) -> Cable {
     tags: codes(@tags),
     precedence: @precedence,
     classification: @level,
-    caveats: codes(Few { first: @caveat, second: none }),
+    caveats: codes(@caveats),
   }
+}
+
+// ## Samples
+
+fn every_among<T: Copy>(values: [T]) -> List<Among<T>> {
+  var tests = List<Among<T>>()
+  for at, value in values {
+    next = values[(at + 1) % values.size]
+    tests.extend([:equal(value), :unequal(value), :one_of(value, next), :none_of(value, next)])
+  }
+
+  tests
+}
+
+// Each field, with each of its comparisons and each value.
+pub fn every_test() -> List<Test> {
+  var tests: List<Test> = [:constant(false), :constant(true)]
+  for among in every_among(Word.all) {
+    tests.extend([:originator(among), :tag(among), :caveat(among)])
+  }
+
+  for among in every_among(precedences) { tests.push(:precedence(among)) }
+  for among in every_among(levels) { tests.push(:level(among)) }
+  for order in Order.all {
+    for precedence in precedences { tests.push(:precedence_order(order, precedence)) }
+    for level in levels { tests.push(:level_order(order, level)) }
+  }
+
+  tests
+}
+
+// These have each set of tags with each set of caveats, and each precedence at each level.
+pub fn assorted_messages() -> List<Message> {
+  var sets: List<Few<Word>> = [Few { first: none, second: none }]
+  for at, word in Word.all {
+    sets.push(Few { first: word, second: none })
+    sets.push(Few { first: word, second: Word.all[(at + 1) % 3] })
+  }
+
+  List.filled_by(49, at => Message {
+    originator: Word.all[at % 3],
+    tags: sets[at % 7],
+    precedence: precedences[at % 4],
+    level: levels[at / 4 % 4],
+    caveats: sets[at / 7],
+  })
 }
