@@ -13,7 +13,16 @@ pub table Word | code: Str {
 }
 
 pub type Person = ann | bo | cy
-pub data Holding { level: Classification, caveats: Few<Word>, roles: Few<Word> }
+pub data Holding { level: Classification, caveats: Words, roles: Words }
+
+pub data Words { flags: [Bool; 3] }
+
+fn Words.has(self, word: Word) -> Bool { @flags[Int(word)] }
+pub fn Words.toggle(edit self, word: Word) { @flags[Int(word)] = not @has(word) }
+
+fn Words.codes(self) -> List<Text> {
+  Word.all.filter(word => @has(word)).map(word => copy word.code)
+}
 
 pub data Few<T> { first: T?, second: T? }
 
@@ -169,7 +178,7 @@ pub fn Policy.body(self) -> Text {
 }
 
 pub fn Holding.grants(self) -> Grants {
-  Grants { clearance: @level, caveats: codes(@caveats), roles: codes(@roles) }
+  Grants { clearance: @level, caveats: @caveats.codes(), roles: @roles.codes() }
 }
 
 pub fn Message.cable(self, reference: Str) -> Cable {

@@ -92,6 +92,30 @@ test "a save withdraws a delivery, and a later one brings the same delivery back
   })
 }
 
+test "a save takes a cable from a reader who has lost a grant, unless another section admits them" {
+  with_server(() => {
+    post = open_embassy()
+    desk = Grants { caveats: ["NOFORN"], roles: ["DESK"] }
+    (ann, bo) = (enroll(post.admin, "ann", desk), enroll(post.admin, "bo", desk))
+    for_desk = rule("true", roles: ["DESK"])
+    path = post.add_rule(for_desk)
+    consular = embassy.add_section(post.admin, "Consular")
+    consul = enroll(post.admin, "consul", Grants { chief_of: [2] })
+    expect consul.post(consular, rule(`tag = "ECON"`, readers: ["ann", "bo"])).status() == 201
+    send_and_wait(post.comms, traffic())
+
+    embassy.grant(post.admin, "ann", Grants { ..desk, roles: [] })
+    embassy.grant(post.admin, "bo", Grants { ..desk, caveats: [] })
+    expect queue_of(ann) == ["C", "B", "A"]
+    expect listed(post.chief.post("{path}/preview", for_desk)) == ["A -ann", "B -bo"]
+    expect post.chief.put(path, for_desk).json_at("summary") == `{"added":0,"removed":2}`
+
+    embassy.grant(post.admin, "bo", desk)
+    expect queue_of(ann) == ["C", "B"] and queue_of(bo) == ["C", "A"]
+    expect ann.get("/queue/2").json_at("cable.admitted_by") == `{"rule_id":2,"version":1}`
+  })
+}
+
 test "a save is refused if it would no longer do what its preview showed" {
   with_server(() => {
     post = open_embassy()

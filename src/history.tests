@@ -1,0 +1,271 @@
+// Generated histories of an embassy with two sections, in which grants change and cables grow old.
+// Who has a cable then depends on the order of events, so this follows NOTES.md step by step.
+import keys
+import server/scenarios { Reply, TestClient, day, move_clock }
+import server/test_db
+import ./embassy { Grants, enroll, grant, listed, log_in, send_and_wait, with_server }
+import ./markings { Classification }
+import ./model { Holding, Message, Person, Policy, Word, Words }
+
+with scenarios, Keys, keys.KeyChecks = embassy.server_keys()
+
+// The senior chief is cleared for everything, and keeps both sections' rules. The junior is Cy, who
+// is a chief of the second section and a reader too, so their clearance changes.
+type Author = senior_in_first | senior_in_second | junior
+
+fn Author.section(self) -> Int {
+  if self is :senior_in_first { 1 } else { 2 }
+}
+
+type Regrant = role(Word) | caveat(Word) | level(Classification) | activity
+
+// A u8 chooses among the rules of the author's section.
+type Event =
+  | save_again(Author, u8)
+  | regrant(Person, Regrant)
+  | replace(Author, u8, Policy)
+  | add(Author, Policy)
+  | delete(Author, u8)
+  | send(Message, Message)
+  | pass_four_days
+
+// ## The model
+
+data Officer { holding: Holding, is_active: Bool }
+data SavedRule { section: Int, versions: List<Policy>, is_deleted: Bool }
+data SentCable { message: Message, days_old: Int }
+data Record { rule_id: Int, version: Int }
+
+// A cable's reference is its position, and a rule's id is one more than its.
+type History {
+  officers: List<Officer>,
+  rules: List<SavedRule> = [],
+  cables: List<SentCable> = [],
+  deliveries: Map<(Int, Person), Record> = Map(),
+}
+
+// The rule's current version, if by that the person should have the cable.
+fn History.admission(self, rule_id: Int, at: Int, person: Person) -> Record? {
+  (rule, officer, message) = (@rules[rule_id - 1], @officers[Int(person)], @cables[at].message)
+  is_admitted = not rule.is_deleted
+    and officer.is_active
+    and officer.holding.may_see(message)
+    and rule.versions[rule.versions.size - 1].admits(message, person, officer.holding)
+
+  if is_admitted { Record { rule_id, version: rule.versions.size } } else { none }
+}
+
+fn History.deliver_by_oldest_rule(edit self, at: Int, person: Person) {
+  _ = @deliveries.swap_remove((at, person))
+  for rule_id in 1..=@rules.size {
+    @deliveries[(at, person)] = @admission(rule_id, at, person) else continue
+    return
+  }
+}
+
+fn History.catch_up(edit self, author: Author, rule_id: Int) {
+  for at in 0..@cables.size {
+    is_hidden =
+      author is :junior and not @officers[Int(Person.cy)].holding.may_see(@cables[at].message)
+    if is_hidden or @cables[at].days_old > 7 { continue }
+
+    for person in Person.all {
+      admission = @admission(rule_id, at, person)
+      if @deliveries.get((at, person)) is some(held) {
+        if held.rule_id == rule_id and admission is none { @deliver_by_oldest_rule(at, person) }
+      } else if admission is some(record) {
+        @deliveries[(at, person)] = record
+      }
+    }
+  }
+}
+
+fn Officer.change(edit self, regrant: Regrant) {
+  match regrant {
+    :role(word) => @holding.roles.toggle(word)
+    :caveat(word) => @holding.caveats.toggle(word)
+    :level(level) => @holding.level = level
+    :activity => @is_active = not @is_active
+  }
+}
+
+fn History.choose_rule(self, author: Author, choice: u8) -> Int? {
+  var ids = List<Int>()
+  for at, rule in @rules {
+    if rule.section == author.section() and not rule.is_deleted { ids.push(at + 1) }
+  }
+
+  if ids.is_empty() { none } else { ids[Int(choice) % ids.size] }
+}
+
+// ## The server
+
+// Everyone who is active is signed in.
+type Clients { by_name: Map<Text, TestClient> = Map() }
+
+fn Clients.of(edit self, name: Str) -> TestClient {
+  @by_name.get_or_insert_by(name, () => log_in(name))
+}
+
+fn Officer.grants(self, person: Person) -> Grants {
+  Grants {
+    ..@holding.grants(),
+    is_active: @is_active,
+    chief_of: if person is :cy { [2] } else { [] },
+  }
+}
+
+// Each delivery that's saved, as "REFERENCE reader" with the rule that it records. A reader's queue
+// may hide some of these.
+fn saved_deliveries() -> Map<Text, Text> {
+  rows = test_db.rows("""
+    select reference || ' ' || reader, rule_id || '.' || version
+    from delivery join cable on cable.id = cable_id where withdrawn_at is null
+    """)
+
+  Map.of(rows, row => (row[0] else panic("no reader"), row[1] else panic("no rule")))
+}
+
+// Previews a change, saves it, and checks that the save did just what the preview listed.
+fn save(chief: TestClient, method: Str, path: Str, body: Str) {
+  before = saved_deliveries()
+  shown = if method == "DELETE" {
+    chief.get("{path}/preview-delete")
+  } else {
+    chief.post("{path}/preview", body)
+  }
+
+  expect saved_deliveries() == before
+  saved = chief.call(method, "{path}?preview={shown.text_at("fingerprint")}", body)
+  after = saved_deliveries()
+
+  added = after.keys().filter(key => not before.has(key)).map(key => key.replace(" ", " +"))
+  removed = before.keys().filter(key => not after.has(key)).map(key => key.replace(" ", " -"))
+  expect listed(shown).sorted() == (added + removed).sorted()
+  for reply in [shown, saved] {
+    expect reply.int_at("summary.added") == added.size
+    expect reply.int_at("summary.removed") == removed.size
+  }
+}
+
+// ## Both together
+
+// Adds a rule if there's no id, and deletes one if there's no policy.
+fn History.change_rule(
+  edit self,
+  edit clients: Clients,
+  author: Author,
+  id: Int?,
+  policy: Policy?,
+) {
+  if author is :junior and not @officers[Int(Person.cy)].is_active { return }
+  chief = clients.of(if author is :junior { "cy" } else { "senior" })
+  (rules, body) = ("/sections/{author.section()}/rules", policy?.body() else "")
+  if id is some(known) {
+    save(chief, if policy is none { "DELETE" } else { "PUT" }, "{rules}/{known}", body)
+  } else {
+    save(chief, "POST", rules, body)
+    @rules.push(SavedRule { section: author.section(), versions: [], is_deleted: false })
+  }
+
+  rule_id = id else @rules.size
+  edit rule = @rules[rule_id - 1]
+  if policy is some(terms) { rule.versions.push(terms) } else { rule.is_deleted = true }
+  @catch_up(author, rule_id)
+}
+
+fn History.happen(edit self, edit clients: Clients, event: Event) {
+  match event {
+    :add(author, policy) => @change_rule(edit clients, author, none, policy)
+    :replace(author, choice, policy) => {
+      @change_rule(edit clients, author, @choose_rule(author, choice), policy)
+    }
+    :save_again(author, choice) => {
+      id = @choose_rule(author, choice) else return
+      policy = copy (@rules[id - 1].versions.last() else panic("no version"))
+      @change_rule(edit clients, author, id, policy)
+    }
+    :delete(author, choice) => {
+      @change_rule(edit clients, author, @choose_rule(author, choice) else return, none)
+    }
+    :regrant(person, regrant) => {
+      @officers[Int(person)].change(regrant)
+      grant(clients.of("admin"), person.name, @officers[Int(person)].grants(person))
+      if regrant is :activity { _ = clients.by_name.swap_remove(person.name) }
+    }
+    :send(first, second) => {
+      at = @cables.size
+      send_and_wait(clients.of("comms"), [first.cable("{at}"), second.cable("{at + 1}")])
+      for message in [first, second] {
+        @cables.push(SentCable { message, days_old: 0 })
+        for person in Person.all { @deliver_by_oldest_rule(@cables.size - 1, person) }
+      }
+    }
+    :pass_four_days => {
+      move_clock(day * 4)
+      clients.by_name.clear()  // Every session has ended.
+      for edit cable in @cables { cable.days_old += 4 }
+    }
+  }
+}
+
+fn History.check(self, edit clients: Clients) {
+  var expected = Map<Text, Text>()
+  for (at, person), record in @deliveries {
+    expected["{at} {person.name}"] = "{record.rule_id}.{record.version}"
+
+    // However it came about, the version that's recorded matches the cable.
+    expect @rules[record.rule_id - 1].versions[record.version - 1].pick.picks(@cables[at].message)
+  }
+
+  expect saved_deliveries() == expected
+
+  for person in Person.all {
+    officer = @officers[Int(person)]
+    if not officer.is_active { continue }
+    visible = @deliveries.filter_map(((at, reader), _) => {
+      if reader == person and officer.holding.may_see(@cables[at].message) { "{at}" } else { none }
+    })
+
+    expect embassy.queue_of(clients.of(person.name)).sorted() == visible.sorted()
+  }
+}
+
+// Everyone begins with every grant, so that there are deliveries to lose.
+fn run_history(events: [Event]) {
+  with_server(() => {
+    everything = Words { flags: [true; 3] }
+    holding = Holding { level: :top_secret, caveats: everything, roles: everything }
+    var history = History { officers: List.filled(3, Officer { holding, is_active: true }) }
+    var clients = Clients {}
+
+    admin = clients.of("admin")
+    for name in ["Political", "Consular"] { _ = embassy.add_section(admin, name) }
+    _ = enroll(admin, "comms", Grants { is_communicator: true })
+    _ = enroll(admin, "senior", Grants { ..holding.grants(), roles: [], chief_of: [1, 2] })
+    for person in Person.all {
+      _ = enroll(admin, person.name, history.officers[0].grants(person))
+    }
+
+    for event in events {
+      history.happen(edit clients, event)
+      history.check(edit clients)
+    }
+  })
+}
+
+test "previews, saves and queues follow the notes through any history" (
+  policies: [Policy; 4],
+  messages: [Message; 8],
+  regrants: [(Person, Regrant); 4],
+  then: [Event; 24],
+) {
+  set_time_limit(5m)
+  var events = List<Event>()
+  for at, policy in policies {
+    events.push(:add(if at % 2 == 0 { :senior_in_first } else { :junior }, policy))
+    events.push(:send(messages[2 * at], messages[2 * at + 1]))
+  }
+
+  run_history(events + regrants.map(((person, regrant)) => Event.regrant(person, regrant)) + then)
+}
