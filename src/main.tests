@@ -3,6 +3,7 @@ import json
 import keys
 import server/access_test { Customer }
 import server/scenarios { Reply, TestClient }
+import server/test_db
 import ./embassy {
   Embassy, Grants, enroll, grant, listed, open_embassy, send_and_wait, with_server,
 }
@@ -131,8 +132,12 @@ test "queues and previews agree with the model" (
   })
 }
 
-// Each section's rules admit both chiefs, so only a caveat keeps their cables apart. The names of
-// sections and officers are no secret, so they don't have `name` in them.
+// A rule may name any officer, which the access test takes for a leak if only one section has used
+// that name. So both sections' rules name both of these.
+const chiefs: List<Text> = ["chief2", "chief3"]
+
+// Each section's rules admit both sections' officers, so only a caveat keeps their cables apart.
+// The names of sections and chiefs are no secret, so they don't have `name` in them.
 fn set_up_section(name: Str) -> Customer {
   (admin, comms, code) = (embassy.log_in("admin"), embassy.log_in("comms"), name.upper_ascii())
   id = admin.get("/sections").int_at("items.size") + 1
@@ -144,10 +149,17 @@ fn set_up_section(name: Str) -> Customer {
     json.object().put("old_password", password).put("password", password).finish(),
   )
 
+  // Previews list these officers, so the test can tell whose a preview is.
+  for role in ["DESK", "DUTY"] {
+    reader = "{name}-{role.lower_ascii()}"
+    _ = embassy.invite(admin, reader)
+    grant(admin, reader, Grants { caveats: [code], roles: [role] })
+  }
+
   chief = embassy.log_in(officer)
   for operator in ["=", "!="] {
     condition = "caveat = '{code}' and precedence {operator} 'flash'"
-    _ = chief.post(rules, embassy.rule(condition, roles: ["DESK"]))
+    _ = chief.post(rules, embassy.rule(condition, readers: chiefs, roles: ["DESK"]))
   }
 
   send_and_wait(comms, List.filled_by(4, at => embassy.Cable {
@@ -160,32 +172,84 @@ fn set_up_section(name: Str) -> Customer {
     body: "Only {name} may read this.",
   }))
 
-  _ = chief.get("/queue?after={chief.get("/queue?limit=1").text_at("next")}")
+  // The first rule gets a second version, so that its versions have a second page.
+  saved = chief.get(rules)
+  path = "{rules}/{saved.int_at("items.0.rule_id")}"
+  _ = chief.put(path, embassy.rule(saved.text_at("items.0.condition"), chiefs, ["DESK"]))
+
+  // Each of these lists some of the section's cables.
+  _ = chief.post("{rules}/preview", embassy.rule("true", roles: ["DUTY"]))
+  _ = chief.post("{path}/preview", embassy.rule("false", roles: ["DUTY"]))
+  expect chief.get("{path}/preview-delete").contains(name)
+
+  for list in ["/queue", "/sections", "/sections/{id}/readers", "{path}/versions"] {
+    _ = chief.get("{list}?after={chief.get("{list}?limit=1").text_at("next")}")
+  }
+
   Customer {
     people: [chief],
     staff: [admin, comms],
     staff_only: ["POST /sections", "/officers/*", "/batches/*"],
+    refused: [(comms, "/sections/:section/*")],
+    never_changes: [([chief], "select * from officer"), ([chief], "select * from cable")],
   }
 }
 
 fn with_communicator(scene: fn()) {
   with_server(() => {
-    _ = enroll(embassy.log_in("admin"), "comms", Grants { is_communicator: true })
+    admin = embassy.log_in("admin")
+    _ = embassy.add_section(admin, "Front office")
+    for name in chiefs { _ = embassy.invite(admin, name) }
+    _ = enroll(admin, "comms", Grants { is_communicator: true })
     scene()
   })
 }
 
-// This finds each route by itself, and fails if a chief can reach another section's rules or
-// another officer's cables.
-test "each route keeps sections and queues apart" {
+// These two find each route by themselves, and fail if a chief can reach another section's rules or
+// another officer's cables. Saves have their own, since they would empty the previews in the first.
+test "each route but the saves keeps sections and queues apart" {
   set_time_limit(5m)
-  access_test.run(with_communicator, set_up_section, [
+  access_test.run(
+    with_communicator,
+    set_up_section,
+    read_rows: test_db.rows,
+    except: allowed() + [
+      :untested("POST /sections/:section/rules"),
+      :untested("PUT DELETE /sections/:section/rules/:id"),
+    ],
+  )
+}
+
+test "each save keeps sections apart" {
+  set_time_limit(5m)
+  access_test.run(
+    with_communicator,
+    set_up_saves,
+    read_rows: test_db.rows,
+    except: allowed()
+      + [:untested("/* except /sections/:section/rules /sections/:section/rules/:id")],
+  )
+}
+
+fn allowed() -> List<access_test.Exception> {
+  [
     :shared_input("POST /join", "code"),
     :shared_reply("GET /sections"),
     :shared_reply("GET /sections/:section/readers"),
 
-    // A rule may name any officer, which this test takes for a leak even if `readers` is listed as
-    // a shared input. rules.tests checks that these routes keep sections apart.
-    :shared("POST PUT /sections/:section/rules/*"),
-  ])
+    // Two sections may happen to write the same condition.
+    :shared_input("POST PUT /sections/:section/rules/*", "condition"),
+  ]
+}
+
+fn set_up_saves(name: Str) -> Customer {
+  customer = set_up_section(name)
+  chief = customer.people[0]
+  rules = "/sections/{chief.get("/me").int_at("chief_of.0")}/rules"
+  draft = embassy.rule("false", readers: chiefs).replace("a rule", "The rule of {name}")
+  added = chief.post(as_shown(rules, chief.post("{rules}/preview", draft)), draft)
+  path = "{rules}/{added.int_at("rule_id")}"
+  expect chief.put(as_shown(path, chief.post("{path}/preview", draft)), draft).status() == 200
+  expect chief.delete(as_shown(path, chief.get("{path}/preview-delete"))).status() == 200
+  customer
 }
