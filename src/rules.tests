@@ -20,6 +20,7 @@ test "a chief adds, edits and deletes a rule, and each version is kept" {
     expect chief.get(path).int_at("items.size") == 0
     expect chief.delete("{path}/1").status() == 404
     expect chief.put("{path}/1", rule("true", roles: ["DESK"])).status() == 404
+    expect chief.get("{path}/1/preview-delete").status() == 404
 
     versions = chief.get("{path}/1/versions")
     expect versions.text_at("items.0.condition") == `tag = "PGOV"`
@@ -49,6 +50,8 @@ test "only a section's own chiefs reach its rules" {
       expect bo.post(path, body).status() == 403
     }
 
+    expect bo.get("{consular}/1/preview-delete").status() == 404
+    expect bo.get("{political}/1/preview-delete").status() == 403
     expect bo.get("{consular}/1/versions").status() == 404
     expect bo.get(consular).int_at("items.size") == 0
 
