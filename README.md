@@ -72,16 +72,19 @@ These are **proved** of the functions that decide, for any cable, rules and offi
 - If a cable is with those whom the old rules would send it to, each under a rule that admits them, it ends up with those whom the new rules would.
 - A preview's entry for a cable lists exactly the readers whom the change adds and removes.
 
-This is **proved** of the job and of every save, since only src/deliveries.stet may write a delivery:
-- Each delivery that's added, brought back or passed on is for an active officer who has the cable's level and every caveat. It records a saved rule that matches the cable and names them. That's judged by the cable, the rules and the officers as they were read from the database.
+These are **proved** of the code that writes deliveries, which is all in src/deliveries.stet, and of each call to it:
+- Each delivery that the job or a save adds, brings back or passes on is for an active officer who has the cable's level and every caveat. It records a saved rule that matches the cable, and that names them or one of their roles.
+- The job takes its turn with saves before it reads the rules.
 
-In those, "matching" is whatever the condition's evaluator says. These are **only tested**:
-- What a condition means, finding the recent cables that it matches, and loading and saving the rows, so also that a save does what its preview listed. Generated runs of the whole server are compared with a plain model of the spec.
+The proofs stop at the SQL. They take the cable, the rules and the officers as they were read, and end at the rows that are handed to the database. "Matching" is whatever the condition's evaluator says, and "oldest" is the rule with the lowest id. These are **only tested**:
+- What a condition means, and that SQL finds the same cables. Every comparison, and generated conditions that nest them, are tried in SQL, in memory and in a plain model.
+- Loading and saving the rows, so also that everyone who's due a cable gets it, and that a save does what its preview listed. Generated runs of the whole server are compared with plain models. They have two sections, grants that change, cables that grow old, and a chief who isn't cleared for them all.
 - Who may call each route, and that a queue hides a cable once its reader loses the level or a caveat.
-- That an accepted batch is delivered despite crashes, lost replies and saves that race it.
-- That reading goes on meanwhile. With 500 officers and 200 rules, 1,000 cables for 25 readers each were distributed in under 2 s, and no read took over 0.2 s.
+- That a chief's previews, fingerprints, summaries and queue are the same whatever the cables hidden from them say. That's for two versions of one small batch. NOTES.md says what ids and delivery times can still reveal.
+- That an accepted batch is delivered despite crashes, lost replies, and saves or changes of grants that race it.
+- That reading goes on meanwhile. With 500 officers and 200 rules, 1,000 cables for 25 readers each were distributed in about 2 s, and no read took over 0.2 s.
 
 The database **checks on every write**, whatever code makes it:
-- When a delivery is added, brought back or passed to another rule, its reader is active and has the cable's level and every caveat, and it records the current version of a rule that names them. It can't tell whether that rule's condition matches.
+- When a delivery is added, brought back or passed to another rule, its reader is active and has the cable's level and every caveat, and it records the current version of a rule that names them. That's by the grants as they are at the write, and not at its commit. The database can't tell whether the rule's condition matches.
 - A reader has at most one delivery of a cable, and no delivery is ever deleted.
 - Neither a rule's version nor a cable's originator, tags, precedence or markings ever change.
