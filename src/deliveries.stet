@@ -26,8 +26,9 @@ fn rows_for(book: Rulebook, cable: Cable, admitted: Admitted) -> List<Delivery> 
       and is_due(row.admitted_by, cable.envelope, book.rules, book.readers, row.reader)
   }
 
-  claim every name, _ in admitted {
-    any row in result { row.reader == name }
+  // Nobody is left out, and the rule that was chosen for them is the one that's written.
+  claim every name, recorded in admitted {
+    any row in result { row.reader == name and row.admitted_by == recorded }
   }
 
   admitted.map((reader, admitted_by) => Delivery { cable_id: cable.id, reader, admitted_by })
