@@ -1,5 +1,7 @@
 import keys
-import server/scenarios
+import sql
+import tasks
+import server/scenarios { Reply, TestClient }
 import server/test_db
 import ./embassy { Cable, Grants, enroll, log_in, send, with_server }
 
@@ -41,5 +43,32 @@ test "a cable whose markings are missing or misspelled is refused" {
     expect comms.post("/batches", good.replace("unclassified", "restricted")).status() == 400
     expect send(comms, []).status() == 400
     expect comms.post("/batches", good).status() == 202
+  })
+}
+
+// Sends the batches at once, while an unfinished transaction has taken the reference HELD. So each
+// that has it gets that far and no further, until the transaction is undone.
+fn send_together(comms: TestClient, batches: [List<Text>]) -> List<Reply> {
+  expect send(comms, [Cable { reference: "FIRST" }]).status() == 202
+  holder: sql.Statement = """
+    insert into cable values (0, 1, 'HELD', 'PARIS', '\{}', 0, 0, '\{}', 'A visit', 'Text.')
+    """
+
+  embassy.while_locked(
+    holder,
+    () => tasks.map(batches, batch => send(comms, batch.map(reference => Cable { reference }))),
+    () => {},
+  )
+}
+
+// A batch that has to be run again uses up another id.
+fn expect_no_retry(receipts: [Reply]) {
+  for receipt in receipts { expect receipt.int_at("id") <= 1 + receipts.size }
+}
+
+test "two batches with the same cables in opposite orders don't deadlock" {
+  with_server(() => {
+    comms = enroll(log_in("admin"), "comms", Grants { is_communicator: true })
+    expect_no_retry(send_together(comms, [["A", "HELD", "B"], ["B", "HELD", "A"]]))
   })
 }
