@@ -46,9 +46,9 @@ test "a cable whose markings are missing or misspelled is refused" {
   })
 }
 
-// Sends the batches at once, while an unfinished transaction has taken the reference HELD. So each
-// that has it gets that far and no further, until the transaction is undone.
-fn send_together(comms: TestClient, batches: [List<Text>]) -> List<Reply> {
+// Sends the batches, which are lists of references, at once. An unfinished transaction has taken
+// the reference HELD, so each gets that far and no further until it's undone.
+fn send_together(comms: TestClient, batches: [Text]) -> List<Reply> {
   expect send(comms, [Cable { reference: "FIRST" }]).status() == 202
   holder: sql.Statement = """
     insert into cable values (0, 1, 'HELD', 'PARIS', '\{}', 0, 0, '\{}', 'A visit', 'Text.')
@@ -56,7 +56,8 @@ fn send_together(comms: TestClient, batches: [List<Text>]) -> List<Reply> {
 
   embassy.while_locked(
     holder,
-    () => tasks.map(batches, batch => send(comms, batch.map(reference => Cable { reference }))),
+    () => tasks.map(batches, batch => send(comms, batch.words()
+      .map(reference => Cable { reference }))),
     () => {},
   )
 }
@@ -69,6 +70,19 @@ fn expect_no_retry(receipts: [Reply]) {
 test "two batches with the same cables in opposite orders don't deadlock" {
   with_server(() => {
     comms = enroll(log_in("admin"), "comms", Grants { is_communicator: true })
-    expect_no_retry(send_together(comms, [["A", "HELD", "B"], ["B", "HELD", "A"]]))
+    expect_no_retry(send_together(comms, ["A HELD B", "B HELD A"]))
+  })
+}
+
+const orders = ["A B HELD", "A HELD B", "B A HELD", "B HELD A", "HELD A B", "HELD B A"]
+
+test "batches that are sent at once are accepted in any order, with each cable new in just one" {
+  set_time_limit(120s)
+  batches: List<Text> = [each(orders), "C {each(orders)}", "B HELD C"]
+  with_server(() => {
+    comms = enroll(log_in("admin"), "comms", Grants { is_communicator: true })
+    receipts = send_together(comms, batches)
+    expect_no_retry(receipts)
+    expect receipts.sum(receipt => receipt.int_at("new_cables")) == 4
   })
 }
