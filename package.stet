@@ -7,7 +7,7 @@ limits src/main.stet
 
   // One file says which rows a statement can reach.
   only src/access may use server/tables
-  only src/batches may use src/access.cables_for_intake
+  only src/batches may use src/access.cables_for_intake, src/access.cables_to_add
   only src/rulebook may use src/access.all_officers, src/access.all_rules
   only src/distribution may use src/access.all_cables
   only src/deliveries may use src/access.all_deliveries

@@ -77,9 +77,13 @@ pub check Turn {}
 data Turns is Row { id: Int }
 Turns is tables.Shared { name = "turn" }
 
+// The ids of the rows that are locked.
+const delivery_turn = 1
+const intake_turn = 2
+
 // Call this before reading the rules or the deliveries that a write depends on.
 pub fn take_turn(edit tx: Tx) -> Turn {
-  _ = row.required(tx.find_for_update<Turns>(Turns.rows(), 1))
+  _ = row.required(tx.find_for_update<Turns>(Turns.rows(), delivery_turn))
   Turn {}
 }
 
@@ -161,8 +165,17 @@ Cables is tables.Shared { name = "cable" }
 
 pub fn batches(_: Communicator) -> sql.Writable<Batches, sql.Everyone> { Batches.rows() }
 
-// These are for adding, comparing and counting. A communicator reads cables as any officer does.
-pub fn cables_for_intake(_: Communicator) -> sql.Writable<Cables, sql.Everyone> { Cables.rows() }
+// These are for comparing and counting. A communicator reads cables as any officer does.
+pub fn cables_for_intake(_: Communicator) -> sql.Rows<Cables> { Cables.rows().read_only() }
+
+// Waits for any other batch that's being added, since two that had the same references in different
+// orders would deadlock. It doesn't wait for a save or for distribution.
+pub fn cables_to_add(_: Communicator, edit tx: Tx) -> sql.Writable<Cables, sql.Everyone> {
+  from constants
+
+  _ = row.required(tx.find_for_update<Turns>(Turns.rows(), intake_turn))
+  Cables.rows()
+}
 
 fn cleared_cables(clearance: Clearance) -> sql.Rows<Cables> {
   Cables.rows()

@@ -50,7 +50,8 @@ fn add_batch(sender: Communicator, edit tx: Tx, batch: NewBatch) -> Accepted<Rec
   )
 
   rows = batch.cables.map(cable => CableInBatch { batch_id: id, cable })
-  repeats = tx.insert_all_new(access.cables_for_intake(sender), "reference", rows)
+  cables = access.cables_to_add(sender, edit tx)
+  repeats = tx.insert_all_new(cables, "reference", rows)
   for at in repeats { check_repeat(sender, edit tx, batch.cables[at], at) }
 
   distribution.schedule(edit tx, id)

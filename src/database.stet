@@ -168,5 +168,7 @@ pub Migrations is db.Schema {
     ),
     // Otherwise the same cable could be delivered again, as if it were new.
     db_rules.on_delete("delivery_is_kept", "delivery", "false"),
+    // Batches lock this row (see `access.cables_to_add`).
+    db.step("add_intake_turn", "insert into turn values (2)").ignorable(),
   ]
 }
