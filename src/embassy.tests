@@ -160,7 +160,10 @@ pub fn while_locked<R: Owned>(
           """)
           .is_empty()
 
+        // If it waited, the database would end this idle transaction, and so let it through.
+        started = Clock.monotonic()
         meanwhile()
+        expect Clock.monotonic() - started < 500ms
         tx.rollback()
       })
     },
