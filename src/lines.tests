@@ -1,9 +1,10 @@
 // Tests that slow work never keeps an officer from reading.
 import keys
 import tasks
-import server/scenarios
+import server/scenarios { Reply, TestClient }
 import ./embassy {
-  Cable, Grants, enroll, open_embassy, queue_of, rule, send_and_wait, while_locked, with_server,
+  Cable, Embassy, Grants, enroll, grant, open_embassy, queue_of, rule, send, send_and_wait,
+  while_locked, with_server,
 }
 
 with scenarios, Keys, keys.KeyChecks = embassy.server_keys()
@@ -26,5 +27,57 @@ test "an officer reads their queue while saves wait for their turn" {
     )
 
     expect statuses == List.filled(crowd, 201)
+  })
+}
+
+// Each kind of request that can take long, with the status that it should end with.
+table Slow       | status: Int {
+  batch          | 202
+  add            | 201
+  replace        | 200
+  delete         | 200
+  preview_add    | 200
+  preview_edit   | 200
+  preview_delete | 200
+}
+
+// A preview is of one of the second `crowd` of rules, which nothing deletes.
+fn Slow.request(self, post: Embassy, chief: TestClient, at: Int) -> Reply {
+  (draft, kept) = (rule("true", readers: ["ann"]), "{post.rules}/{crowd + at + 1}")
+  match self {
+    :batch => send(post.comms, [Cable { reference: "B {at}" }])
+    :add => chief.post(post.rules, draft)
+    :replace => chief.put(kept, draft)
+    :delete => chief.delete("{post.rules}/{at + 1}")
+    :preview_add => chief.post("{post.rules}/preview", draft)
+    :preview_edit => chief.post("{kept}/preview", draft)
+    :preview_delete => chief.get("{kept}/preview-delete")
+  }
+}
+
+test "however much slow work there is, officers read and grants change, and it's all done" {
+  set_time_limit(120s)
+  are_batches_stalled = each(true, false)  // If they aren't, their jobs are.
+  with_server(() => {
+    post = open_embassy()
+    ann = enroll(post.admin, "ann")
+    chiefs =
+      ["bo", "cy", "di", "ed"].map(name => enroll(post.admin, name, Grants { chief_of: [1] }))
+    for _ in 0..2 * crowd { _ = post.add_rule(rule("true", readers: ["ann"])) }
+    send_and_wait(post.comms, [Cable { reference: "A" }])
+
+    kinds = Slow.all.flat_map(kind => List.filled(crowd, kind))
+    statuses = while_locked(
+      if are_batches_stalled { "lock table rule, batch" } else { "lock table rule" },
+      () => tasks.map_index(kinds.size, at => {
+        kinds[at].request(post, chiefs[at % chiefs.size], at % crowd).status()
+      }),
+      () => {
+        expect queue_of(ann).has("A") and ann.get("/queue/1").status() == 200
+        grant(post.admin, "ann", Grants { roles: ["DESK"] })
+      },
+    )
+
+    expect statuses == kinds.map(kind => kind.status)
   })
 }
