@@ -9,11 +9,12 @@ import server/verbs { Verbs }
 import ./access { Communicator }
 import ./distribution
 import ./envelopes { Precedence }
+import ./lines
 import ./markings { Classification, Code, Codes }
 
 pub fn add_routes(edit router: http.Router<Text>) {
-  router.with(http.Options { max_body: 16 << 20, cpu: 2s }, group => {
-    group.change("POST /batches", add_batch)
+  router.with(http.Options { max_body: 16 << 20, cpu: 2s, time_limit: 30s }, group => {
+    lines.change(edit group, :batches, "POST /batches", add_batch)
   })
 
   router.query("GET /batches/:id", show_batch)

@@ -81,3 +81,20 @@ test "however much slow work there is, officers read and grants change, and it's
     expect statuses == kinds.map(kind => kind.status)
   })
 }
+
+test "a save or a batch that's repeated under one idempotency key is only done once" {
+  with_server(() => {
+    post = open_embassy()
+    (chief, comms) = (with_key(post.chief), with_key(post.comms))
+    saves = tasks.map_index(3, _ => chief.post(post.rules, rule("true", readers: ["chief"])))
+    receipts = tasks.map_index(3, _ => send(comms, [Cable { reference: "A" }]))
+    for saved in saves {
+      expect saved.status() == 201 and saved.int_at("rule_id") == 1
+    }
+
+    for receipt in receipts { expect receipt.int_at("new_cables") == 1 }
+    expect chief.post(post.rules, rule("false", readers: ["chief"])).contains("key_reused")
+  })
+}
+
+fn with_key(client: TestClient) -> TestClient { client.with_header("idempotency-key", "one key") }

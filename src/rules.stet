@@ -9,6 +9,7 @@ import server/row
 import server/verbs { Verbs }
 import ./access { Chief, DirectoryEntry, Turn }
 import ./conditions
+import ./lines
 import ./markings { Codes }
 import ./officers { OfficerName }
 import ./revisions { Change, Preview, Summary }
@@ -21,12 +22,12 @@ pub fn add_routes(edit router: http.Router<Text>) {
 
   // These may go through a week of cables.
   router.with(http.Options { time_limit: 5m, cpu: 5s, memory: 1 << 30 }, group => {
-    group.query("POST /sections/:section/rules/preview", preview_add)
-    group.query("POST /sections/:section/rules/:id/preview", preview_edit)
-    group.query("GET /sections/:section/rules/:id/preview-delete", preview_delete)
-    group.change("POST /sections/:section/rules", add_rule)
-    group.change("PUT /sections/:section/rules/:id", edit_rule)
-    group.change("DELETE /sections/:section/rules/:id", delete_rule)
+    lines.preview(edit group, "POST /sections/:section/rules/preview", preview_add)
+    lines.preview(edit group, "POST /sections/:section/rules/:id/preview", preview_edit)
+    lines.preview(edit group, "GET /sections/:section/rules/:id/preview-delete", preview_delete)
+    lines.change(edit group, :saves, "POST /sections/:section/rules", add_rule)
+    lines.change(edit group, :saves, "PUT /sections/:section/rules/:id", edit_rule)
+    lines.change(edit group, :saves, "DELETE /sections/:section/rules/:id", delete_rule)
   })
 }
 
