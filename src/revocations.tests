@@ -52,3 +52,17 @@ test "a reader who loses their role late in a save doesn't get its first cable" 
     expect saved.status() == 201 and delivered() == ["B bo"]
   })
 }
+
+test "a chief who is dismissed while their save waits loses their rights at once" {
+  with_server(() => {
+    post = open_desk()
+    send_and_wait(post.comms, traffic())
+    saved = while_locked(
+      "select from turn for update",
+      () => post.chief.post(post.rules, for_desk()),
+      () => grant(post.admin, "chief", Grants { is_active: false }),
+    )
+
+    expect saved.status() == 403 and delivered().is_empty()
+  })
+}
