@@ -1,10 +1,11 @@
 // Tests that once the administrator has taken a grant away, work that's under way can't use it.
 import keys
+import sql
 import server/scenarios
 import server/test_db
 import ./embassy {
-  Cable, Embassy, Grants, enroll, grant, open_embassy, queue_of, rule, send, send_and_wait,
-  wait_for_batch, while_locked, with_server,
+  Cable, Embassy, Grants, enroll, grant, open_embassy, rule, send, send_and_wait, wait_for_batch,
+  while_locked, with_server,
 }
 
 with scenarios, Keys, keys.KeyChecks = embassy.server_keys()
@@ -64,5 +65,87 @@ test "a chief who is dismissed while their save waits loses their rights at once
     )
 
     expect saved.status() == 403 and delivered().is_empty()
+  })
+}
+
+// ## Every grant, and every kind of work
+
+type Work = distribute | add | replace | delete
+type Loss = level | caveat | post | activity
+
+// Each of these keeps the officer from A, or takes their role or their section, or both.
+fn Loss.applied_to(self, take grants: Grants) -> Grants {
+  match self {
+    :level => Grants { ..grants, clearance: :confidential }
+    :caveat => Grants { ..grants, caveats: grants.caveats.filter(caveat => caveat != "EXDIS") }
+    :post => Grants { ..grants, roles: [], chief_of: [] }
+    :activity => Grants { ..grants, is_active: false }
+  }
+}
+
+fn Work.prepare(self, post: Embassy) {
+  _ = post.add_rule(if self is :distribute | :delete { for_desk() } else { rule("false", ["bo"]) })
+  if self is not :distribute { send_and_wait(post.comms, traffic()) }
+}
+
+// Returns whether it was done. If it wasn't, it has to have been refused.
+fn Work.is_done(self, post: Embassy) -> Bool {
+  reply = match self {
+    :distribute => send(post.comms, traffic())
+    :add => post.chief.post(post.rules, for_desk())
+    :replace => post.chief.put("{post.rules}/1", for_desk())
+    :delete => post.chief.delete("{post.rules}/1")
+  }
+
+  if self is :distribute { wait_for_batch(post.comms, reply.int_at("id")) }
+  expect reply.status() is 200..=202 | 403
+  reply.status() != 403
+}
+
+// Holds the work up before its turn, or once it has dealt with A and has only B left.
+fn Work.stall(self, is_late: Bool) -> sql.Statement {
+  if not is_late { return "select from turn where id = 1 for update" }
+  if self is :delete { return "select from delivery where reader = 'bo' for update" }
+  "select from officer where name = 'bo' for update"
+}
+
+test "a reader who loses any grant before the work is saved doesn't get the cable" {
+  set_time_limit(120s)
+  work: Work = each(:distribute, :add, :replace)
+  (loss, is_late) = (each(Loss.all), each(false, true))
+  with_server(() => {
+    post = open_desk()
+    work.prepare(post)
+    expect while_locked(
+      work.stall(is_late),
+      () => work.is_done(post),
+      () => grant(post.admin, "ann", loss.applied_to(ann_grants())),
+    )
+
+    expect delivered() == ["B bo"]
+  })
+}
+
+test "a chief who loses any grant before their change is saved can't use it" {
+  set_time_limit(120s)
+  work: Work = each(:add, :replace, :delete)
+  (loss, is_late) = (each(Loss.all), each(false, true))
+  with_server(() => {
+    post = open_desk()
+    work.prepare(post)
+    (rules_before, delivered_before) = (test_db.rows("select * from rule"), delivered())
+    is_done = while_locked(
+      work.stall(is_late),
+      () => work.is_done(post),
+      () => grant(post.admin, "chief", loss.applied_to(chief_grants())),
+    )
+
+    if loss is :level | :caveat {
+      // They're still a chief, but their change doesn't reach A.
+      expect is_done and delivered() == [if work is :delete { "A ann" } else { "B bo" }]
+    } else {
+      expect not is_done and delivered() == delivered_before
+      expect test_db.rows("select * from rule") == rules_before
+    }
   })
 }
