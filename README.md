@@ -82,9 +82,11 @@ The proofs stop at the SQL. They take the cable, the rules and the officers as t
 - Who may call each route, and that a queue hides a cable once its reader loses the level or a caveat.
 - That a chief's previews, fingerprints, summaries and queue are the same whatever the cables hidden from them say. That's for two versions of one small batch. NOTES.md says what ids and delivery times can still reveal.
 - That an accepted batch is delivered despite crashes, lost replies, and saves or changes of grants that race it.
+- That a reader or a chief who loses a grant, early or late in a save or a distribution, gets nothing by it.
 - That reading and changes of grants go on however many batches, previews and saves are waiting. With 500 officers and 200 rules, 1,000 cables for 25 readers each were distributed in about 2 s, and no read took over 0.2 s.
 
 The database **checks on every write**, whatever code makes it:
-- When a delivery is added, brought back or passed to another rule, its reader is active and has the cable's level and every caveat, and it records the current version of a rule that names them. That's by the grants as they are at the write, and not at its commit. The database can't tell whether the rule's condition matches.
+- When a delivery is added, brought back or passed to another rule, its reader is active and has the cable's level and every caveat, and it records the current version of a rule that names them. The database can't tell whether the rule's condition matches.
+- The job's or a save's work isn't committed if any officer has lost a grant since its turn began. Code that wrote deliveries without `access.take_turn` would only be checked at the write.
 - A reader has at most one delivery of a cable, and no delivery is ever deleted.
 - Neither a rule's version nor a cable's originator, tags, precedence or markings ever change.

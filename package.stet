@@ -12,4 +12,5 @@ limits src/main.stet
   only src/distribution may use src/access.all_cables
   only src/deliveries may use src/access.all_deliveries
   only src/revisions may use src/access.current_deliveries
+  only src/lines may use db.skip_caller_check
   nobody may use db.unchecked

@@ -50,10 +50,13 @@ data InSection { section: Int }
 pub Chief is verbs.Caller<Text> {
   checks = ["officer", "chief"]
   fn admit(take by: SignedIn<Text>, given: InSection, edit tx: Tx) -> Chief {
-    rights = rights_of(by, edit tx)
-    if not rights.chief_of.has(given.section) { fail error.forbidden() }
-    Chief { name: rights.name, clearance: rights.clearance, section_id: given.section }
+    rights_of(by, edit tx).as_chief(given.section)
   }
+}
+
+fn Rights.as_chief(self, section_id: Int) -> Chief {
+  if not @chief_of.has(section_id) { fail error.forbidden() }
+  Chief { name: @name, clearance: @clearance, section_id }
 }
 
 // A member of the communications unit.
@@ -72,6 +75,8 @@ pub Communicator is verbs.Caller<Text> {
 
 // Shows that no other transaction is writing rules or deliveries, on any copy of the server. So a
 // cable is distributed wholly before a rule changes, or wholly after. Readers never wait for this.
+//
+// Any grant that's read during a turn still stands at its commit, or the transaction is run again.
 pub check Turn {}
 
 data Turns is Row { id: Int }
@@ -81,10 +86,32 @@ Turns is tables.Shared { name = "turn" }
 const delivery_turn = 1
 const intake_turn = 2
 
-// Call this before reading the rules or the deliveries that a write depends on.
+type TurnStart {}
+TurnStart is tables.Shared { name = "turn_start" }
+
+type RevocationCount {}
+RevocationCount is tables.Shared { name = "revocation_count" }
+
+// Call this before reading the rules, the officers or the deliveries that a write depends on.
 pub fn take_turn(edit tx: Tx) -> Turn {
   _ = row.required(tx.find_for_update<Turns>(Turns.rows(), delivery_turn))
+  tx.must_change(
+    "update {TurnStart.rows()} set revocations = (select total from {RevocationCount.rows()})"
+  )
+
   Turn {}
+}
+
+// A chief whose rights were read during this turn. Only they can change a rule.
+pub check Editor { pub readonly chief: Chief, pub readonly turn: Turn }
+
+// Fails with 403 if the chief has been dismissed while they waited.
+pub fn Chief.take_turn(self, edit tx: Tx) -> Editor {
+  turn = take_turn(edit tx)
+  rights = tx.one<Rights>("select * from {Officers.rows()} where name = {@name} and is_active")
+    else fail error.forbidden()
+
+  Editor { chief: rights.as_chief(@section_id), turn }
 }
 
 // ## Sections
@@ -139,12 +166,12 @@ pub fn section_rules(chief: Chief) -> sql.Rows<Rules> { rules_of(chief).read_onl
 
 pub fn section_versions(chief: Chief) -> sql.Rows<RuleVersions> { versions_of(chief).read_only() }
 
-pub fn rules_to_write(chief: Chief, _: Turn) -> sql.Writable<Rules, sql.Everyone> {
-  rules_of(chief)
+pub fn rules_to_write(editor: Editor) -> sql.Writable<Rules, sql.Everyone> {
+  rules_of(editor.chief)
 }
 
-pub fn versions_to_write(chief: Chief, _: Turn) -> sql.Writable<RuleVersions, sql.Everyone> {
-  versions_of(chief)
+pub fn versions_to_write(editor: Editor) -> sql.Writable<RuleVersions, sql.Everyone> {
+  versions_of(editor.chief)
 }
 
 fn rules_of(chief: Chief) -> sql.Writable<Rules, sql.Everyone> {

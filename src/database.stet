@@ -170,5 +170,38 @@ pub Migrations is db.Schema {
     db_rules.on_delete("delivery_is_kept", "delivery", "false"),
     // Batches lock this row (see `access.cables_to_add`).
     db.step("add_intake_turn", "insert into turn values (2)").ignorable(),
+    // A turn can't be committed if any officer has lost a grant since it began, and so is run
+    // again. `access.take_turn` notes how many revocations there have been, and the commit compares
+    // that. A revocation only waits from that comparison until the commit is done.
+    db.step(
+      "turn_outlasts_no_revocation",
+      """
+        create table revocation_count (total bigint not null);
+        insert into revocation_count values (0);
+        create table turn_start (revocations bigint not null);
+        insert into turn_start values (0);
+
+        create function count_revocation() returns trigger language plpgsql as $$
+        begin
+          update revocation_count set total = total + 1;
+          return null;
+        end $$;
+        create trigger revocation_is_counted after update on officer for each row
+          when (not (new.is_active >= old.is_active and new.level >= old.level
+            and new.caveats @> old.caveats and new.roles @> old.roles
+            and new.chief_of @> old.chief_of))
+          execute function count_revocation();
+
+        create function check_no_revocation() returns trigger language plpgsql as $$
+        begin
+          if new.revocations <> (select total from revocation_count for share) then
+            raise serialization_failure using message = 'a grant was taken away during the turn';
+          end if;
+          return null;
+        end $$;
+        create constraint trigger turn_outlasts_no_revocation after update on turn_start
+          initially deferred for each row execute function check_no_revocation()
+        """,
+    ).ignorable(),
   ]
 }

@@ -26,6 +26,13 @@ fn Line.run(self, work: fn() -> http.Response fails error.Error) -> http.Respons
     else fail error.unavailable("the line is too long")
 }
 
+// The library locks a writer's account until the commit, and so a chief couldn't be dismissed
+// during their own save. A save relies on `access.Editor` instead, which sees any grant that
+// they've lost.
+fn Line.run_change(self, work: fn() -> http.Response fails error.Error) -> http.Response {
+  @run(() => if self is :saves { db.skip_caller_check(work) } else { work() })
+}
+
 // ## The kinds of route
 // These are like `router.query` and `router.change`, but don't run a caller's `enter`. The caller
 // is admitted after the wait, in the handler's transaction.
@@ -54,7 +61,7 @@ pub fn change<W: Caller<Text>, A: record of Input, O: row_ids.Searchable + Outco
 
   router.writes(route.planned, before_body: call => check_caller<W>(call), call => {
     key = repeats.key_sent(call)
-    line.run(
+    line.run_change(
       () => verbs.change_once<http.Router<Text>, W, A, O>(call, key, :optional, (caller, tx) => {
         handler(caller, edit tx, ..call.inputs<A>())
       })

@@ -7,7 +7,7 @@ import sha256 { Sha256 }
 import sql { Row }
 import server/db { Tx }
 import server/db_query
-import ./access { Chief, RecentCable, Turn }
+import ./access { Chief, Editor, RecentCable }
 import ./deliveries { Admitted }
 import ./envelopes { Envelope, Precedence }
 import ./markings { Classification }
@@ -102,20 +102,20 @@ fn readers_with(steps: Map<Text, Step>, wanted: Step) -> List<Text> {
 
 // Takes the steps for a rule that has just been saved or deleted. Fails with 409 if they aren't
 // those of the preview whose fingerprint is `previewed`.
-pub fn apply(chief: Chief, turn: Turn, edit tx: Tx, rule_id: Int, previewed: Text?) -> Summary {
+pub fn apply(editor: Editor, edit tx: Tx, rule_id: Int, previewed: Text?) -> Summary {
   // The rule is read back, so that a delivery records just the version whose terms admitted it.
   book = rulebook.load(edit tx)
   saved: read Rule? = book.rules.first_where(rule => rule.saved_as.rule_id == rule_id)
 
   var tally = Tally {}
   change = Change { rule_id, draft: saved?.terms }
-  each_revision(chief, edit tx, book, change, (same, cable, steps) => {
+  each_revision(editor.chief, edit tx, book, change, (same, cable, steps) => {
     if listing(cable, steps) is some(listed) { tally.count(listed) }
 
     target = deliveries.Cable { id: cable.id, envelope: cable.envelope }
     admitted = admitted_by(steps, saved, cable.envelope, book)
-    deliveries.add_or_renew(turn, edit same, book, target, admitted)
-    deliveries.withdraw(turn, edit same, cable.id, readers_with(steps, :remove))
+    deliveries.add_or_renew(editor.turn, edit same, book, target, admitted)
+    deliveries.withdraw(editor.turn, edit same, cable.id, readers_with(steps, :remove))
   })
 
   if previewed is some(fingerprint) and fingerprint != tally.fingerprint() {

@@ -7,7 +7,7 @@ import server/http { Created }
 import server/owned { Wanted }
 import server/row
 import server/verbs { Verbs }
-import ./access { Chief, DirectoryEntry, Turn }
+import ./access { Chief, DirectoryEntry, Editor }
 import ./conditions
 import ./lines
 import ./markings { Codes }
@@ -114,48 +114,42 @@ Previewed is http.Query { null_is_none = false }
 data Saved is Json { rule_id: Int, version: Int, summary: Summary }
 
 fn add_rule(chief: Chief, edit tx: Tx, previewed: Previewed, draft: Draft) -> Created<Saved> {
-  turn = access.take_turn(edit tx)
+  editor = chief.take_turn(edit tx)
   check_room(chief, edit tx)
   _ = checked_terms(chief, edit tx, draft)
   saved_as = row.required(tx.execute_one<RuleVersion>("""
-    insert into {access.rules_to_write(chief, turn)} (section_id) values ({chief.section_id})
+    insert into {access.rules_to_write(editor)} (section_id) values ({chief.section_id})
     returning id as rule_id, version
     """))
 
-  add_version(chief, turn, edit tx, saved_as, draft)
-  Created(finish(chief, turn, edit tx, saved_as, previewed))
+  add_version(editor, edit tx, saved_as, draft)
+  Created(finish(editor, edit tx, saved_as, previewed))
 }
 
 fn edit_rule(chief: Chief, edit tx: Tx, id: Int, previewed: Previewed, draft: Draft) -> Saved {
-  turn = access.take_turn(edit tx)
+  editor = chief.take_turn(edit tx)
   saved_as = error.found(tx.execute_one<RuleVersion>("""
-    update {access.rules_to_write(chief, turn)} set version = version + 1
+    update {access.rules_to_write(editor)} set version = version + 1
     where id = {id} and deleted_at is null returning id as rule_id, version
     """))
 
   _ = checked_terms(chief, edit tx, draft)
-  add_version(chief, turn, edit tx, saved_as, draft)
-  finish(chief, turn, edit tx, saved_as, previewed)
+  add_version(editor, edit tx, saved_as, draft)
+  finish(editor, edit tx, saved_as, previewed)
 }
 
 fn delete_rule(chief: Chief, edit tx: Tx, id: Int, previewed: Previewed) -> Saved {
-  turn = access.take_turn(edit tx)
+  editor = chief.take_turn(edit tx)
   last = error.found(tx.execute_one<RuleVersion>("""
-    update {access.rules_to_write(chief, turn)} set deleted_at = now(), deleted_by = {chief.name}
+    update {access.rules_to_write(editor)} set deleted_at = now(), deleted_by = {chief.name}
     where id = {id} and deleted_at is null returning id as rule_id, version
     """))
 
-  finish(chief, turn, edit tx, last, previewed)
+  finish(editor, edit tx, last, previewed)
 }
 
-fn finish(
-  chief: Chief,
-  turn: Turn,
-  edit tx: Tx,
-  saved_as: RuleVersion,
-  previewed: Previewed,
-) -> Saved {
-  summary = revisions.apply(chief, turn, edit tx, saved_as.rule_id, previewed.preview)
+fn finish(editor: Editor, edit tx: Tx, saved_as: RuleVersion, previewed: Previewed) -> Saved {
+  summary = revisions.apply(editor, edit tx, saved_as.rule_id, previewed.preview)
   Saved { rule_id: saved_as.rule_id, version: saved_as.version, summary }
 }
 
@@ -187,11 +181,11 @@ fn checked_terms(chief: Chief, edit tx: Tx, draft: Draft) -> Terms {
   Terms { condition, readers: Set.of(draft.readers), roles: Set.of(draft.roles) }
 }
 
-fn add_version(chief: Chief, turn: Turn, edit tx: Tx, saved_as: RuleVersion, draft: Draft) {
+fn add_version(editor: Editor, edit tx: Tx, saved_as: RuleVersion, draft: Draft) {
   tx.must_change("""
-    insert into {access.versions_to_write(chief, turn)}
+    insert into {access.versions_to_write(editor)}
       (rule_id, version, name, condition, readers, roles, saved_by)
     values ({saved_as.rule_id}, {saved_as.version}, {draft.name}, {draft.condition},
-      {draft.readers}::text[], {draft.roles}::text[], {chief.name})
+      {draft.readers}::text[], {draft.roles}::text[], {editor.chief.name})
     """)
 }
