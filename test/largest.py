@@ -4,72 +4,16 @@
 OFFICERS and BATCHES set the embassy's size, for timing a larger one by hand.
 """
 import itertools
-import json
 import os
-import subprocess
 import threading
 import time
-import urllib.error
-import urllib.request
 from concurrent.futures import ThreadPoolExecutor, wait
+
+from embassy import call, enroll, invite, keep_reading, log_in, rule, timed, wait_until, with_server
 
 OFFICERS = int(os.environ.get("OFFICERS", 500))
 BATCHES = int(os.environ.get("BATCHES", 2))
 BATCH_SIZE = 1000
-PASSWORD = "a long password for the test"
-
-
-def call(token, method, path, body=None, expect=200):
-    headers = {"content-type": "application/json"}
-    if token:
-        headers["authorization"] = "Bearer " + token
-    data = None if body is None else json.dumps(body).encode()
-    request = urllib.request.Request(os.environ["URL"] + path, data, headers, method=method)
-    try:
-        reply = urllib.request.urlopen(request, timeout=300)
-    except urllib.error.HTTPError as refusal:
-        reply = refusal
-    text = reply.read()
-    assert reply.status == expect, (method, path, reply.status, text[:300])
-    return json.loads(text) if text.startswith(b"{") else None
-
-
-def timed(what, work):
-    started = time.monotonic()
-    result = work()
-    print(f"{what}: {time.monotonic() - started:.2f} s", flush=True)
-    return result
-
-
-def wait_until(is_done):
-    deadline = time.monotonic() + 300
-    while not is_done():
-        assert time.monotonic() < deadline, "gave up waiting"
-        time.sleep(0.1)
-
-
-def is_up():
-    try:
-        call(None, "GET", "/healthz")
-        return True
-    except urllib.error.URLError:
-        return False
-
-
-def log_in(name):
-    return call(None, "POST", "/login", {"name": name, "password": PASSWORD})["token"]
-
-
-def invite(admin, name, **grants):
-    code = call(admin, "POST", "/officers", {"name": name}, 201)["code"]
-    grants = {"is_active": True, "clearance": "top_secret", **grants}
-    call(admin, "PUT", "/officers/" + name, grants, 204)
-    return code
-
-
-def enroll(admin, name, **grants):
-    call(None, "POST", "/join", {"code": invite(admin, name, **grants), "password": PASSWORD}, 204)
-    return log_in(name)
 
 
 def batch(number, body, size):
@@ -80,21 +24,7 @@ def batch(number, body, size):
         for at in range(size)]}
 
 
-def rule(condition, **whom):
-    return {"name": "a rule", "condition": condition, **whom}
-
-
-def keep_reading(reader, stop, waits):
-    while not stop.is_set():
-        started = time.monotonic()
-        call(reader, "GET", "/queue")
-        waits.append(time.monotonic() - started)
-        time.sleep(0.02)
-    waits.append(0)  # Shows that no read failed.
-
-
 def run():
-    wait_until(is_up)
     admin = log_in("admin")
     call(admin, "POST", "/sections", {"name": "Political"}, 201)
     rules = "/sections/1/rules"
@@ -165,15 +95,4 @@ def run():
     assert waits[-1] < 5, "a reader was held up"
 
 
-settings = {**os.environ, "ADMIN_NAME": "admin", "ADMIN_PASSWORD": PASSWORD}
-with open("server.log", "w") as log:
-    server = subprocess.Popen([os.environ["PROGRAM"]], env=settings, stdout=log, stderr=log)
-try:
-    run()
-except BaseException:
-    with open("server.log") as log:
-        print("".join(line for line in log if "audit" not in line)[-4000:])
-    raise
-finally:
-    server.terminate()
-    server.wait()
+with_server(run)
