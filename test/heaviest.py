@@ -1,0 +1,52 @@
+#!/usr/bin/env python3
+"""Runs the built server on the cables and rules that take longest to match.
+
+Four sections have all the rules that they may, each with the longest condition, and each cable has
+the most and longest tags. That's about half a second of matching for a cable.
+"""
+import os
+import subprocess
+
+from embassy import call, enroll, log_in, rule, timed, wait_until, with_server
+
+SECTIONS = 4
+CABLES = 25
+RULES = "/sections/1/rules"
+
+
+def fill_sections(chief):
+    longest = rule("tag in (" + "'X'," * 496 + "'Y')", roles=["DESK"])
+    model = call(chief, "POST", RULES, longest, 201)["rule_id"]
+
+    # Each save reads every rule, so saving these one at a time would take minutes.
+    subprocess.run(["psql", "-q", os.environ["DATABASE_URL"], "-c", f"""
+        with added as (
+          insert into rule (section_id)
+          select section.id from section, generate_series(1, 198) returning id)
+        insert into rule_version (rule_id, version, name, condition, readers, roles, saved_by)
+        select added.id, 1, name, condition, readers, roles, saved_by
+        from added, rule_version where rule_id = {model}"""], check=True)
+
+
+def cable(at):
+    return {"reference": f"CABLE {at}", "originator": "ROME" if at % 2 else "PARIS",
+            "tags": [f"{tag:040}" for tag in range(100)], "precedence": "routine",
+            "classification": "secret", "caveats": [], "subject": "A visit", "body": "Text."}
+
+
+def run():
+    admin = log_in("admin")
+    for at in range(SECTIONS):
+        call(admin, "POST", "/sections", {"name": f"Section {at}"}, 201)
+    comms = enroll(admin, "comms", is_communicator=True)
+    chief = enroll(admin, "chief", chief_of=[1])
+    from_rome = rule("originator = 'ROME'", readers=["chief"])
+    call(chief, "POST", RULES, from_rome, 201)
+    fill_sections(chief)
+
+    call(comms, "POST", "/batches", {"cables": [cable(at) for at in range(CABLES)]}, 202)
+    timed("distribute", lambda: wait_until(lambda: call(comms, "GET", "/batches/1")["waiting"] == 0))
+    assert len(call(chief, "GET", "/queue")["items"]) == CABLES // 2
+
+
+with_server(run)
