@@ -62,6 +62,10 @@ def enroll(admin, name, **grants):
     return log_in(name)
 
 
+def wait_for_batch(comms, batch_id):
+    wait_until(lambda: call(comms, "GET", f"/batches/{batch_id}")["waiting"] == 0)
+
+
 def rule(condition, **whom):
     return {"name": "a rule", "condition": condition, **whom}
 

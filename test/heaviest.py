@@ -7,10 +7,11 @@ the most and longest tags. That's about half a second of matching for a cable.
 import os
 import subprocess
 
-from embassy import call, enroll, log_in, rule, timed, wait_until, with_server
+from embassy import call, enroll, log_in, rule, timed, wait_for_batch, with_server
 
 SECTIONS = 4
 CABLES = 25
+FROM_ROME = 16
 RULES = "/sections/1/rules"
 
 
@@ -29,7 +30,7 @@ def fill_sections(chief):
 
 
 def cable(at):
-    return {"reference": f"CABLE {at}", "originator": "ROME" if at % 2 else "PARIS",
+    return {"reference": f"CABLE {at}", "originator": "ROME" if at < FROM_ROME else "PARIS",
             "tags": [f"{tag:040}" for tag in range(100)], "precedence": "routine",
             "classification": "secret", "caveats": [], "subject": "A visit", "body": "Text."}
 
@@ -41,12 +42,18 @@ def run():
     comms = enroll(admin, "comms", is_communicator=True)
     chief = enroll(admin, "chief", chief_of=[1])
     from_rome = rule("originator = 'ROME'", readers=["chief"])
-    call(chief, "POST", RULES, from_rome, 201)
+    path = f"{RULES}/{call(chief, 'POST', RULES, from_rome, 201)['rule_id']}"
     fill_sections(chief)
 
     call(comms, "POST", "/batches", {"cables": [cable(at) for at in range(CABLES)]}, 202)
-    timed("distribute", lambda: wait_until(lambda: call(comms, "GET", "/batches/1")["waiting"] == 0))
-    assert len(call(chief, "GET", "/queue")["items"]) == CABLES // 2
+    timed("distribute", lambda: wait_for_batch(comms, 1))
+    assert len(call(chief, "GET", "/queue")["items"]) == FROM_ROME
+
+    # Each of these tries every other rule on the chief's cables, and the save writes no delivery.
+    preview = timed("preview", lambda: call(chief, "GET", path + "/preview-delete"))
+    assert preview["summary"] == {"added": 0, "removed": FROM_ROME}, preview["summary"]
+    saved = timed("save", lambda: call(chief, "PUT", path, from_rome))
+    assert saved["summary"] == {"added": 0, "removed": 0}, saved["summary"]
 
 
 with_server(run)

@@ -9,7 +9,8 @@ import threading
 import time
 from concurrent.futures import ThreadPoolExecutor, wait
 
-from embassy import call, enroll, invite, keep_reading, log_in, rule, timed, wait_until, with_server
+from embassy import (
+    call, enroll, invite, keep_reading, log_in, rule, timed, wait_for_batch, with_server)
 
 OFFICERS = int(os.environ.get("OFFICERS", 500))
 BATCHES = int(os.environ.get("BATCHES", 2))
@@ -48,7 +49,7 @@ def run():
         return call(comms, "POST", "/batches", batch(number, body, size), 202)
 
     def wait_for(receipt):
-        wait_until(lambda: call(comms, "GET", f"/batches/{receipt['id']}")["waiting"] == 0)
+        wait_for_batch(comms, receipt["id"])
 
     receipt = timed("accept a 16 MB batch", lambda: send(0, "word " * 3300))
     timed("distribute it", lambda: wait_for(receipt))
