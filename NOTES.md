@@ -4,7 +4,7 @@
 - **Does saving a rule reach back?** The spec says that a preview shows what a change "would have sent", and also that it lists the deliveries that saving "would add or remove". We take both at their word: saving adds and withdraws deliveries of recent cables. The other reading is that a rule only ever applies to later cables.
 - **How recent is recent?** We chose seven days from a cable's distribution.
 - **What of a recent cable that the chief isn't cleared for?** Listing it would tell the chief about it, and changing it unlisted would make the preview inexact. So that chief's change leaves its deliveries as they are. The saved rule still applies to every later cable, whatever its markings.
-- **May an officer learn that hidden cables exist?** Today they can. Cables are numbered in order, so a gap in the ids counts them. And a batch is distributed 25 cables at a time, most urgent first, so in a larger one the times and order of deliveries hint at how many hidden cables were more urgent. Hiding that would take random ids, and delivery times that aren't the real ones.
+- **May an officer learn that hidden cables exist?** Today they can. Cables are numbered in order, so a gap in the ids counts them. And a batch is distributed up to 25 cables at a time, most urgent first, so in a larger one the times and order of deliveries hint at how many hidden cables were more urgent. Hiding that would take random ids, and delivery times that aren't the real ones.
 - **May a rule name officers outside its section?** We allow it. Officers have no section of their own here, only the ones that they're chief of.
 - **What of a forgotten password?** There's no mail to reset one by, and an administrator who could set one could read that officer's queue. So the officer is made inactive, and invited under a new name.
 

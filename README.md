@@ -84,6 +84,7 @@ The proofs stop at the SQL. They take the cable, the rules and the officers as t
 - That an accepted batch is delivered despite crashes, lost replies, and saves or changes of grants that race it.
 - That a reader or a chief who loses a grant, early or late in a save or a distribution, gets nothing by it.
 - That reading and changes of grants go on however many batches, previews and saves are waiting. With 500 officers and 200 rules, 1,000 cables for 25 readers each were distributed in about 2 s, and no read took over 0.2 s.
+- That distribution, previews and saves finish under 1,600 of the longest rules, for cables with 100 of the longest tags. That takes about 0.1 s a cable.
 
 The database **checks on every write**, whatever code makes it:
 - When a delivery is added, brought back or passed to another rule, its reader is active and has the cable's level and every caveat, and it records the current version of a rule that names them. The database can't tell whether the rule's condition matches.

@@ -9,10 +9,9 @@ import filters { Comparison, Filter, Operand, Value }
 import ./envelopes { Envelope, Precedence }
 import ./markings { Classification, Code }
 
-// The filter is about an envelope's columns, in which a precedence or a classification is its rank,
-// and a list of codes is one text, such as "|PGOV|PREL|". So it means the same in memory and in
-// SQL.
-pub type Condition { pub readonly filter: Filter }
+// The filter is about an envelope's columns, in which a precedence or a classification is its rank.
+// Each tag or caveat is a column too, such as "tag_list|PGOV", which says whether the cable has it.
+pub type Condition { filter: Filter }
 
 // Fails with a 400 that says what's wrong.
 pub fn parse(text: Str) -> Condition {
@@ -27,18 +26,30 @@ pub fn Condition.matches(self, envelope: Envelope) -> Bool {
 }
 
 fn column(envelope: Envelope, name: Str) -> Value? {
-  match name {
-    "originator" => some(:text(envelope.originator))
-    "tag_list" => some(:text(delimited(envelope.tags)))
-    "caveat_list" => some(:text(delimited(envelope.markings.caveats)))
-    "precedence" => some(:int(envelope.precedence.rank))
-    "classification" => some(:int(envelope.markings.classification.rank))
+  match name.cut('|') {
+    ("originator", none) => some(:text(envelope.originator))
+    ("tag_list", some(code)) => some(:bool(envelope.tags.has(code)))
+    ("caveat_list", some(code)) => some(:bool(envelope.markings.caveats.has(code)))
+    ("precedence", none) => some(:int(envelope.precedence.rank))
+    ("classification", none) => some(:int(envelope.markings.classification.rank))
     else => none
   }
 }
 
-// No code has a bar in it.
-fn delimited(codes: [Text]) -> Text { "|{codes.join("|")}|" }
+// In SQL, a list of codes is one text, such as "|PGOV|PREL|". No code has a bar in it.
+pub fn Condition.for_sql(self) -> Filter { with_lists_as_text(@filter) }
+
+fn with_lists_as_text(filter: Filter) -> Filter {
+  match filter {
+    :all_of(parts) => :all_of(parts.map(part => with_lists_as_text(part)))
+    :any_of(parts) => :any_of(parts.map(part => with_lists_as_text(part)))
+    :none_of(parts) => :none_of(parts.map(part => with_lists_as_text(part)))
+    :compare(:field(name), _, _) if name.text.cut('|') is (list, some(code)) => {
+      filters.compare(list, :contains, :text("|{code}|"))
+    }
+    else => filter
+  }
+}
 
 // What a chief may write on the left of a comparison.
 type Field = originator | tag | caveat | precedence | classification
@@ -94,7 +105,7 @@ fn code_in(comparison: Comparison, word: Str) -> Code {
 }
 
 fn has_code(list: Str, code: Code) -> Filter {
-  filters.compare(list, :contains, :text(delimited([code])))
+  filters.compare("{list}|{code}", :equal, :bool(true))
 }
 
 fn compare_rank(name: Str, comparison: Comparison, rank: Int) -> Filter {

@@ -1,4 +1,5 @@
 // The background job that delivers a batch's cables.
+import tasks
 import server/db { Tx }
 import server/jobs
 import server/jobs_sql
@@ -18,8 +19,13 @@ BatchJobs is jobs_sql.Queue<Text> {
 pub fn schedule(edit tx: Tx, batch_id: Int) { BatchJobs {}.add(edit tx, "{batch_id}", batch_id) }
 
 pub fn run() {
-  // A few jobs at a time leave most of the database's connections to readers.
-  options = jobs.Options { waits: jobs.doubling(1s, 1m), give_up: :not_ever, max_concurrent: 4 }
+  options = jobs.Options {
+    waits: jobs.doubling(1s, 1m),
+    give_up: :not_ever,
+    max_concurrent: 4,  // This leaves most of the database's connections to readers.
+    limits: tasks.Limits { cpu: :between_waits(10s) },  // A whole batch may need much more.
+  }
+
   BatchJobs {}.run_calls(:exact, (_: Text, job: jobs.Job<Int>) => deliver_batch(job.value), options)
 }
 
@@ -29,7 +35,9 @@ fn deliver_batch(batch_id: Int) {
   while db.transaction(tx => deliver_some(edit tx, batch_id)) {}
 }
 
+// Matching a cable takes longer with each rule, so a count alone wouldn't keep a transaction short.
 const cables_per_transaction = 25
+const time_per_transaction = 1s
 
 // Delivers the batch's most urgent waiting cables, and returns whether there may be more.
 fn deliver_some(edit tx: Tx, batch_id: Int) -> Bool {
@@ -44,12 +52,15 @@ fn deliver_some(edit tx: Tx, batch_id: Int) -> Bool {
     """)
 
   book = rulebook.load(edit tx)
+  stop_at = Clock.monotonic() + time_per_transaction
   for cable in waiting {
     admitted = routing.distribute(cable.envelope, book.rules, book.readers)
     deliveries.add(turn, edit tx, book, cable, admitted)
     tx.must_change(
       "update {access.all_cables(turn)} set distributed_at = now() where id = {cable.id}"
     )
+
+    if Clock.monotonic() > stop_at { return true }
   }
 
   waiting.size == cables_per_transaction

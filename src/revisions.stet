@@ -162,6 +162,10 @@ fn admitted_by(
 
 const cables_per_read = 50
 
+// A request is stopped if it computes for 5 s without a wait, and its transaction if it's idle
+// for 3.
+const time_between_statements = 1s
+
 data HeldCable is Row { cable: RecentCable, holders: Holders }
 
 // Calls `visit` with each recent cable that the change may affect, in order, and its steps.
@@ -187,8 +191,13 @@ fn each_revision(
       from {access.recent_cables(chief)} cable where cable.id = any({ids}) order by cable.id
       """)
 
+    var read_at = Clock.monotonic()
     for held in cables {
       visit(edit tx, held.cable, steps_for(held, change.draft, others, book))
+      if Clock.monotonic() - read_at > time_between_statements {
+        _ = tx.one<Int>("select 1")
+        read_at = Clock.monotonic()
+      }
     }
   }
 }
@@ -205,7 +214,7 @@ data CableId is Row { id: Int }
 
 // The recent cables that the draft matches, and those that the rule has delivered.
 fn affected_ids(chief: Chief, edit tx: Tx, change: Change) -> List<Int> {
-  filter = change.draft?.condition.filter else filters.no_rows()
+  filter = change.draft?.condition.for_sql() else filters.no_rows()
 
   // A condition's length already limits its terms.
   limits = db_query.Limits { max_terms: 2_000 }
@@ -221,7 +230,7 @@ fn affected_ids(chief: Chief, edit tx: Tx, change: Change) -> List<Int> {
     """)
 }
 
-// The columns that a condition's filter is about (see conditions.stet).
+// The columns that `Condition.for_sql` is about.
 data Searchable is Row {
   id: Int,
   originator: Text,

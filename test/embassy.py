@@ -88,7 +88,7 @@ def with_server(run):
         run()
     except BaseException:
         with open("server.log") as log:
-            print("".join(line for line in log if "audit" not in line)[-4000:])
+            print("".join(line for line in log if "audit" not in line and " 200 " not in line)[-4000:])
         raise
     finally:
         server.terminate()

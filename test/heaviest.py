@@ -1,15 +1,15 @@
 #!/usr/bin/env python3
 """Runs the built server on the cables and rules that take longest to match.
 
-Four sections have all the rules that they may, each with the longest condition, and each cable has
-the most and longest tags. That's about half a second of matching for a cable.
+Eight sections have all the rules that they may, each with the longest condition, and each cable has
+the most and longest tags. Matching them all takes longer than a transaction may be idle.
 """
 import os
 import subprocess
 
 from embassy import call, enroll, log_in, rule, timed, wait_for_batch, with_server
 
-SECTIONS = 4
+SECTIONS = 8
 CABLES = 25
 FROM_ROME = 16
 RULES = "/sections/1/rules"
