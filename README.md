@@ -68,7 +68,7 @@ A saved change applies to all later cables. It also adds and removes deliveries 
 These are **proved** of the functions that decide, for any cable, rules and officers that they're given:
 - Those who get a new cable are exactly the active officers who have its level and all of its caveats, and whom a matching rule names, by name or by role. The rule that's recorded is the oldest of those.
 - A change to a rule never adds a reader who lacks the level or a caveat, or who has the cable already. It adds every other active officer whom the changed rule admits.
-- A change only removes a delivery that records that rule, and only if its reader is no longer cleared and active, or no rule admits them any more. If only other rules do, the oldest of them is recorded.
+- A change only removes a delivery that records that rule, and only if its reader is no longer cleared and active, or no rule admits them any more. If only other rules do, the oldest of them is recorded. The other rules are all of the saved ones but that one.
 - If a cable is with those whom the old rules would send it to, each under a rule that admits them, it ends up with those whom the new rules would.
 - A preview's entry for a cable lists exactly the readers whom the change adds and removes.
 
@@ -78,7 +78,7 @@ These are **proved** of the code that writes deliveries, which is all in src/del
 
 The proofs stop at the SQL. They take the cable, the rules and the officers as they were read, and end at the rows that are handed to the database. "Matching" is whatever the condition's evaluator says, and "oldest" is the rule with the lowest id. These are **only tested**:
 - What a condition means, and that SQL finds the same cables. Every comparison, and generated conditions that nest them, are tried in SQL, in memory and in a plain model.
-- Loading and saving the rows, so also that everyone who's due a cable gets it, and that a save does what its preview listed. Generated runs of the whole server are compared with plain models. They have two sections, grants that change, cables that grow old, and a chief who isn't cleared for them all.
+- Loading and saving the rows, and that every decision is passed on to be written. So also that everyone who's due a cable gets it, that a save withdraws no other delivery, and that it does what its preview listed. Generated runs of the whole server are compared with plain models. They have two sections, grants that change, cables that grow old, and a chief who isn't cleared for them all.
 - Who may call each route, and that a queue hides a cable once its reader loses the level or a caveat.
 - That a chief's previews, fingerprints, summaries and queue are the same whatever the cables hidden from them say. That's for two versions of one small batch. NOTES.md says what ids and delivery times can still reveal.
 - That an accepted batch is delivered despite crashes, lost replies, and saves or changes of grants that race it.

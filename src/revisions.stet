@@ -207,6 +207,18 @@ fn steps_for(held: HeldCable, draft: Terms?, others: [Rule], book: Rulebook) -> 
     routing.are_justified(result, held.cable.envelope, draft, book.rules, book.readers)
   }
 
+  claim every name, reader in book.readers {
+    routing.is_right_step(
+      result.get(name),
+      held.cable.envelope,
+      draft,
+      others,
+      held.holders,
+      name,
+      reader,
+    )
+  }
+
   routing.revise(held.cable.envelope, draft, others, book.readers, held.holders)
 }
 

@@ -166,7 +166,7 @@ spec fn draft_admits(draft: Terms?, envelope: Envelope, name: Str, reader: Reade
 
 // The step that one reader is due, if any. `draft` is the rule's new terms, or none if it's being
 // deleted, and `others` are the rest of the saved rules.
-spec fn is_right_step(
+pub spec fn is_right_step(
   step: Step?,
   envelope: Envelope,
   draft: Terms?,

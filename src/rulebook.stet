@@ -15,6 +15,14 @@ pub fn load(edit tx: Tx) -> Rulebook {
 pub fn Rulebook.rules_except(self, rule_id: Int?) -> List<Rule> {
   claim routing.are_among(result, @rules)
 
+  // Otherwise a change could take a cable from someone whom another rule admits, or leave it with
+  // them under the very rule that no longer does.
+  claim every rule in @rules {
+    rule_id == some(rule.saved_as.rule_id) or any same in result { identical(same, rule) }
+  }
+
+  claim every rule in result { rule_id != some(rule.saved_as.rule_id) }
+
   @rules.filter(rule => some(rule.saved_as.rule_id) != rule_id)
 }
 
