@@ -3,8 +3,10 @@
 ## Open questions about the spec
 - **Does saving a rule reach back?** The spec says that a preview shows what a change "would have sent", and also that it lists the deliveries that saving "would add or remove". We take both at their word: saving adds and withdraws deliveries of recent cables. The other reading is that a rule only ever applies to later cables.
 - **How recent is recent?** We chose seven days from a cable's distribution.
-- **What of a recent cable that the chief isn't cleared for?** Listing it would tell the chief about it, and changing it unlisted would make the preview inexact. So that chief's change leaves its deliveries as they are. The saved rule still applies to every later cable, whatever its markings.
+- **What of a recent cable that the chief isn't cleared for?** Listing it would tell the chief about it, and changing it unlisted would make the preview inexact. So that chief's change leaves its deliveries as they are. The saved rule still applies to every later cable, whatever its markings. If they delete the rule, those deliveries stay for good, since no chief can save a deleted rule. The alternative is to refuse the deletion, which would tell them of the cable.
 - **May an officer learn that hidden cables exist?** Today they can. Cables are numbered in order, so a gap in the ids counts them. And a batch is distributed up to 25 cables at a time, most urgent first, so in a larger one the times and order of deliveries hint at how many hidden cables were more urgent. Hiding that would take random ids, and delivery times that aren't the real ones.
+- **May the communications unit learn of cables that it isn't cleared for?** Today a communicator can send a reference to learn whether it's taken, and a whole cable to confirm a guess at its text. We take it that they see every cable anyway. The alternative is to accept only cables that their sender is cleared for.
+- **Should anyone be told of a cable that reaches nobody?** Today nobody is, as when no rule matches it or a caveat is misspelled, and its batch shows as done. It could be counted in the batch's progress, or go to a duty officer.
 - **May a rule name officers outside its section?** We allow it. Officers have no section of their own here, only the ones that they're chief of.
 - **What of a forgotten password?** There's no mail to reset one by, and an administrator who could set one could read that officer's queue. So the officer is made inactive, and invited under a new name.
 
@@ -26,6 +28,7 @@
 - Losing a level or a caveat hides the cables that need it at once, and regaining it shows them again.
 - Gaining a clearance or a role brings no earlier cables, and losing a role takes none away. The next save of a rule brings that rule's recent deliveries up to date with those, and its preview lists them.
 - If several rules admit a reader, the oldest is recorded, both for a new cable and when a delivery's own rule drops its reader. A delivery that a save adds records the rule that was saved. A delivery keeps the version that admitted it for as long as its rule goes on admitting the reader.
+- A delivery's time is when its save or its part of the batch began, so after a long save it's earlier than the reader could have seen it.
 - A delivery that was removed and is added again keeps its first time and its place in the queue, and records the rule that brought it back.
 - A delivery that a change doesn't reach stays, even if its rule is deleted. A deleted rule's versions can still be read.
 - A preview shows a cable's reference, originator, tags, precedence and markings, and never its subject or text.
