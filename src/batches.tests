@@ -86,3 +86,18 @@ test "batches that are sent at once are accepted in any order, with each cable n
     expect receipts.sum(receipt => receipt.int_at("new_cables")) == 4
   })
 }
+
+// On one copy, batches are kept apart before they reach the database. `while_locked` fails unless
+// this one waits there.
+test "a batch waits for one that another copy of the server is adding" {
+  with_server(() => {
+    comms = enroll(log_in("admin"), "comms", Grants { is_communicator: true })
+    receipt = embassy.while_locked(
+      "select from turn where id = 2 for update",
+      () => send(comms, [Cable { reference: "A" }]),
+      () => {},
+    )
+
+    expect receipt.int_at("new_cables") == 1
+  })
+}
