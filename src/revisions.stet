@@ -193,7 +193,7 @@ fn each_revision(
 
     var read_at = Clock.monotonic()
     for held in cables {
-      visit(edit tx, held.cable, steps_for(held, change.draft, others, book))
+      visit(edit tx, held.cable, steps_for(held, change, others, book))
       if Clock.monotonic() - read_at > time_between_statements {
         _ = tx.one<Int>("select 1")
         read_at = Clock.monotonic()
@@ -202,16 +202,15 @@ fn each_revision(
   }
 }
 
-fn steps_for(held: HeldCable, draft: Terms?, others: [Rule], book: Rulebook) -> Map<Text, Step> {
-  claim if routing.are_among(others, book.rules) {
-    routing.are_justified(result, held.cable.envelope, draft, book.rules, book.readers)
-  }
+fn steps_for(held: HeldCable, change: Change, others: [Rule], book: Rulebook) -> Map<Text, Step> {
+  proved require book.are_all_but(others, change.rule_id)
 
+  claim routing.are_justified(result, held.cable.envelope, change.draft, book.rules, book.readers)
   claim every name, reader in book.readers {
     routing.is_right_step(
       result.get(name),
       held.cable.envelope,
-      draft,
+      change.draft,
       others,
       held.holders,
       name,
@@ -219,7 +218,7 @@ fn steps_for(held: HeldCable, draft: Terms?, others: [Rule], book: Rulebook) -> 
     )
   }
 
-  routing.revise(held.cable.envelope, draft, others, book.readers, held.holders)
+  routing.revise(held.cable.envelope, change.draft, others, book.readers, held.holders)
 }
 
 data CableId is Row { id: Int }

@@ -12,16 +12,18 @@ pub fn load(edit tx: Tx) -> Rulebook {
   Rulebook { rules: load_rules(edit tx), readers: load_readers(edit tx) }
 }
 
+// With one missing, a change could take a cable from someone whom that rule admits. With the
+// changed rule among them, it could leave the cable with someone whom that no longer does.
+pub spec fn Rulebook.are_all_but(self, others: [Rule], rule_id: Int?) -> Bool {
+  routing.are_among(others, @rules)
+    and every rule in others { rule_id != some(rule.saved_as.rule_id) }
+    and every rule in @rules {
+      rule_id == some(rule.saved_as.rule_id) or any same in others { identical(same, rule) }
+    }
+}
+
 pub fn Rulebook.rules_except(self, rule_id: Int?) -> List<Rule> {
-  claim routing.are_among(result, @rules)
-
-  // Otherwise a change could take a cable from someone whom another rule admits, or leave it with
-  // them under the very rule that no longer does.
-  claim every rule in @rules {
-    rule_id == some(rule.saved_as.rule_id) or any same in result { identical(same, rule) }
-  }
-
-  claim every rule in result { rule_id != some(rule.saved_as.rule_id) }
+  claim @are_all_but(result, rule_id)
 
   @rules.filter(rule => some(rule.saved_as.rule_id) != rule_id)
 }
