@@ -114,6 +114,18 @@ pub fn open_embassy() -> Embassy {
   Embassy { admin, comms, chief, rules }
 }
 
+pub data Staff { post: Embassy, ann: TestClient, bob: TestClient, cy: TestClient }
+
+// Ann and Cy are chiefs of the section. Ann is cleared to secret, and Bob and Cy to top secret.
+pub fn open_with_staff() -> Staff {
+  post = open_embassy()
+  ann = enroll(post.admin, "ann", Grants { clearance: :secret, chief_of: [1] })
+  (bob, cy) = (enroll(post.admin, "bob"), enroll(post.admin, "cy", Grants { chief_of: [1] }))
+  Staff { post, ann, bob, cy }
+}
+
+pub fn tag_for_bob(tag: Str) -> Text { rule("tag = \"{tag}\"", readers: ["bob"]) }
+
 // Returns the new rule's path.
 pub fn Embassy.add_rule(self, body: Str) -> Text {
   "{@rules}/{@chief.post(@rules, body).int_at("rule_id")}"

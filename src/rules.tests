@@ -1,6 +1,9 @@
 import keys
 import server/scenarios
-import ./embassy { Grants, add_section, enroll, grant, log_in, rule, with_server }
+import ./embassy {
+  Cable, Grants, Staff, add_section, enroll, grant, log_in, open_with_staff, queue_of, rule,
+  send_and_wait, tag_for_bob, with_server,
+}
 
 with scenarios, Keys, keys.KeyChecks = embassy.server_keys()
 
@@ -75,5 +78,49 @@ test "a bad rule isn't saved, nor one too many" {
     for _ in 0..200 { expect chief.post(path, body).status() == 201 }
     expect chief.post(path, body).contains("too_many_rules")
     expect chief.delete("{path}/1").status() == 200 and chief.post(path, body).status() == 201
+  })
+}
+
+// ## A save's query
+
+test "a rule isn't added if its query has any name but preview" {
+  with_server(() => {
+    Staff { post, ann, bob, .. } = open_with_staff()
+    draft = tag_for_bob("PGOV")
+    send_and_wait(post.comms, [Cable { reference: "A 1" }])
+    stale = ann.post("{post.rules}/preview", draft).text_at("fingerprint")
+    send_and_wait(post.comms, [Cable { reference: "A 2" }])
+    fresh = ann.post("{post.rules}/preview", draft).text_at("fingerprint")
+
+    misspelled = ["fingerprint=", "previw=", "Preview=", ""].map(name => "{name}{stale}")
+    for query in misspelled + ["preview={fresh}&x=1"] {
+      refusal = ann.post("{post.rules}?{query}", draft)
+      expect refusal.status() == 400 and refusal.body.contains("preview")
+    }
+
+    expect ann.post("{post.rules}?preview={stale}", draft).status() == 409
+    expect ann.get(post.rules).int_at("items.size") == 0 and queue_of(bob).is_empty()
+
+    saved = ann.post("{post.rules}?preview={fresh}", draft)
+    expect saved.status() == 201 and saved.int_at("summary.added") == 2
+  })
+}
+
+test "a rule isn't edited or deleted if its query has any name but preview" {
+  with_server(() => {
+    Staff { post, ann, bob, .. } = open_with_staff()
+    path = post.add_rule(tag_for_bob("PGOV"))
+    send_and_wait(post.comms, [Cable { reference: "A 1" }])
+
+    expect ann.put("{path}?previw=x", tag_for_bob("ECON")).status() == 400
+    expect ann.delete("{path}?previw=x").status() == 400
+
+    // Other routes ignore a name that they don't know.
+    expect ann.get("{post.rules}?previw=x").int_at("items.0.version") == 1
+    expect ann.get("{path}/preview-delete?previw=x").status() == 200
+    expect queue_of(bob) == ["A 1"]
+
+    deleted = ann.delete(path)
+    expect deleted.status() == 200 and deleted.int_at("summary.removed") == 1
   })
 }
