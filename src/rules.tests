@@ -1,8 +1,9 @@
 import keys
-import server/scenarios
+import server/scenarios { Reply }
+import server/test_db
 import ./embassy {
-  Cable, Grants, Staff, add_section, enroll, grant, log_in, open_with_staff, queue_of, rule,
-  send_and_wait, tag_for_bob, with_server,
+  Cable, Embassy, Grants, Staff, add_section, enroll, grant, log_in, open_embassy, open_with_staff,
+  queue_of, rule, send_and_wait, tag_for_bob, with_server,
 }
 
 with scenarios, Keys, keys.KeyChecks = embassy.server_keys()
@@ -122,5 +123,95 @@ test "a rule isn't edited or deleted if its query has any name but preview" {
 
     deleted = ann.delete(path)
     expect deleted.status() == 200 and deleted.int_at("summary.removed") == 1
+  })
+}
+
+table Name   | text: Str {
+  preview    | "preview"
+  nothing    | ""
+  escaped    | "%70review"
+  capital    | "Preview"
+  shorter    | "previe"
+  longer     | "preview+"
+  marked     | "?preview"
+  unreadable | "%ff"
+}
+
+type Value = absent | fresh | stale | empty | unreadable
+data Pair { name: Name, value: Value }
+type Query = List<Pair> where it.size <= 3
+
+fn Pair.text(self, fresh: Str, stale: Str) -> Text {
+  match @value {
+    :absent => "{@name.text}"
+    :fresh => "{@name.text}={fresh}"
+    :stale => "{@name.text}={stale}"
+    :empty => "{@name.text}="
+    :unreadable => "{@name.text}=%zz"
+  }
+}
+
+// The status that a query with anything in it is refused with, or none if it's the right one.
+fn refusal_of(query: Query) -> Int? {
+  pairs = query.filter(pair => pair != Pair { name: :nothing, value: :absent })
+  [Pair { name: :preview | :escaped, value }] = pairs else return 400
+  match value {
+    :fresh => none
+    :absent | :stale | :empty => 409
+    :unreadable => 400
+  }
+}
+
+type Save = add | replace | delete
+
+fn Save.preview(self, post: Embassy) -> Reply {
+  match self {
+    :add => post.chief.post("{post.rules}/preview", rule("true", readers: ["comms"]))
+    :replace => post.chief.post("{post.rules}/1/preview", rule("true", readers: ["comms"]))
+    :delete => post.chief.get("{post.rules}/1/preview-delete")
+  }
+}
+
+fn Save.send(self, post: Embassy, query: Str) -> Reply {
+  match self {
+    :add => post.chief.post("{post.rules}?{query}", rule("true", readers: ["comms"]))
+    :replace => post.chief.put("{post.rules}/1?{query}", rule("true", readers: ["comms"]))
+    :delete => post.chief.delete("{post.rules}/1?{query}")
+  }
+}
+
+fn rules_and_deliveries() -> List<List<Text?>> {
+  test_db.rows("select * from rule")
+    + test_db.rows("select * from rule_version")
+    + test_db.rows("select * from delivery order by cable_id, reader")
+}
+
+test "a save with anything in its query does what was previewed, or changes nothing" (
+  save: Save,
+  drawn: [Query; 20],
+) {
+  set_time_limit(120s)
+  with_server(() => {
+    post = open_embassy()
+    _ = post.add_rule(rule("true", readers: ["chief"]))
+    send_and_wait(post.comms, [Cable { reference: "A" }])
+    stale = save.preview(post).text_at("fingerprint")
+    send_and_wait(post.comms, [Cable { reference: "B" }])
+    (shown, before) = (save.preview(post), rules_and_deliveries())
+
+    right: List<Query> = [[Pair { name: :preview, value: :fresh }]]
+    for query in drawn + right {
+      text = query.map(pair => pair.text(shown.text_at("fingerprint"), stale)).join("&")
+      if text.is_empty() { continue }  // That's no query, so it would be saved unchecked.
+
+      reply = save.send(post, text)
+      status = refusal_of(query) else {
+        expect reply.json_at("summary") == shown.json_at("summary")
+        return
+      }
+
+      expect rules_and_deliveries() == before
+      expect reply.status() == status and reply.body.contains("preview")
+    }
   })
 }
