@@ -18,6 +18,7 @@
 5. The rule recorded for my delivery really matches that cable.
 6. My preview lists exactly the deliveries that saving the rule would add or remove.
 7. Once a batch is accepted, each cable in it reaches everyone who should get it, and nobody waits for that to read their queue.
+8. If I put anything in a save's query, it does just what my preview listed, or it changes nothing.
 
 ## Other rules that a user would notice
 - The administrator has no queue, but grants every clearance and sees each invitation's code, so has to be trusted. Grant an officer nothing until they say that they've joined.

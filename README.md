@@ -62,7 +62,7 @@ A rule has a `name`, a `condition`, and the `readers` (by name) or `roles` who g
 
 Join tests with `and`, `or`, `not` and parentheses. `true` matches every cable.
 
-A saved change applies to all later cables. It also adds and removes deliveries of the last seven days' cables, as far as the chief is cleared for them, and that's what a preview lists. Save with `?preview=` and the preview's `fingerprint`, and the change is refused with 409 if it would no longer do just that.
+A saved change applies to all later cables. It also adds and removes deliveries of the last seven days' cables, as far as the chief is cleared for them, and that's what a preview lists. Save with `?preview=` and the preview's `fingerprint`, and the change is refused with 409 if it would no longer do just that. Anything else in a save's query gets 400, and nothing changes.
 
 ## What's proved, and what's tested
 These are **proved** of the functions that decide, for any cable, rules and officers that they're given:
@@ -79,6 +79,7 @@ These are **proved** of the code that writes deliveries, which is all in src/del
 The proofs stop at the SQL. They take the cable, the rules and the officers as they were read, and end at the rows that are handed to the database. "Matching" is whatever the condition's evaluator says, and "oldest" is the rule with the lowest id. These are **only tested**:
 - What a condition means, and that SQL finds the same cables. Every comparison, and generated conditions that nest them, are tried in SQL, in memory and in a plain model.
 - Loading and saving the rows, and that every decision is passed on to be written. So also that everyone who's due a cable gets it, that a save withdraws no other delivery, and that it does what its preview listed. Generated runs of the whole server are compared with plain models. They have two sections, grants that change, cables that grow old, and a chief who isn't cleared for them all.
+- That a save with anything in its query is checked against its preview, or changes nothing. Each kind of save is tried with generated queries.
 - Who may call each route, and that a queue hides a cable once its reader loses the level or a caveat.
 - That a chief's previews, fingerprints, summaries and queue are the same whatever the cables hidden from them say. That's for two versions of one small batch. NOTES.md says what ids and delivery times can still reveal.
 - That an accepted batch is delivered despite crashes, lost replies, and saves or changes of grants that race it.

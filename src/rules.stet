@@ -2,6 +2,7 @@
 import error
 import json { Json }
 import sql { Row }
+import url
 import server/db { Page, Tx }
 import server/http { Created }
 import server/owned { Wanted }
@@ -106,10 +107,31 @@ fn check_exists(chief: Chief, edit tx: Tx, id: Int) {
 
 const max_rules_per_section = 200
 
-// With a preview's fingerprint, a change is only saved if it still does just what that listed. An
-// empty one mustn't turn the check off.
-data Previewed { preview: Text? = none }
-Previewed is http.Query { null_is_none = false }
+// With a preview's fingerprint, a change is only saved if it still does just what that listed.
+data Previewed { fingerprint: Text? }
+
+// An `http.Query` would ignore a misspelled name, and so turn the check off.
+Previewed is http.Input {
+  source = :query
+  fn read(request: http.Request, _name: Str) -> Previewed {
+    (_, query) = request.target().cut('?')
+    Previewed { fingerprint: fingerprint_in(query else "") }
+  }
+}
+
+fn fingerprint_in(query: Str) -> Text? {
+  // Only a save with nothing in its query goes unchecked.
+  claim (succeeds and result is none) == query.is_empty()
+
+  if query.is_empty() { return none }
+  if query.percent_decode() is not none
+      and url.parse_query(query) is [url.Param { name: "preview", value }] {
+    return value
+  }
+
+  refusal = error.bad_request("a save's query can only be preview=FINGERPRINT", code: "bad_query")
+  fail error.with_field(refusal, "preview")
+}
 
 data Saved is Json { rule_id: Int, version: Int, summary: Summary }
 
@@ -149,7 +171,7 @@ fn delete_rule(chief: Chief, edit tx: Tx, id: Int, previewed: Previewed) -> Save
 }
 
 fn finish(editor: Editor, edit tx: Tx, saved_as: RuleVersion, previewed: Previewed) -> Saved {
-  summary = revisions.apply(editor, edit tx, saved_as.rule_id, previewed.preview)
+  summary = revisions.apply(editor, edit tx, saved_as.rule_id, previewed.fingerprint)
   Saved { rule_id: saved_as.rule_id, version: saved_as.version, summary }
 }
 
