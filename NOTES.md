@@ -1,14 +1,7 @@
 # Notes
 
 ## Open questions about the spec
-- **Does saving a rule reach back?** The spec says that a preview shows what a change "would have sent", and also that it lists the deliveries that saving "would add or remove". We take both at their word: saving adds and withdraws deliveries of recent cables. The other reading is that a rule only ever applies to later cables.
-- **How recent is recent?** We chose seven days from a cable's distribution.
-- **What of a recent cable that the chief isn't cleared for?** Listing it would tell the chief about it, and changing it unlisted would make the preview inexact. So that chief's change leaves its deliveries as they are. The saved rule still applies to every later cable, whatever its markings. If they delete the rule, those deliveries stay for good, since no chief can save a deleted rule. The alternative is to refuse the deletion, which would tell them of the cable.
-- **May an officer learn that hidden cables exist?** Today they can. Cables are numbered in order, so a gap in the ids counts them. And a batch is distributed up to 25 cables at a time, most urgent first, so in a larger one the times and order of deliveries hint at how many hidden cables were more urgent. Hiding that would take random ids, and delivery times that aren't the real ones.
-- **May the communications unit learn of cables that it isn't cleared for?** Today a communicator can send a reference to learn whether it's taken, and a whole cable to confirm a guess at its text. We take it that they see every cable anyway. The alternative is to accept only cables that their sender is cleared for.
-- **Should anyone be told of a cable that reaches nobody?** Today nobody is, as when no rule matches it or a caveat is misspelled, and its batch shows as done. It could be counted in the batch's progress, or go to a duty officer.
-- **May a rule name officers outside its section?** We allow it. Officers have no section of their own here, only the ones that they're chief of.
-- **What of a forgotten password?** There's no mail to reset one by, and an administrator who could set one could read that officer's queue. So the officer is made inactive, and invited under a new name.
+- **Does an officer who hasn't joined yet count as able to read a cable?** They're active from their invitation, and a cable that's delivered to them waits in their queue. So we count them, and it isn't in `undelivered`. If they never join, it's only listed once they're made inactive.
 
 ## Rules that must always hold
 1. I get a cable only if a saved rule that matches it names me or one of my roles.
@@ -19,20 +12,30 @@
 6. My preview lists exactly the deliveries that saving the rule would add or remove.
 7. Once a batch is accepted, each cable in it reaches everyone who should get it, and nobody waits for that to read their queue.
 8. If I put anything in a save's query, it does just what my preview listed, or it changes nothing.
+9. Deleting a rule again tells me nothing of a cable that I'm not cleared for, and leaves its deliveries alone.
+10. A distributed cable is in its batch's `undelivered` exactly when no active officer can read it.
 
 ## Other rules that a user would notice
 - The administrator has no queue, but grants every clearance and sees each invitation's code, so has to be trusted. Grant an officer nothing until they say that they've joined.
 - An invitation lasts seven days, and inviting someone again before they've joined replaces it. A session lasts twelve hours.
+- There's no password reset. An officer who forgets theirs is made inactive, and invited under a new name.
 - An officer's name is up to 40 small letters, digits or `-._`, begins with a letter, and is never changed or used again.
 - A reference, an originator, a tag, a caveat or a role is up to 40 capitals, digits, single spaces or `-./,'`. Any other spelling is refused, in a condition too. There's no list of known ones.
 - An inactive officer is signed out, and gets no cables.
 - Losing a level or a caveat hides the cables that need it at once, and regaining it shows them again.
+- A rule may name any officer. Officers have no section of their own, only the ones that they're chief of.
+- A save reaches back seven days from each cable's distribution, over the cables that its chief is cleared for. It leaves other cables' deliveries as they are, and the saved rule applies to every later cable, whatever its markings.
 - Gaining a clearance or a role brings no earlier cables, and losing a role takes none away. The next save of a rule brings that rule's recent deliveries up to date with those, and its preview lists them.
 - If several rules admit a reader, the oldest is recorded, both for a new cable and when a delivery's own rule drops its reader. A delivery that a save adds records the rule that was saved. A delivery keeps the version that admitted it for as long as its rule goes on admitting the reader.
 - A delivery's time is when its save or its part of the batch began, so after a long save it's earlier than the reader could have seen it.
 - A delivery that was removed and is added again keeps its first time and its place in the queue, and records the rule that brought it back.
 - A delivery that a change doesn't reach stays, even if its rule is deleted. A deleted rule's versions can still be read.
+- Any chief of its section may preview a rule's deletion again, and delete it again. As far as that chief's change reaches, each delivery that still records the rule is withdrawn, or passed to the oldest rule that admits its reader. If there's nothing to do, they get 200 with nothing listed or counted.
+- A deleted rule stays deleted, gains no version, and keeps the record of who first deleted it and when. Editing it, or previewing an edit, gets 404.
 - A preview shows a cable's reference, originator, tags, precedence and markings, and never its subject or text.
+- Officers may infer that hidden cables exist. A gap in the ids counts them, and in a batch of over 25, the times and order of deliveries hint at how many were more urgent.
+- The communications unit may learn of any cable, whatever their clearance. They can send a reference to learn whether it's taken, or a whole cable to confirm a guess at its text.
+- Any communicator sees a batch's `undelivered`, which has only references, in the order that they were sent. It follows later saves and changes of grants, and never waits for a save or for distribution. A cable that's still waiting isn't in it, and a repeat belongs to the batch that first brought it.
 - A cable is distributed by the rules as they are when its turn comes, which may be after it was accepted. Within a batch, higher precedence goes first.
 - Distribution and other saves wait while a rule is being saved, for about a second for each 30,000 deliveries that it adds or removes. A save that takes five minutes, counting its wait, is undone.
 - Batches are accepted one at a time, and each copy of the server runs three previews at a time, or two for one chief. The rest wait, and get 503 if their time runs out, which for a batch is 30 seconds.
