@@ -64,6 +64,8 @@ Join tests with `and`, `or`, `not` and parentheses. `true` matches every cable.
 
 A saved change applies to all later cables. It also adds and removes deliveries of the last seven days' cables, as far as the chief is cleared for them, and that's what a preview lists. Save with `?preview=` and the preview's `fingerprint`, and the change is refused with 409 if it would no longer do just that. Anything else in a save's query gets 400, and nothing changes.
 
+**When to ask a colleague to repeat a deletion.** If you delete a rule that could have matched a cable above your clearance, or one with a caveat that you lack, its readers keep that cable. Nothing tells you whether there is one. So give the rule's id to a better cleared chief of your section, who can preview its deletion and delete it again by the same two routes. Each delivery that they reach is withdrawn, or passed to the oldest rule that admits its reader. Ask at once, since no change reaches a cable more than seven days after its distribution. It does no harm if there's nothing to do.
+
 ## What's proved, and what's tested
 These are **proved** of the functions that decide, for any cable, rules and officers that they're given:
 - Those who get a new cable are exactly the active officers who have its level and all of its caveats, and whom a matching rule names, by name or by role. The rule that's recorded is the oldest of those.
@@ -78,10 +80,10 @@ These are **proved** of the code that writes deliveries, which is all in src/del
 
 The proofs stop at the SQL. They take the cable, the rules and the officers as they were read, and end at the rows that are handed to the database. "Matching" is whatever the condition's evaluator says, and "oldest" is the rule with the lowest id. These are **only tested**:
 - What a condition means, and that SQL finds the same cables. Every comparison, and generated conditions that nest them, are tried in SQL, in memory and in a plain model.
-- Loading and saving the rows, and that every decision is passed on to be written. So also that everyone who's due a cable gets it, that a save withdraws no other delivery, and that it does what its preview listed. Generated runs of the whole server are compared with plain models. They have two sections, grants that change, cables that grow old, and a chief who isn't cleared for them all.
+- Loading and saving the rows, and that every decision is passed on to be written. So also that everyone who's due a cable gets it, that a save withdraws no other delivery, and that it does what its preview listed. Generated runs of the whole server are compared with plain models. They have two sections, grants that change, cables that grow old, a chief who isn't cleared for them all, and rules that are deleted again.
 - That a save with anything in its query is checked against its preview, or changes nothing. Each kind of save is tried with generated queries.
 - Who may call each route, and that a queue hides a cable once its reader loses the level or a caveat.
-- That a chief's previews, fingerprints, summaries and queue are the same whatever the cables hidden from them say. That's for two versions of one small batch. NOTES.md says what ids and delivery times can still reveal.
+- That a chief's previews, fingerprints, summaries and queue are the same whatever the cables hidden from them say, even when they delete a rule again. That's for two versions of one small batch. NOTES.md says what ids and delivery times can still reveal.
 - That an accepted batch is delivered despite crashes, lost replies, and saves or changes of grants that race it.
 - That a reader or a chief who loses a grant, early or late in a save or a distribution, gets nothing by it.
 - That reading and changes of grants go on however many batches, previews and saves are waiting. With 500 officers and 200 rules, 1,000 cables for 25 readers each were distributed in about 2 s, and no read took over 0.2 s.

@@ -26,6 +26,7 @@ type Event =
   | replace(Author, u8, Policy)
   | add(Author, Policy)
   | delete(Author, u8)
+  | delete_again(Author, u8)
   | send(Message, Message)
   | pass_four_days
 
@@ -89,10 +90,10 @@ fn Officer.change(edit self, regrant: Regrant) {
   }
 }
 
-fn History.choose_rule(self, author: Author, choice: u8) -> Int? {
+fn History.choose_rule(self, author: Author, choice: u8, is_deleted: Bool = false) -> Int? {
   var ids = List<Int>()
   for at, rule in @rules {
-    if rule.section == author.section() and not rule.is_deleted { ids.push(at + 1) }
+    if rule.section == author.section() and rule.is_deleted == is_deleted { ids.push(at + 1) }
   }
 
   if ids.is_empty() { none } else { ids[Int(choice) % ids.size] }
@@ -188,6 +189,10 @@ fn History.happen(edit self, edit clients: Clients, event: Event) {
     :delete(author, choice) => {
       @change_rule(edit clients, author, @choose_rule(author, choice) else return, none)
     }
+    :delete_again(author, choice) => {
+      id = @choose_rule(author, choice, is_deleted: true) else return
+      @change_rule(edit clients, author, id, none)
+    }
     :regrant(person, regrant) => {
       @officers[Int(person)].change(regrant)
       grant(clients.of("admin"), person.name, @officers[Int(person)].grants(person))
@@ -267,5 +272,15 @@ test "previews, saves and queues follow the notes through any history" (
     events.push(:send(messages[2 * at], messages[2 * at + 1]))
   }
 
-  run_history(events + regrants.map(((person, regrant)) => Event.regrant(person, regrant)) + then)
+  events.append(regrants.map(((person, regrant)) => Event.regrant(person, regrant)))
+
+  // Chance would seldom strand a delivery and then come back for it.
+  ending: List<Event> = [
+    :regrant(:cy, :level(:unclassified)),
+    :delete(:junior, 0),
+    :delete_again(:junior, 0),
+    :delete_again(:senior_in_second, 0),
+  ]
+
+  run_history(events + then + ending)
 }

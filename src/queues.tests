@@ -34,6 +34,8 @@ test "a chief's saves leave alone the cables that they aren't cleared for" {
     expect listed(junior.get("{path}/preview-delete")) == ["OPEN -bo"]
     expect junior.delete(path).json_at("summary") == `{"added":0,"removed":1}`
     expect junior.post(post.rules, for_bo).json_at("summary") == `{"added":1,"removed":0}`
+    expect listed(junior.get("{path}/preview-delete")).is_empty()
+    expect junior.delete(path).json_at("summary") == `{"added":0,"removed":0}`
     expect queue_of(ann) == ["HIDDEN"] and queue_of(bo) == ["OPEN"]
     expect ann.get("/queue/1").json_at("cable.admitted_by") == `{"rule_id":1,"version":1}`
 
@@ -107,6 +109,11 @@ fn pry(junior: TestClient, rules: Str) {
 
   _ = junior.post(rules, rule("true", readers: ["comms"], roles: ["DESK"]))
   _ = junior.delete("{rules}/1")
+
+  // In one world, some hidden deliveries still record that rule.
+  fingerprint = junior.get("{rules}/1/preview-delete").text_at("fingerprint")
+  expect junior.delete("{rules}/1?preview={fingerprint}").status() == 200
+
   _ = junior.post(
     "/password",
     `{"old_password": "not their password", "password": "another long one"}`,

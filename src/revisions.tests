@@ -1,8 +1,10 @@
 import keys
-import server/scenarios { day, kill, start, wait }
+import tasks
+import server/scenarios { day, kill, move_clock, start, wait }
 import server/test_db
 import ./embassy {
-  Cable, Grants, enroll, listed, log_in, open_embassy, queue_of, rule, send_and_wait, with_server,
+  Cable, Grants, Staff, enroll, listed, log_in, open_embassy, open_with_staff, queue_of, rule,
+  send_and_wait, tag_for_bob, with_server,
 }
 
 with scenarios, Keys, keys.KeyChecks = embassy.server_keys()
@@ -150,5 +152,105 @@ test "the longest condition can be saved" {
     longest = `tag in (` + `"X",`.repeat(496) + `"ECON")`
     expect post.chief.post(post.rules, rule(longest, readers: ["chief"])).int_at("summary.added")
       == 2
+  })
+}
+
+// ## Deleting a rule again
+
+const stranding_rule = "/sections/1/rules/1"
+const no_change = `{"added":0,"removed":0}`
+
+// A rule has sent two cables to Bob, and Ann has deleted it. She isn't cleared for B 1.
+fn with_stranded_delivery(scene: fn(Staff)) {
+  with_server(() => {
+    staff = open_with_staff()
+    _ = staff.post.add_rule(tag_for_bob("PGOV"))
+    send_and_wait(staff.post.comms, [
+      Cable { reference: "A 1" },
+      Cable { reference: "B 1", classification: :top_secret },
+    ])
+
+    expect staff.ann.delete(stranding_rule).int_at("summary.removed") == 1
+    expect queue_of(staff.bob) == ["B 1"]
+    scene(staff)
+  })
+}
+
+fn saved_rules() -> List<List<Text?>> {
+  test_db.rows("select * from rule order by id") + test_db.rows("select * from rule_version")
+}
+
+test "a better cleared chief deletes a rule again, and withdraws what the first chief couldn't" {
+  with_stranded_delivery(Staff { post, ann, bob, cy } => {
+    as_first_deleted = saved_rules()
+    wait(1m)
+
+    // This is what a preview says if there are no cables at all.
+    nothing = ann.post("{post.rules}/preview", rule("false", readers: ["bob"]))
+    empty = ann.get("{stranding_rule}/preview-delete")
+    expect listed(empty).is_empty() and empty.body == nothing.body
+    repeated = ann.delete(stranding_rule)
+    expect repeated.status() == 200 and repeated.json_at("summary") == no_change
+
+    expect cy.delete("{stranding_rule}?preview={empty.text_at("fingerprint")}").status() == 409
+    expect queue_of(bob) == ["B 1"]
+
+    shown = cy.get("{stranding_rule}/preview-delete")
+    expect listed(shown) == ["B 1 -bob"]
+    deleted = cy.delete("{stranding_rule}?preview={shown.text_at("fingerprint")}")
+    expect deleted.status() == 200 and deleted.int_at("version") == 1
+    expect deleted.json_at("summary") == `{"added":0,"removed":1}` and queue_of(bob).is_empty()
+
+    // Ann is told the same now that no hidden delivery is left.
+    expect ann.get("{stranding_rule}/preview-delete").body == empty.body
+    expect ann.delete(stranding_rule).body == repeated.body
+
+    expect cy.put(stranding_rule, tag_for_bob("PGOV")).status() == 404
+    expect saved_rules() == as_first_deleted
+  })
+}
+
+test "deleting a rule again passes a delivery to another rule that admits its reader" {
+  with_stranded_delivery(Staff { post, bob, cy, .. } => {
+    expect cy.post(post.rules, rule("true", readers: ["bob"])).int_at("summary.added") == 1
+    expect listed(cy.get("{stranding_rule}/preview-delete")).is_empty()
+    expect cy.delete(stranding_rule).json_at("summary") == no_change
+    expect queue_of(bob) == ["B 1", "A 1"]
+    expect bob.get("/queue/2").json_at("cable.admitted_by") == `{"rule_id":2,"version":1}`
+  })
+}
+
+test "deleting a rule again doesn't reach an old cable" {
+  with_stranded_delivery(_ => {
+    move_clock(day * 8)
+    deleted = log_in("cy").delete(stranding_rule)
+    expect deleted.status() == 200 and deleted.json_at("summary") == no_change
+    expect queue_of(log_in("bob")) == ["B 1"]
+  })
+}
+
+test "only a rule that the section once had can be deleted again" {
+  with_stranded_delivery(Staff { post, bob, cy, .. } => {
+    consular = embassy.add_section(post.admin, "Consular")
+    consul = enroll(post.admin, "consul", Grants { chief_of: [2] })
+    for (chief, path, status) in [
+      (consul, "{consular}/1", 404),
+      (consul, stranding_rule, 403),
+      (cy, "{post.rules}/9", 404),
+    ] {
+      expect chief.get("{path}/preview-delete").status() == status
+      expect chief.delete(path).status() == status
+    }
+
+    expect queue_of(bob) == ["B 1"]
+  })
+}
+
+test "chiefs who delete a rule again at once withdraw each delivery once" {
+  with_stranded_delivery(Staff { post, ann, bob, cy } => {
+    (chiefs, as_first_deleted) = ([ann, cy, post.chief], saved_rules())
+    removed = tasks.map(chiefs, chief => chief.delete(stranding_rule).int_at("summary.removed"))
+    expect removed[0] == 0 and removed.sum() == 1
+    expect queue_of(bob).is_empty() and saved_rules() == as_first_deleted
   })
 }

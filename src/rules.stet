@@ -60,9 +60,14 @@ fn list_rules(chief: Chief, edit tx: Tx, wanted: Wanted<100>) -> Page<RuleView> 
 
 // This works for a deleted rule too, so that any delivery can be explained.
 fn list_versions(chief: Chief, edit tx: Tx, id: Int, wanted: Wanted<100>) -> Page<RuleView> {
-  _ = error.found(tx.one<Int>("select id from {access.section_rules(chief)} where id = {id}"))
+  check_known(chief, edit tx, id)
   versions = access.section_versions(chief).where("rule_id = {id}")
   tx.page<RuleView>(versions, "version", wanted.page())
+}
+
+// Fails with 404 unless the section has the rule, or once had it.
+fn check_known(chief: Chief, edit tx: Tx, id: Int) {
+  _ = error.found(tx.one<Int>("select id from {access.section_rules(chief)} where id = {id}"))
 }
 
 // ## Previewing
@@ -85,17 +90,17 @@ fn preview_add(chief: Chief, edit tx: Tx, draft: Draft) -> Preview {
 }
 
 fn preview_edit(chief: Chief, edit tx: Tx, id: Int, draft: Draft) -> Preview {
-  check_exists(chief, edit tx, id)
+  check_undeleted(chief, edit tx, id)
   terms = checked_terms(chief, edit tx, draft)
   revisions.preview(chief, edit tx, Change { rule_id: id, draft: terms })
 }
 
 fn preview_delete(chief: Chief, edit tx: Tx, id: Int) -> Preview {
-  check_exists(chief, edit tx, id)
+  check_known(chief, edit tx, id)
   revisions.preview(chief, edit tx, Change { rule_id: id, draft: none })
 }
 
-fn check_exists(chief: Chief, edit tx: Tx, id: Int) {
+fn check_undeleted(chief: Chief, edit tx: Tx, id: Int) {
   _ = error.found(
     tx.one<Int>(
       "select id from {access.section_rules(chief)} where id = {id} and deleted_at is null"
@@ -160,11 +165,13 @@ fn edit_rule(chief: Chief, edit tx: Tx, id: Int, previewed: Previewed, draft: Dr
   finish(editor, edit tx, saved_as, previewed)
 }
 
+// A rule can be deleted again, to deal with deliveries that its first deletion didn't reach.
 fn delete_rule(chief: Chief, edit tx: Tx, id: Int, previewed: Previewed) -> Saved {
   editor = chief.take_turn(edit tx)
   last = error.found(tx.execute_one<RuleVersion>("""
-    update {access.rules_to_write(editor)} set deleted_at = now(), deleted_by = {chief.name}
-    where id = {id} and deleted_at is null returning id as rule_id, version
+    update {access.rules_to_write(editor)}
+    set deleted_at = coalesce(deleted_at, now()), deleted_by = coalesce(deleted_by, {chief.name})
+    where id = {id} returning id as rule_id, version
     """))
 
   finish(editor, edit tx, last, previewed)

@@ -22,9 +22,10 @@ test "a chief adds, edits and deletes a rule, and each version is kept" {
 
     expect chief.delete("{path}/1").status() == 200
     expect chief.get(path).int_at("items.size") == 0
-    expect chief.delete("{path}/1").status() == 404
+    expect chief.delete("{path}/1").int_at("version") == 2
     expect chief.put("{path}/1", rule("true", roles: ["DESK"])).status() == 404
-    expect chief.get("{path}/1/preview-delete").status() == 404
+    expect chief.post("{path}/1/preview", rule("true", roles: ["DESK"])).status() == 404
+    expect chief.get("{path}/1/preview-delete").status() == 200
 
     versions = chief.get("{path}/1/versions")
     expect versions.text_at("items.0.condition") == `tag = "PGOV"`
