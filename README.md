@@ -43,11 +43,13 @@ Send a login's `token` as a bearer token. A list takes `limit`, and the last pag
 | Administrator | `POST /sections`, `POST /officers`, `GET /officers` | Adds a section, invites an officer, or lists them |
 | | `PUT /officers/:name` | Replaces all of an officer's grants |
 | Officer | `GET /me`, `GET /queue`, `GET /queue/:id` | Their grants, their queue with the newest first, or one cable. Each cable says which rule admitted it |
-| Communicator | `POST /batches`, `GET /batches/:id` | Hands in up to 1,000 cables, or shows how many are still waiting |
+| Communicator | `POST /batches`, `GET /batches/:id` | Hands in up to 1,000 cables, or shows how many are still `waiting`, and which are `undelivered` |
 | Section's chief | `GET /sections/:section/readers` | The officers and their roles |
 | | `GET /sections/:section/rules`, `GET …/rules/:id/versions` | The current rules, or every version of one |
 | | `POST …/rules`, `PUT …/rules/:id`, `DELETE …/rules/:id` | Saves a change |
 | | `POST …/rules/preview`, `POST …/rules/:id/preview`, `GET …/rules/:id/preview-delete` | Previews the same three changes |
+
+A batch's `undelivered` has the references of its new cables that have been distributed, and that no active officer can read just now. That may be because no rule matches, or a caveat is mistyped, or their readers have since lost them.
 
 ## Rules
 A rule has a `name`, a `condition`, and the `readers` (by name) or `roles` who get what it matches.
@@ -82,6 +84,7 @@ The proofs stop at the SQL. They take the cable, the rules and the officers as t
 - What a condition means, and that SQL finds the same cables. Every comparison, and generated conditions that nest them, are tried in SQL, in memory and in a plain model.
 - Loading and saving the rows, and that every decision is passed on to be written. So also that everyone who's due a cable gets it, that a save withdraws no other delivery, and that it does what its preview listed. Generated runs of the whole server are compared with plain models. They have two sections, grants that change, cables that grow old, a chief who isn't cleared for them all, and rules that are deleted again.
 - That a save with anything in its query is checked against its preview, or changes nothing. Each kind of save is tried with generated queries.
+- That `undelivered` has exactly the cables that are in no active officer's queue, in order. It's compared with the model at each step of those generated runs.
 - Who may call each route, and that a queue hides a cable once its reader loses the level or a caveat.
 - That a chief's previews, fingerprints, summaries and queue are the same whatever the cables hidden from them say, even when they delete a rule again. That's for two versions of one small batch. NOTES.md says what ids and delivery times can still reveal.
 - That an accepted batch is delivered despite crashes, lost replies, and saves or changes of grants that race it.

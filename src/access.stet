@@ -259,6 +259,19 @@ pub fn queue(me: Officer) -> sql.Rows<QueuedCable> {
     """
 }
 
+pub data UndeliveredCable is Row { id: Int, batch_id: Int, reference: Text }
+
+// The distributed cables that are in no active officer's `queue`. Only their references are shown.
+pub fn undelivered_cables(_: Communicator) -> sql.Rows<UndeliveredCable> {
+  """
+    select cable.id, cable.batch_id, cable.reference from {Cables.rows()}
+    where cable.distributed_at is not null and not exists (
+      select 1 from {current_deliveries()} join {Officers.rows()} on officer.name = delivery.reader
+      where delivery.cable_id = cable.id and officer.is_active
+        and cable.classification <= officer.level and cable.caveats <@ officer.caveats)
+    """
+}
+
 // ## For deciding who gets a cable
 // These have no caller. package.stet says which modules may use each.
 

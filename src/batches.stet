@@ -70,12 +70,23 @@ fn check_repeat(sender: Communicator, edit tx: Tx, cable: NewCable, at: Int) {
   }
 }
 
-data Progress is Json, Row { id: Int, received_at: Moment, new_cables: Int, waiting: Int }
+data Progress is Json, Row {
+  id: Int,
+  received_at: Moment,
+  new_cables: Int,
+  waiting: Int,
+  undelivered: List<Text>,
+}
 
+// A batch's cables are numbered in the order that they were sent.
 fn show_batch(sender: Communicator, edit tx: Tx, id: Int) -> Progress {
   error.found(tx.one<Progress>("""
     select batch.id, batch.received_at, count(cable.id) as new_cables,
-      count(cable.id) - count(cable.distributed_at) as waiting
+      count(cable.id) - count(cable.distributed_at) as waiting,
+      array(
+        select unread.reference from {access.undelivered_cables(sender)} unread
+        where unread.batch_id = {id} order by unread.id
+      ) as undelivered
     from {access.batches(sender)}
     left join {access.cables_for_intake(sender)} on cable.batch_id = batch.id
     where batch.id = {id} group by batch.id, batch.received_at

@@ -3,7 +3,10 @@ import sql
 import tasks
 import server/scenarios { Reply, TestClient }
 import server/test_db
-import ./embassy { Cable, Grants, enroll, log_in, send, with_server }
+import ./embassy {
+  Cable, Grants, Staff, enroll, grant, log_in, open_with_staff, send, send_and_wait, tag_for_bob,
+  undelivered, with_server,
+}
 
 with scenarios, Keys, keys.KeyChecks = embassy.server_keys()
 
@@ -99,5 +102,106 @@ test "a batch waits for one that another copy of the server is adding" {
     )
 
     expect receipt.int_at("new_cables") == 1
+  })
+}
+
+// ## Cables that reach nobody
+
+test "a batch lists its new cables that reach nobody, in the order that they were sent" {
+  with_server(() => {
+    Staff { post, ann, .. } = open_with_staff()
+    _ = post.add_rule(tag_for_bob("PGOV"))
+    cables = [
+      Cable { reference: "C 3", caveats: ["NODISS"] },
+      Cable { reference: "C 1" },
+      Cable { reference: "C 2", tags: ["ECON"] },
+    ]
+
+    send_and_wait(post.comms, cables)
+    expect undelivered(post.comms, 1) == ["C 3", "C 2"]
+    expect ann.post(post.rules, tag_for_bob("ECON")).status() == 201
+    expect undelivered(post.comms, 1) == ["C 3"]
+
+    send_and_wait(post.comms, cables)
+    expect post.comms.get("/batches/2").int_at("new_cables") == 0
+    expect undelivered(post.comms, 2).is_empty() and undelivered(post.comms, 1) == ["C 3"]
+  })
+}
+
+test "neither precedence nor a repeat changes the order of the undelivered cables" {
+  with_server(() => {
+    post = embassy.open_embassy()
+    (first, urgent) = (Cable { reference: "B" }, Cable { reference: "C", precedence: :flash })
+    send_and_wait(post.comms, [first, urgent, Cable { reference: "A" }, first])
+    expect undelivered(post.comms, 1) == ["B", "C", "A"]
+  })
+}
+
+test "the undelivered cables follow grants and saves, for any communicator" {
+  with_server(() => {
+    Staff { post, cy, .. } = open_with_staff()
+    clerk = enroll(post.admin, "clerk", Grants { clearance: :unclassified, is_communicator: true })
+    path = post.add_rule(tag_for_bob("PGOV"))
+    send_and_wait(post.comms, [
+      Cable { reference: "A 1" },
+      Cable { reference: "B 1", classification: :top_secret },
+    ])
+
+    expect undelivered(clerk, 1).is_empty()
+    grant(post.admin, "bob", Grants { clearance: :secret })
+    expect undelivered(clerk, 1) == ["B 1"]
+    grant(post.admin, "bob", Grants { is_active: false })
+    expect undelivered(clerk, 1) == ["A 1", "B 1"]
+    grant(post.admin, "bob", Grants {})
+    expect undelivered(clerk, 1).is_empty()
+    expect cy.delete(path).status() == 200
+    expect undelivered(clerk, 1) == ["A 1", "B 1"]
+  })
+}
+
+test "a cable is undelivered unless one of its readers has all that it takes to read it" {
+  with_server(() => {
+    post = embassy.open_embassy()
+    cleared = Grants { caveats: ["EXDIS", "NODIS"] }
+    for name in ["ann", "bob"] {
+      _ = embassy.invite(post.admin, name)  // They count even before they've joined.
+      grant(post.admin, name, cleared)
+    }
+
+    _ = post.add_rule(embassy.rule("true", readers: ["ann", "bob"]))
+    marked = Cable { reference: "A", classification: :secret, caveats: ["NODIS", "EXDIS"] }
+    send_and_wait(post.comms, [marked])
+
+    grant(post.admin, "ann", Grants { caveats: ["EXDIS"] })
+    expect undelivered(post.comms, 1).is_empty()
+    grant(post.admin, "bob", Grants { ..cleared, clearance: :confidential })
+    expect undelivered(post.comms, 1) == ["A"]
+  })
+}
+
+test "the undelivered cables are listed at once, without work that isn't saved yet" {
+  is_save = each(true, false)
+  with_server(() => {
+    Staff { post, cy, .. } = open_with_staff()
+    _ = post.add_rule(tag_for_bob("PGOV"))
+    (lost, found) = (Cable { reference: "A", tags: ["ECON"] }, Cable { reference: "B" })
+    if is_save { send_and_wait(post.comms, [lost, found]) }
+
+    // The job has dealt with A by the time that it's held up, and the save has added its rule.
+    embassy.while_locked(
+      "select from officer where name = 'bob' for update",
+      () => if is_save {
+        expect cy.post(post.rules, tag_for_bob("ECON")).status() == 201
+      } else {
+        send_and_wait(post.comms, [lost, found])
+      },
+      () => {
+        expect post.comms.get("/batches/1").int_at("waiting") == if is_save { 0 } else { 2 }
+        expect undelivered(post.comms, 1).has("A") == is_save
+        expect not undelivered(post.comms, 1).has("B")
+      },
+    )
+
+    expect undelivered(post.comms, 1).has("A") == not is_save
   })
 }

@@ -97,6 +97,11 @@ pub fn send_and_wait(communicator: TestClient, cables: [Cable]) {
   wait_for_batch(communicator, send(communicator, cables).int_at("id"))
 }
 
+pub fn undelivered(communicator: TestClient, batch_id: Int) -> List<Text> {
+  batch = communicator.get("/batches/{batch_id}")
+  List.filled_by(batch.int_at("undelivered.size"), at => batch.text_at("undelivered.{at}"))
+}
+
 // The references of the cables on the first page of a queue.
 pub fn queue_of(reader: TestClient) -> List<Text> {
   page = reader.get("/queue")

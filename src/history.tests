@@ -225,6 +225,7 @@ fn History.check(self, edit clients: Clients) {
 
   expect saved_deliveries() == expected
 
+  var readable = Set<Text>()
   for person in Person.all {
     officer = @officers[Int(person)]
     if not officer.is_active { continue }
@@ -233,6 +234,13 @@ fn History.check(self, edit clients: Clients) {
     })
 
     expect embassy.queue_of(clients.of(person.name)).sorted() == visible.sorted()
+    readable.extend(visible)
+  }
+
+  // Each batch has two cables.
+  for at in 0..@cables.size by 2 {
+    expect embassy.undelivered(clients.of("comms"), at / 2 + 1)
+      == ["{at}", "{at + 1}"].filter(reference => not readable.has(reference))
   }
 }
 
