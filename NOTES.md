@@ -38,7 +38,7 @@
 - Any communicator sees a batch's `undelivered`, which has only references, in the order that they were sent. It follows later saves and changes of grants, and never waits for a save or for distribution. A cable that's still waiting isn't in it, and a repeat belongs to the batch that first brought it.
 - A cable is distributed by the rules as they are when its turn comes, which may be after it was accepted. Within a batch, higher precedence goes first.
 - Distribution and other saves wait while a rule is being saved, for about a second for each 30,000 deliveries that it adds or removes. A save that takes five minutes, counting its wait, is undone.
-- Batches are accepted one at a time, and each copy of the server runs three previews at a time, or two for one chief. The rest wait, and get 503 if their time runs out, which for a batch is 30 seconds.
+- Batches are accepted one at a time, and each copy of the server runs three previews at a time, or two for one chief. It works out two batches' progress at a time, or one for one communicator. The rest wait, and get 503 if their time runs out, which for a batch is 30 seconds.
 - A change of grants never waits for a save or for distribution. If it takes anything away from anyone, the work that's under way starts again with the new grants, and a save that has to start ten times gets 503.
 - A chief's save is refused with 403 if they lose their section or become inactive before it's done. Signing out or a new password doesn't stop a save that they've already sent.
 - A cable that comes again is skipped if it's identical. If anything differs, its whole batch is refused with 409, so a correction needs a new reference.

@@ -8,7 +8,7 @@ Build it with `stet build`, and give it a database (Postgres 14 or later) and it
     export ADMIN_NAME=admin ADMIN_PASSWORD='choose a long password'
     DATABASE_URL=postgres://cables@localhost/cables tmp/main
 
-It listens on 127.0.0.1:8080, unless HOST and PORT say otherwise. Once it's deployed, set HOSTS to the names that it answers to. Keep SQL_POOL at its default of 16 or more, since slow work can hold nine connections. To try it on a development database, run `sh kit/bin/with-database tmp/main` instead.
+It listens on 127.0.0.1:8080, unless HOST and PORT say otherwise. Once it's deployed, set HOSTS to the names that it answers to. Keep SQL_POOL at its default of 16 or more, since slow work can hold eleven connections. To try it on a development database, run `sh kit/bin/with-database tmp/main` instead.
 
 In this tour one officer does every job. It needs curl and jq, and the same two settings.
 
@@ -89,7 +89,7 @@ The proofs stop at the SQL. They take the cable, the rules and the officers as t
 - That a chief's previews, fingerprints, summaries and queue are the same whatever the cables hidden from them say, even when they delete a rule again. That's for two versions of one small batch. NOTES.md says what ids and delivery times can still reveal.
 - That an accepted batch is delivered despite crashes, lost replies, and saves or changes of grants that race it.
 - That a reader or a chief who loses a grant, early or late in a save or a distribution, gets nothing by it.
-- That reading and changes of grants go on however many batches, previews and saves are waiting. With 500 officers and 200 rules, 1,000 cables for 25 readers each were distributed in about 2 s, and no read took over 0.2 s.
+- That reading and changes of grants go on however many batches, previews, saves and requests for a batch's progress are waiting. With 500 officers and 200 rules, 1,000 cables for 25 readers each were distributed in about 2 s, and no read took over 0.2 s.
 - That distribution, previews and saves finish under 1,600 of the longest rules, for cables with 100 of the longest tags. That takes about 0.1 s a cable.
 
 The database **checks on every write**, whatever code makes it:

@@ -5,7 +5,6 @@ import sql { Row }
 import server/db { Tx }
 import server/http { Accepted }
 import server/row
-import server/verbs { Verbs }
 import ./access { Communicator }
 import ./distribution
 import ./envelopes { Precedence }
@@ -17,7 +16,10 @@ pub fn add_routes(edit router: http.Router<Text>) {
     lines.change(edit group, :batches, "POST /batches", add_batch)
   })
 
-  router.query("GET /batches/:id", show_batch)
+  // This may go through every delivery of the batch.
+  router.with(http.Options { time_limit: 5m }, group => {
+    lines.query(edit group, :progress, "GET /batches/:id", show_batch)
+  })
 }
 
 type Subject = Text where 1 <= it.char_count() <= 500

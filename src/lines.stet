@@ -12,10 +12,11 @@ import server/slots
 import server/verbs { Caller, Outcome }
 
 // How many of each run at once, on one copy of the server. Saves take turns in the database anyway,
-// and so do batches. With distribution's four jobs, that's 9 of the 14 connections for
+// and so do batches. With distribution's four jobs, that's 11 of the 14 connections for
 // transactions.
 pub table Line | slots: Int | slots_per_officer: Int {
   previews     | 3          | 2
+  progress     | 2          | 1
   saves        | 1          | 1
   batches      | 1          | 1
 }
@@ -37,15 +38,16 @@ fn Line.run_change(self, work: fn() -> http.Response fails error.Error) -> http.
 // These are like `router.query` and `router.change`, but don't run a caller's `enter`. The caller
 // is admitted after the wait, in the handler's transaction.
 
-pub fn preview<W: Caller<Text>, A: record of Input, R: http.Reply>(
+pub fn query<W: Caller<Text>, A: record of Input, R: http.Reply>(
   edit router: http.Router<Text>,
+  line: Line,
   route: Route<http.Reads, W, A>,
   handler: readonly fn(W, edit Tx, ..A) -> R fails error.Error allowing serving.Reads,
 ) {
   from handler
 
   router.reads(route.planned, call => {
-    Line.previews.run(() => db.snapshot(tx => {
+    line.run(() => db.snapshot(tx => {
       handler(admit<W>(call, edit tx), edit tx, ..call.inputs<A>()).respond()
     }))
   })

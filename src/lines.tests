@@ -33,6 +33,7 @@ test "an officer reads their queue while saves wait for their turn" {
 // Each kind of request that can take long, with the status that it should end with.
 table Slow       | status: Int {
   batch          | 202
+  progress       | 200
   add            | 201
   replace        | 200
   delete         | 200
@@ -46,6 +47,7 @@ fn Slow.request(self, post: Embassy, chief: TestClient, at: Int) -> Reply {
   (draft, kept) = (rule("true", readers: ["ann"]), "{post.rules}/{crowd + at + 1}")
   match self {
     :batch => send(post.comms, [Cable { reference: "B {at}" }])
+    :progress => post.comms.get("/batches/1")
     :add => chief.post(post.rules, draft)
     :replace => chief.put(kept, draft)
     :delete => chief.delete("{post.rules}/{at + 1}")
@@ -74,6 +76,7 @@ test "however much slow work there is, officers read and grants change, and it's
       }),
       () => {
         expect queue_of(ann).has("A") and ann.get("/queue/1").status() == 200
+        if not are_batches_stalled { expect embassy.undelivered(post.comms, 1).is_empty() }
         grant(post.admin, "ann", Grants { roles: ["DESK"] })
       },
     )

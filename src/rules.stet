@@ -23,9 +23,15 @@ pub fn add_routes(edit router: http.Router<Text>) {
 
   // These may go through a week of cables.
   router.with(http.Options { time_limit: 5m, cpu: 5s, memory: 1 << 30 }, group => {
-    lines.preview(edit group, "POST /sections/:section/rules/preview", preview_add)
-    lines.preview(edit group, "POST /sections/:section/rules/:id/preview", preview_edit)
-    lines.preview(edit group, "GET /sections/:section/rules/:id/preview-delete", preview_delete)
+    lines.query(edit group, :previews, "POST /sections/:section/rules/preview", preview_add)
+    lines.query(edit group, :previews, "POST /sections/:section/rules/:id/preview", preview_edit)
+    lines.query(
+      edit group,
+      :previews,
+      "GET /sections/:section/rules/:id/preview-delete",
+      preview_delete,
+    )
+
     lines.change(edit group, :saves, "POST /sections/:section/rules", add_rule)
     lines.change(edit group, :saves, "PUT /sections/:section/rules/:id", edit_rule)
     lines.change(edit group, :saves, "DELETE /sections/:section/rules/:id", delete_rule)
