@@ -84,7 +84,7 @@ The proofs stop at the SQL. They take the cable, the rules and the officers as t
 - What a condition means, and that SQL finds the same cables. Every comparison, and generated conditions that nest them, are tried in SQL, in memory and in a plain model.
 - Loading and saving the rows, and that every decision is passed on to be written. So also that everyone who's due a cable gets it, that a save withdraws no other delivery, and that it does what its preview listed. Generated runs of the whole server are compared with plain models. They have two sections, grants that change, cables that grow old, a chief who isn't cleared for them all, and rules that are deleted again.
 - That a save with anything in its query is checked against its preview, or changes nothing. Each kind of save is tried with generated queries.
-- That `undelivered` has exactly the cables that are in no active officer's queue, in order. It's compared with the model at each step of those generated runs.
+- That `undelivered` has exactly the cables that are in no active officer's queue, in order. It's compared with the model at each step of those generated runs. For 1,000 cables with 500 readers each, it takes under 0.2 s, or 1 s if they've all lost access. The slowest case found took a minute: each cable had 100 of the longest caveats, and every reader had lost the last.
 - Who may call each route, and that a queue hides a cable once its reader loses the level or a caveat.
 - That a chief's previews, fingerprints, summaries and queue are the same whatever the cables hidden from them say, even when they delete a rule again. That's for two versions of one small batch. NOTES.md says what ids and delivery times can still reveal.
 - That an accepted batch is delivered despite crashes, lost replies, and saves or changes of grants that race it.

@@ -263,12 +263,16 @@ pub data UndeliveredCable is Row { id: Int, batch_id: Int, reference: Text }
 
 // The distributed cables that are in no active officer's `queue`. Only their references are shown.
 pub fn undelivered_cables(_: Communicator) -> sql.Rows<UndeliveredCable> {
+  // With `not exists` or a join, Postgres may go through every delivery that was ever made.
   """
     select cable.id, cable.batch_id, cable.reference from {Cables.rows()}
-    where cable.distributed_at is not null and not exists (
-      select 1 from {current_deliveries()} join {Officers.rows()} on officer.name = delivery.reader
-      where delivery.cable_id = cable.id and officer.is_active
-        and cable.classification <= officer.level and cable.caveats <@ officer.caveats)
+    where cable.distributed_at is not null and (
+      select delivery.reader from {current_deliveries()}
+      where delivery.cable_id = cable.id and (
+        select officer.is_active
+          and cable.classification <= officer.level and cable.caveats <@ officer.caveats
+        from {Officers.rows()} where officer.name = delivery.reader)
+      limit 1) is null
     """
 }
 
