@@ -17,9 +17,9 @@ BATCHES = int(os.environ.get("BATCHES", 2))
 BATCH_SIZE = 1000
 
 
-def batch(number, body, size):
+def batch(number, body, size, originator="PARIS"):
     return {"cables": [
-        {"reference": f"PARIS {number}-{at}", "originator": "PARIS", "tags": [f"T{at % 20}"],
+        {"reference": f"PARIS {number}-{at}", "originator": originator, "tags": [f"T{at % 20}"],
          "precedence": "routine", "classification": "secret", "caveats": [],
          "subject": "A visit", "body": body}
         for at in range(size)]}
@@ -31,6 +31,7 @@ def run():
     rules = "/sections/1/rules"
     comms = enroll(admin, "comms", is_communicator=True)
     chief = enroll(admin, "chief", chief_of=[1])
+    junior = enroll(admin, "junior", chief_of=[1], clearance="confidential")
     names = [f"officer{at}" for at in range(OFFICERS)]
     for at, name in enumerate(names):
         invite(admin, name, roles=[f"DESK {at % 20}"])
@@ -85,8 +86,28 @@ def run():
     print(saving.result()["summary"])
     for earlier in range(receipt["id"]):
         wait_for({"id": earlier + 1})
-    path = f"{rules}/{saving.result()['rule_id']}/preview"
-    assert call(chief, "POST", path, everyone)["cables"] == [], "the rule missed a cable"
+    path = f"{rules}/{saving.result()['rule_id']}"
+    assert call(chief, "POST", path + "/preview", everyone)["cables"] == [], "it missed a cable"
+
+    # Only that rule matches any of these.
+    from_rome = batch("ROME", "Text.", BATCH_SIZE, originator="ROME")
+    receipt = call(comms, "POST", "/batches", from_rome, 202)
+    wait_for(receipt)
+
+    def check_undelivered(delivered_tags):
+        progress = timed("progress", lambda: call(comms, "GET", f"/batches/{receipt['id']}"))
+        assert progress["undelivered"] == [
+            cable["reference"] for cable in from_rome["cables"]
+            if cable["tags"][0] not in delivered_tags]
+
+    # The junior's deletion reaches no cable, so it leaves them all to the chief's.
+    assert call(junior, "DELETE", path)["summary"] == {"added": 0, "removed": 0}
+    check_undelivered(["T3", "T4", "T5"])
+    preview = timed("preview deleting again", lambda: call(chief, "GET", path + "/preview-delete"))
+    path += "?preview=" + preview["fingerprint"]
+    deleted = timed("delete again", lambda: call(chief, "DELETE", path))
+    assert deleted["summary"] == preview["summary"], deleted["summary"]
+    check_undelivered([])
 
     stop.set()
     reading.join()
