@@ -76,6 +76,8 @@ These are **proved** of the functions that decide, for any cable, rules and offi
 - If a cable is with those whom the old rules would send it to, each under a rule that admits them, it ends up with those whom the new rules would.
 - A preview's entry for a cable lists exactly the readers whom the change adds and removes.
 
+It's **proved** that the function that reads a save's query either refuses it or returns a fingerprint to check, unless the query is empty.
+
 These are **proved** of the code that writes deliveries, which is all in src/deliveries.stet, and of each call to it:
 - Each delivery that the job or a save adds, brings back or passes on is for an active officer who has the cable's level and every caveat. It records a saved rule that matches the cable, and that names them or one of their roles.
 - The job takes its turn with saves before it reads the rules.
