@@ -1,7 +1,7 @@
 # Notes
 
 ## Open questions about the spec
-- **Does an officer who hasn't joined yet count as able to read a cable?** They're active from their invitation, and a cable that's delivered to them waits in their queue. So we count them, and it isn't in `undelivered`. If they never join, it's only listed once they're made inactive.
+None.
 
 ## Rules that must always hold
 1. I get a cable only if a saved rule that matches it names me or one of my roles.
@@ -14,10 +14,14 @@
 8. If I put anything in a save's query, it does just what my preview listed, or it changes nothing.
 9. Deleting a rule again tells me nothing of a cable that I'm not cleared for, and leaves its deliveries alone.
 10. A distributed cable is in its batch's `undelivered` exactly when no active officer can read it.
+11. Only I can acknowledge for me, only a cable that's in my queue, and my acknowledgement is never changed or lost.
+12. No list, count or receipt shows or counts a cable whose level or caveats I lack.
+13. A cable is pending in the receipts exactly when nobody who can read it now has acknowledged it.
 
 ## Other rules that a user would notice
 - The administrator has no queue, but grants every clearance and sees each invitation's code, so has to be trusted. Grant an officer nothing until they say that they've joined.
 - An invitation lasts seven days, and inviting someone again before they've joined replaces it. A session lasts twelve hours.
+- An officer is active from their invitation. So one who hasn't joined yet counts as able to read what's in their queue, for `undelivered` and for `can_read`.
 - There's no password reset. An officer who forgets theirs is made inactive, and invited under a new name.
 - An officer's name is up to 40 small letters, digits or `-._`, begins with a letter, and is never changed or used again.
 - A reference, an originator, a tag, a caveat or a role is up to 40 capitals, digits, single spaces or `-./,'`. Any other spelling is refused, in a condition too. There's no list of known ones.
@@ -33,12 +37,17 @@
 - Any chief of its section may preview a rule's deletion again, and delete it again. As far as that chief's change reaches, each delivery that still records the rule is withdrawn, or passed to the oldest rule that admits its reader. If there's nothing to do, they get 200 with nothing listed or counted.
 - A deleted rule stays deleted, gains no version, and keeps the record of who first deleted it and when. Editing it, or previewing an edit, gets 404.
 - A preview shows a cable's reference, originator, tags, precedence and markings, and never its subject or text.
+- Opening a cable doesn't acknowledge it. An acknowledgement keeps its first time and can't be undone. It lasts when its delivery is passed to another rule, withdrawn and brought back, or hidden and shown again, and makes no difference to previews, fingerprints or saves.
+- A repeated id counts once in an acknowledgement, toward its limit of 100 too. An id that isn't in the queue just now is `missing`, even if it was acknowledged before.
+- An empty `state`, `where`, `reference` or `order` gets 400. An empty `limit` or `after` counts as left out, and an unknown name is ignored, as on the other lists.
+- Receipts are the same for the chiefs of every section, apart from their clearance. A cable leaves them seven days after its distribution even if it's pending, but stays in its readers' queues and counts.
+- Acknowledgements, queues, counts and receipts never wait for a save or for distribution. Until a save is done, they go by the deliveries as they were before it.
 - Officers may infer that hidden cables exist. A gap in the ids counts them, and in a batch of over 25, the times and order of deliveries hint at how many were more urgent.
 - The communications unit may learn of any cable, whatever their clearance. They can send a reference to learn whether it's taken, or a whole cable to confirm a guess at its text.
 - Any communicator sees a batch's `undelivered`, which has only references, in the order that they were sent. It follows later saves and changes of grants, and never waits for a save or for distribution. A cable that's still waiting isn't in it, and a repeat belongs to the batch that first brought it.
 - A cable is distributed by the rules as they are when its turn comes, which may be after it was accepted. Within a batch, higher precedence goes first.
 - Distribution and other saves wait while a rule is being saved, for about a second for each 30,000 deliveries that it adds or removes. A save that takes five minutes, counting its wait, is undone.
-- Batches are accepted one at a time, and each copy of the server runs three previews at a time, or two for one chief. It works out two batches' progress at a time, or one for one communicator. The rest wait, and get 503 if their time runs out, which for a batch is 30 seconds.
+- Batches are accepted one at a time, and each copy of the server runs three previews at a time, or two for one chief. It works out two batches' progress at a time, or one for one communicator, and two pages of receipts, or one for one chief. The rest wait, and get 503 if their time runs out, which for a batch is 30 seconds.
 - A change of grants never waits for a save or for distribution. If it takes anything away from anyone, the work that's under way starts again with the new grants, and a save that has to start ten times gets 503.
 - A chief's save is refused with 403 if they lose their section or become inactive before it's done. Signing out or a new password doesn't stop a save that they've already sent.
 - A cable that comes again is skipped if it's identical. If anything differs, its whole batch is refused with 409, so a correction needs a new reference.
