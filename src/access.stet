@@ -232,7 +232,14 @@ Deliveries is tables.Shared {
   fixed = ["cable_id", "reader", "delivered_at"]
 }
 
-pub data QueueItem is Json, Row {
+pub type Acknowledgements {}
+Acknowledgements is tables.Shared { name = "acknowledgement" }
+
+pub fn own_acknowledgements(me: Officer) -> sql.Writable<Acknowledgements, sql.Everyone> {
+  Acknowledgements.rows().restrict_to("reader = {me.name}")
+}
+
+pub data QueueItem is Row {
   id: Int,
   reference: Text,
   originator: Text,
@@ -243,7 +250,10 @@ pub data QueueItem is Json, Row {
   subject: Text,
   delivered_at: Moment,
   admitted_by: RuleVersion,
+  acknowledged_at: Moment?,
 }
+
+pub QueueItem is Json { writes_null = true }
 
 pub data QueuedCable is Row { item: QueueItem, body: Text }
 
@@ -253,7 +263,10 @@ pub fn queue(me: Officer) -> sql.Rows<QueuedCable> {
   """
     select delivery.cable_id as id, cable.reference, cable.originator, cable.tags, cable.precedence,
       cable.classification, cable.caveats, cable.subject, cable.body, delivery.delivered_at,
-      delivery.rule_id, delivery.version
+      delivery.rule_id, delivery.version, (
+        select acknowledgement.acknowledged_at from {own_acknowledgements(me)}
+        where acknowledgement.cable_id = delivery.cable_id
+      ) as acknowledged_at
     from {Deliveries.rows()} join {cleared_cables(me.clearance)} on cable.id = delivery.cable_id
     where delivery.reader = {me.name} and delivery.withdrawn_at is null
     """

@@ -203,5 +203,39 @@ pub Migrations is db.Schema {
           initially deferred for each row execute function check_no_revocation()
         """,
     ).ignorable(),
+    // An acknowledgement is kept apart from its delivery, and has no foreign key, so that writing
+    // one locks no row that a save or distribution could hold.
+    //
+    // It can only be added for a cable that's in its reader's queue. Correct code can fail that
+    // too, if the cable has only just left. So it reports a conflict, as `delivery_is_due` does.
+    db.step(
+      "create_acknowledgement",
+      """
+        create table acknowledgement (
+          cable_id bigint not null,
+          reader text not null,
+          acknowledged_at timestamptz not null default now(),
+          primary key (cable_id, reader));
+
+        create function check_cable_is_queued() returns trigger language plpgsql
+        set enable_seqscan = off as $$
+        begin
+          if not exists (
+            select from delivery, cable, officer
+            where delivery.cable_id = new.cable_id and delivery.reader = new.reader
+              and cable.id = new.cable_id and officer.name = new.reader
+              and delivery.withdrawn_at is null and officer.is_active
+              and officer.level >= cable.classification and officer.caveats @> cable.caveats)
+          then
+            raise serialization_failure using message = 'an acknowledged cable is not in the queue';
+          end if;
+          return null;
+        end $$;
+        create trigger acknowledged_cable_is_queued after insert on acknowledgement
+          for each row execute function check_cable_is_queued()
+        """,
+    ).ignorable(),
+    db_rules.on_update("acknowledgement_is_final", "acknowledgement", "false").ignorable(),
+    db_rules.on_delete("acknowledgement_is_kept", "acknowledgement", "false").ignorable(),
   ]
 }

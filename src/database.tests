@@ -99,6 +99,32 @@ test "a rule's version and a cable's envelope never change" {
   })
 }
 
+test "an acknowledgement is only written for a cable in its reader's queue, and is final" {
+  with_server(() => {
+    post = open_embassy()
+    for name in ["ann", "bo"] { _ = enroll(post.admin, name, cleared()) }
+    _ = post.add_rule(rule("true", readers: ["ann"]))
+    send_and_wait(post.comms, [marked("A"), marked("B")])
+    expect is_accepted("update delivery set withdrawn_at = now() where cable_id = 2")
+    for (id, name) in [(1, "bo"), (2, "ann"), (3, "ann"), (1, "nobody")] {
+      expect not is_accepted("insert into acknowledgement values ({id}, {name})")
+    }
+
+    // A role makes no difference once the cable has been delivered.
+    add: sql.Statement = "insert into acknowledgement values (1, 'ann')"
+    for grants in lacking().filter(grants => grants.roles.has("DESK")) {
+      grant(post.admin, "ann", grants)
+      expect not is_accepted(add)
+    }
+
+    grant(post.admin, "ann", Grants { ..cleared(), roles: [] })
+    expect is_accepted(add) and not is_accepted(add)
+    expect not is_accepted("update acknowledgement set acknowledged_at = now()")
+    expect not is_accepted("update acknowledgement set reader = 'bo'")
+    expect not is_accepted("delete from acknowledgement")
+  })
+}
+
 // Holds up `writer` just as it writes a delivery to Bo, and calls `meanwhile`.
 fn while_held_up(writer: concurrent fn(), meanwhile: concurrent fn()) {
   _ = tasks.map_index(2, task => if task == 0 {

@@ -108,6 +108,15 @@ pub fn queue_of(reader: TestClient) -> List<Text> {
   List.filled_by(page.int_at("items.size"), at => page.text_at("items.{at}.reference"))
 }
 
+pub fn acknowledge(reader: TestClient, ids: [Int]) -> Reply {
+  reader.post("/queue/acknowledge", json.object().put("cables", ids).finish())
+}
+
+// As JSON, so it's "null" while the cable is pending.
+pub fn acknowledged_at(reader: TestClient, id: Int) -> Text {
+  reader.get("/queue/{id}").json_at("cable.acknowledged_at")
+}
+
 pub data Embassy { admin: TestClient, comms: TestClient, chief: TestClient, rules: Text }
 
 // An embassy with one section, whose chief is cleared for top secret and NOFORN.
@@ -128,6 +137,25 @@ pub fn open_with_staff() -> Staff {
   (bob, cy) = (enroll(post.admin, "bob"), enroll(post.admin, "cy", Grants { chief_of: [1] }))
   Staff { post, ann, bob, cy }
 }
+
+pub data Office {
+  post: Embassy,
+  ann: TestClient,
+  bob: TestClient,
+  cy: TestClient,
+  dee: TestClient,
+  rule: Text,
+}
+
+// The same staff, and Dee. The only rule, whose path is `rule`, sends PGOV to Bob and Dee.
+pub fn open_office() -> Office {
+  Staff { post, ann, bob, cy } = open_with_staff()
+  dee = enroll(post.admin, "dee")
+  path = post.add_rule(politics_for(["bob", "dee"]))
+  Office { post, ann, bob, cy, dee, rule: path }
+}
+
+pub fn politics_for(readers: [Text]) -> Text { rule(`tag = "PGOV"`, readers) }
 
 pub fn tag_for_bob(tag: Str) -> Text { rule("tag = \"{tag}\"", readers: ["bob"]) }
 

@@ -1,6 +1,7 @@
-// Officers read the cables that have been delivered to them.
+// Officers read the cables that have been delivered to them, and acknowledge them.
 import error
 import json { Json }
+import sql { Row }
 import server/db { Page, Tx }
 import server/http
 import server/owned { Wanted }
@@ -10,6 +11,7 @@ import ./access { Officer, QueueItem, QueuedCable }
 pub fn add_routes(edit router: http.Router<Text>) {
   router.query("GET /queue", list_queue)
   router.query("GET /queue/:id", read_cable)
+  router.change("POST /queue/acknowledge", acknowledge_cables)
 }
 
 fn list_queue(me: Officer, edit tx: Tx, wanted: Wanted<100>) -> Page<QueueItem> {
@@ -22,4 +24,36 @@ data CableView is Json { cable: QueueItem, body: Text }
 fn read_cable(me: Officer, edit tx: Tx, id: Int) -> CableView {
   found = error.found(tx.one<QueuedCable>("select * from {access.queue(me)} where id = {id}"))
   CableView { cable: found.item, body: found.body }
+}
+
+// ## Acknowledging
+
+type CableIds = List<Int> where 1 <= Set.of(it).size <= 100, "must have 1 to 100 different ids"
+
+data ToAcknowledge is Json { cables: CableIds }
+data Acknowledged is Json { acknowledged: Int, missing: List<Int> }
+data Acknowledgement is Row { cable_id: Int, reader: Text }
+
+fn acknowledge_cables(me: Officer, edit tx: Tx, sent: ToAcknowledge) -> Acknowledged {
+  // Two requests that added the same rows in different orders would deadlock.
+  queued = tx.all<Int>(
+    "select id from {access.queue(me)} queued where id = any({sent.cables}) order by id"
+  )
+
+  acknowledged = tx.insert_all(
+    access.own_acknowledgements(me),
+    queued.map(cable_id => Acknowledgement { cable_id, reader: me.name }),
+    on_conflict: "(cable_id, reader) do nothing",
+  )
+
+  Acknowledged { acknowledged, missing: missing_ids(sent.cables, queued) }
+}
+
+fn missing_ids(sent: [Int], queued: [Int]) -> List<Int> {
+  claim every id: Int { result.has(id) == (sent.has(id) and not queued.has(id)) }
+  claim every at in 1..result.size { result[at - 1] < result[at] }
+
+  var missing = sent.filter(id => not queued.has(id)).sorted()
+  missing.dedup()
+  missing
 }

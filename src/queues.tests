@@ -1,9 +1,11 @@
-// Tests that a cable stays hidden from those who aren't cleared for it.
+// Tests that a cable stays hidden from those who aren't cleared for it, and of working a queue.
 import keys
-import server/scenarios { TestClient }
+import tasks
+import server/scenarios { TestClient, wait }
 import server/two_worlds
 import ./embassy {
-  Cable, Grants, enroll, listed, open_embassy, queue_of, rule, send_and_wait, with_server,
+  Cable, Office, Embassy, Grants, acknowledge, acknowledged_at, enroll, grant, listed, open_office,
+  open_embassy, politics_for, queue_of, rule, send_and_wait, with_server,
 }
 
 with scenarios, Keys, keys.KeyChecks = embassy.server_keys()
@@ -143,5 +145,97 @@ test "a chief is sent the same replies, whatever the cables that are hidden from
     embassy.wait_for_batch(post.comms, 1)
     embassy.grant(post.admin, "junior", junior_grants())
     pry(junior, post.rules)
+  })
+}
+
+// ## Acknowledging
+
+fn send_numbered(post: Embassy, count: Int) {
+  send_and_wait(post.comms, List.filled_by(count, at => Cable { reference: "A {at + 1}" }))
+}
+
+test "an officer acknowledges the cables in their queue, once, and for themselves alone" {
+  with_server(() => {
+    Office { post, bob, cy, dee, .. } = open_office()
+    send_numbered(post, 3)
+    send_and_wait(post.comms, [Cable { reference: "E 1", tags: ["ECON"] }])
+    expect bob.get("/queue").json_at("items.0.acknowledged_at") == "null"
+    expect acknowledged_at(bob, 1) == "null"
+
+    expect acknowledge(bob, [999, 1, 2, 1, 4, -1, 999]).body
+      == `{"acknowledged":2,"missing":[-1,4,999]}`
+    first = acknowledged_at(bob, 1)
+    expect first != "null" and bob.get("/queue").json_at("items.2.acknowledged_at") == first
+    expect acknowledged_at(bob, 3) == "null" and acknowledged_at(dee, 1) == "null"
+    expect acknowledge(cy, [1]).body == `{"acknowledged":0,"missing":[1]}`
+    expect acknowledge(post.admin, [1]).status() == 403
+
+    wait(1m)
+    expect acknowledge(bob, [1]).body == `{"acknowledged":0,"missing":[]}`
+    expect acknowledge(bob, [3, 1]).body == `{"acknowledged":1,"missing":[]}`
+    expect acknowledged_at(bob, 1) == first and acknowledged_at(bob, 3) > first
+  })
+}
+
+test "an acknowledgement has 1 to 100 different ids" {
+  with_server(() => {
+    Office { post, bob, .. } = open_office()
+    send_numbered(post, 1)
+    hundred = List.filled_by(100, at => at + 1)
+    expect acknowledge(bob, []).status() == 400
+    expect acknowledge(bob, hundred + [101]).status() == 400
+    for body in ["\{}", `{"cables":["A 1"]}`, `{"cables":[1],"reader":"dee"}`] {
+      expect bob.post("/queue/acknowledge", body).status() == 400
+    }
+
+    expect acknowledged_at(bob, 1) == "null"
+    done = acknowledge(bob, hundred + [1])
+    expect done.int_at("acknowledged") == 1 and done.int_at("missing.size") == 99
+  })
+}
+
+test "an acknowledgement outlasts whatever becomes of its delivery" {
+  with_server(() => {
+    Office { post, ann, bob, rule: path, .. } = open_office()
+    send_and_wait(post.comms, [Cable { reference: "A 1", classification: :secret }])
+    only_dee = politics_for(["dee"])
+    shown = ann.post("{path}/preview", only_dee)
+    expect acknowledge(bob, [1]).int_at("acknowledged") == 1
+    first = acknowledged_at(bob, 1)
+    wait(1m)
+
+    expect ann.post("{path}/preview", only_dee).body == shown.body
+    saved = ann.put("{path}?preview={shown.text_at("fingerprint")}", only_dee)
+    expect saved.json_at("summary") == `{"added":0,"removed":1}`
+    expect acknowledge(bob, [1]).body == `{"acknowledged":0,"missing":[1]}`
+
+    brings_back = post.add_rule(rule("true", readers: ["bob"]))
+    expect acknowledged_at(bob, 1) == first
+
+    _ = post.add_rule(rule("true", readers: ["bob"]))
+    expect ann.delete(brings_back).status() == 200
+    expect bob.get("/queue/1").int_at("cable.admitted_by.rule_id") == 3
+    expect acknowledged_at(bob, 1) == first
+
+    grant(post.admin, "bob", Grants { clearance: :confidential })
+    expect acknowledge(bob, [1]).body == `{"acknowledged":0,"missing":[1]}`
+    grant(post.admin, "bob", Grants {})
+    expect acknowledged_at(bob, 1) == first
+  })
+}
+
+test "acknowledgements that are sent at once count each cable once" {
+  with_server(() => {
+    Office { post, bob, dee, .. } = open_office()
+    send_numbered(post, 4)
+    counts = tasks.map_index(8, at => {
+      ids = List.filled_by(3, step => (at / 2 + step) % 4 + 1)
+      acknowledge(if at % 2 == 0 { bob } else { dee }, ids).int_at("acknowledged")
+    })
+
+    expect counts.sum() == 8
+    for id in 1..=4 {
+      expect acknowledged_at(bob, id) != "null" and acknowledged_at(dee, id) != "null"
+    }
   })
 }
