@@ -117,6 +117,12 @@ pub fn acknowledged_at(reader: TestClient, id: Int) -> Text {
   reader.get("/queue/{id}").json_at("cable.acknowledged_at")
 }
 
+// How many cables are pending, from flash down to routine.
+pub fn counts_of(reader: TestClient) -> List<Int> {
+  counts = reader.get("/queue/counts")
+  ["flash", "immediate", "priority", "routine"].map(name => counts.int_at(name))
+}
+
 pub data Embassy { admin: TestClient, comms: TestClient, chief: TestClient, rules: Text }
 
 // An embassy with one section, whose chief is cleared for top secret and NOFORN.
@@ -153,6 +159,16 @@ pub fn open_office() -> Office {
   dee = enroll(post.admin, "dee")
   path = post.add_rule(politics_for(["bob", "dee"]))
   Office { post, ann, bob, cy, dee, rule: path }
+}
+
+// In the order of their ids, these are R 1 and F 1, and then R 2, I 1 and F 2 in a later batch.
+pub fn send_two_batches(comms: TestClient) {
+  send_and_wait(comms, [Cable { reference: "R 1" }, Cable { reference: "F 1", precedence: :flash }])
+  send_and_wait(comms, [
+    Cable { reference: "R 2" },
+    Cable { reference: "I 1", precedence: :immediate, originator: "BERLIN" },
+    Cable { reference: "F 2", precedence: :flash },
+  ])
 }
 
 pub fn politics_for(readers: [Text]) -> Text { rule(`tag = "PGOV"`, readers) }

@@ -5,17 +5,32 @@ import sql { Row }
 import server/db { Page, Tx }
 import server/http
 import server/owned { Wanted }
+import server/row
 import server/verbs { Verbs }
 import ./access { Officer, QueueItem, QueuedCable }
+import ./envelopes { Precedence }
 
 pub fn add_routes(edit router: http.Router<Text>) {
   router.query("GET /queue", list_queue)
+  router.query("GET /queue/counts", count_pending)
   router.query("GET /queue/:id", read_cable)
   router.change("POST /queue/acknowledge", acknowledge_cables)
 }
 
 fn list_queue(me: Officer, edit tx: Tx, wanted: Wanted<100>) -> Page<QueueItem> {
   tx.page<QueueItem>(access.queue(me), "delivered_at desc, id desc", wanted.page())
+}
+
+data Counts is Json, Row { flash: Int, immediate: Int, priority: Int, routine: Int }
+
+fn count_pending(me: Officer, edit tx: Tx) -> Counts {
+  row.required(tx.one<Counts>("""
+    select count(*) filter (where precedence = {Precedence.flash}) as flash,
+      count(*) filter (where precedence = {Precedence.immediate}) as immediate,
+      count(*) filter (where precedence = {Precedence.priority}) as priority,
+      count(*) filter (where precedence = {Precedence.routine}) as routine
+    from {access.queue(me)} queued where acknowledged_at is null
+    """))
 }
 
 data CableView is Json { cable: QueueItem, body: Text }

@@ -4,8 +4,9 @@ import tasks
 import server/scenarios { TestClient, wait }
 import server/two_worlds
 import ./embassy {
-  Cable, Office, Embassy, Grants, acknowledge, acknowledged_at, enroll, grant, listed, open_office,
-  open_embassy, politics_for, queue_of, rule, send_and_wait, with_server,
+  Cable, Office, Embassy, Grants, acknowledge, acknowledged_at, counts_of, send_two_batches, enroll,
+  grant, listed, open_office, open_embassy, politics_for, queue_of, rule, send_and_wait,
+  with_server,
 }
 
 with scenarios, Keys, keys.KeyChecks = embassy.server_keys()
@@ -237,5 +238,25 @@ test "acknowledgements that are sent at once count each cable once" {
     for id in 1..=4 {
       expect acknowledged_at(bob, id) != "null" and acknowledged_at(dee, id) != "null"
     }
+  })
+}
+
+// ## Counting
+
+test "the counts are of the cables that are pending in the officer's own queue" {
+  with_server(() => {
+    Office { post, bob, cy, dee, .. } = open_office()
+    send_two_batches(post.comms)
+    expect bob.get("/queue/2").status() == 200
+    expect bob.get("/queue/counts").body == `{"flash":2,"immediate":1,"priority":0,"routine":2}`
+    expect counts_of(cy) == [0, 0, 0, 0]
+
+    expect acknowledge(bob, [999, 2, 5, 2, 998]).body == `{"acknowledged":2,"missing":[998,999]}`
+    expect counts_of(bob) == [0, 1, 0, 2] and counts_of(dee) == [2, 1, 0, 2]
+
+    secret = Cable { reference: "P 1", precedence: :priority, classification: :secret }
+    send_and_wait(post.comms, [secret])
+    grant(post.admin, "dee", Grants { clearance: :confidential })
+    expect counts_of(bob) == [0, 1, 1, 2] and counts_of(dee) == [2, 1, 0, 2]
   })
 }
