@@ -9,6 +9,8 @@ import filters { Comparison, Filter, Operand, Value }
 import ./envelopes { Envelope, Precedence }
 import ./markings { Classification, Code }
 
+pub type ConditionText = Text where it.size <= 2_000
+
 // The filter is about an envelope's columns, in which a precedence or a classification is its rank.
 // Each tag or caveat is a column too, such as "tag_list|PGOV", which says whether the cable has it.
 pub type Condition { filter: Filter }

@@ -6,13 +6,13 @@ import json { Json }
 import sha256 { Sha256 }
 import sql { Row }
 import server/db { Tx }
-import server/db_query
 import ./access { Chief, Editor, RecentCable }
 import ./deliveries { Admitted }
 import ./envelopes { Envelope, Precedence }
 import ./markings { Classification }
 import ./routing { Holders, Rule, RuleVersion, Step, Terms }
 import ./rulebook { Rulebook }
+import ./searches
 
 // A rule that isn't saved yet has no id, and one that's being deleted has no draft.
 pub data Change { rule_id: Int?, draft: Terms? }
@@ -221,17 +221,12 @@ fn steps_for(held: HeldCable, change: Change, others: [Rule], book: Rulebook) ->
   routing.revise(held.cable.envelope, change.draft, others, book.readers, held.holders)
 }
 
-data CableId is Row { id: Int }
-
 // The recent cables that the draft matches, and those that the rule has delivered.
 fn affected_ids(chief: Chief, edit tx: Tx, change: Change) -> List<Int> {
   filter = change.draft?.condition.for_sql() else filters.no_rows()
-
-  // A condition's length already limits its terms.
-  limits = db_query.Limits { max_terms: 2_000 }
-  matching = db_query.build("cables", filter, [], _ => searchable_cables(chief), limits)
+  matching = searches.matching(access.recent_cables(chief), filter)
   tx.all<Int>("""
-    select matching.id from {matching.rows<CableId>()} matching
+    select matching.id from {matching} matching
     union
     select cable.id from {access.recent_cables(chief)} cable
     where exists (
@@ -239,38 +234,4 @@ fn affected_ids(chief: Chief, edit tx: Tx, change: Change) -> List<Int> {
       where delivery.cable_id = cable.id and delivery.rule_id = {change.rule_id})
     order by 1
     """)
-}
-
-// The columns that `Condition.for_sql` is about.
-data Searchable is Row {
-  id: Int,
-  originator: Text,
-  precedence: Int,
-  classification: Int,
-  tag_list: Text,
-  caveat_list: Text,
-}
-
-fn searchable_cables(chief: Chief) -> db_query.Table {
-  from constants
-
-  rows: sql.Rows<Searchable> = """
-    select id, originator, precedence, classification,
-      '|' || array_to_string(tags, '|') || '|' as tag_list,
-      '|' || array_to_string(caveats, '|') || '|' as caveat_list
-    from {access.recent_cables(chief)}
-    """
-
-  db_query.table(
-    rows,
-    fields: [
-      db_query.column("id", :int),
-      db_query.column("originator", :text),
-      db_query.column("precedence", :int),
-      db_query.column("classification", :int),
-      db_query.column("tag_list", :text),
-      db_query.column("caveat_list", :text),
-    ],
-    rule: filters.everything(),
-  )
 }

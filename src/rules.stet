@@ -9,7 +9,7 @@ import server/owned { Wanted }
 import server/row
 import server/verbs { Verbs }
 import ./access { Chief, DirectoryEntry, Editor }
-import ./conditions
+import ./conditions { ConditionText }
 import ./lines
 import ./markings { Codes }
 import ./officers { OfficerName }
@@ -79,7 +79,6 @@ fn check_known(chief: Chief, edit tx: Tx, id: Int) {
 // ## Previewing
 
 type RuleName = Text where 1 <= it.char_count() <= 100
-type ConditionText = Text where it.size <= 2_000
 type OfficerNames = List<OfficerName> where it.size <= 500
 
 data Draft is Json {
