@@ -103,8 +103,11 @@ pub fn undelivered(communicator: TestClient, batch_id: Int) -> List<Text> {
 }
 
 // The references of the cables on the first page of a queue.
-pub fn queue_of(reader: TestClient) -> List<Text> {
-  page = reader.get("/queue")
+pub fn queue_of(reader: TestClient, query: Str = "") -> List<Text> {
+  references_on(reader.get("/queue{query}"))
+}
+
+pub fn references_on(page: Reply) -> List<Text> {
   List.filled_by(page.int_at("items.size"), at => page.text_at("items.{at}.reference"))
 }
 

@@ -9,6 +9,7 @@ import server/row
 import server/verbs { Verbs }
 import ./access { Officer, QueueItem, QueuedCable }
 import ./envelopes { Precedence }
+import ./searches { Search }
 
 pub fn add_routes(edit router: http.Router<Text>) {
   router.query("GET /queue", list_queue)
@@ -17,8 +18,22 @@ pub fn add_routes(edit router: http.Router<Text>) {
   router.change("POST /queue/acknowledge", acknowledge_cables)
 }
 
-fn list_queue(me: Officer, edit tx: Tx, wanted: Wanted<100>) -> Page<QueueItem> {
-  tx.page<QueueItem>(access.queue(me), "delivered_at desc, id desc", wanted.page())
+// A page's order runs one way, so `urgency` is lowest for flash.
+data Listed is Row { item: QueueItem, is_acknowledged: Bool, urgency: Int }
+
+fn list_queue(me: Officer, edit tx: Tx, search: Search, wanted: Wanted<100>) -> Page<QueueItem> {
+  queue: sql.Rows<Listed> = """
+    select *, acknowledged_at is not null as is_acknowledged, -precedence as urgency
+    from {access.queue(me)} queued
+    """
+
+  order: sql.Order<Listed> = match search.order {
+    :newest => "delivered_at desc, id desc"
+    :urgent => "urgency, delivered_at, id"
+  }
+
+  page = tx.page<Listed>(search.narrow(queue), order, wanted.page())
+  Page { items: page.items.map(listed => listed.item), next: page.next }
 }
 
 data Counts is Json, Row { flash: Int, immediate: Int, priority: Int, routine: Int }

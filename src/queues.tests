@@ -1,12 +1,12 @@
 // Tests that a cable stays hidden from those who aren't cleared for it, and of working a queue.
 import keys
 import tasks
-import server/scenarios { TestClient, wait }
+import server/scenarios { TestClient, day, move_clock, wait }
 import server/two_worlds
 import ./embassy {
-  Cable, Office, Embassy, Grants, acknowledge, acknowledged_at, counts_of, send_two_batches, enroll,
-  grant, listed, open_office, open_embassy, politics_for, queue_of, rule, send_and_wait,
-  with_server,
+  Cable, Office, Embassy, Grants, acknowledge, acknowledged_at, counts_of, references_on,
+  send_two_batches, enroll, grant, listed, open_office, open_embassy, politics_for, queue_of, rule,
+  send_and_wait, with_server,
 }
 
 with scenarios, Keys, keys.KeyChecks = embassy.server_keys()
@@ -258,5 +258,66 @@ test "the counts are of the cables that are pending in the officer's own queue" 
     send_and_wait(post.comms, [secret])
     grant(post.admin, "dee", Grants { clearance: :confidential })
     expect counts_of(bob) == [0, 1, 1, 2] and counts_of(dee) == [2, 1, 0, 2]
+  })
+}
+
+// ## Finding
+
+test "a queue is searched by state, condition and reference, in either order" {
+  with_server(() => {
+    Office { post, bob, .. } = open_office()
+    send_two_batches(post.comms)
+    for query in ["", "?order=newest", "?state=pending", "?where=true", "?after=&unknown=1"] {
+      expect queue_of(bob, query) == ["F 2", "I 1", "R 2", "F 1", "R 1"]
+    }
+
+    expect queue_of(bob, "?order=urgent") == ["F 1", "F 2", "I 1", "R 1", "R 2"]
+    from_berlin = `originator = "BERLIN"`.percent_encode()
+    expect queue_of(bob, "?where={from_berlin}") == ["I 1"]
+    expect queue_of(bob, "?reference=R%202") == ["R 2"] and queue_of(bob, "?reference=R").is_empty()
+    expect queue_of(bob, "?where={from_berlin}&reference=R%202").is_empty()
+    expect queue_of(bob, "?where={from_berlin}&reference=I+1&state=pending&order=urgent") == ["I 1"]
+    expect queue_of(bob, "?state=acknowledged").is_empty()
+  })
+}
+
+test "acknowledging one page doesn't make the next skip or repeat a cable" {
+  with_server(() => {
+    Office { post, bob, .. } = open_office()
+    send_two_batches(post.comms)
+    round = "/queue?state=pending&order=urgent&limit=2"
+    first = bob.get(round)
+    expect references_on(first) == ["F 1", "F 2"]
+    expect acknowledge(bob, [2, 5]).int_at("acknowledged") == 2
+
+    second = bob.get("{round}&after={first.text_at("next")}")
+    expect references_on(second) == ["I 1", "R 1"]
+    last = bob.get("{round}&after={second.text_at("next")}")
+    expect references_on(last) == ["R 2"] and not last.contains(`"next":"`)
+    expect queue_of(bob, "?state=acknowledged") == ["F 2", "F 1"]
+    expect bob.get("/queue?order=newest&after={first.text_at("next")}").status() == 400
+  })
+}
+
+test "the earliest delivery is the more urgent, though its cable came later" {
+  with_server(() => {
+    Office { post, bob, .. } = open_office()
+    send_and_wait(post.comms, [
+      Cable { reference: "E 1", tags: ["ECON"] },
+      Cable { reference: "A 1" },
+    ])
+    wait(1m)
+    _ = post.add_rule(rule("true", readers: ["bob"]))
+    expect queue_of(bob, "?order=urgent") == ["A 1", "E 1"]
+  })
+}
+
+test "a cable delivered eight days ago is still pending, and can be acknowledged" {
+  with_server(() => {
+    send_numbered(open_office().post, 1)
+    move_clock(day * 8)
+    bob = embassy.log_in("bob")
+    expect queue_of(bob, "?state=pending") == ["A 1"] and counts_of(bob) == [0, 0, 0, 1]
+    expect acknowledge(bob, [1]).body == `{"acknowledged":1,"missing":[]}`
   })
 }

@@ -2,6 +2,45 @@
 import filters { Filter }
 import sql { Row }
 import server/db_query
+import server/http
+import ./conditions { ConditionText }
+import ./markings { Code }
+
+// ## The options that a queue and the receipts share
+
+pub type State = pending | acknowledged
+pub type Order = newest | urgent
+
+pub data Search {
+  state: State?,
+  condition: ConditionText?,
+  reference: Code?,
+  order: Order = :newest,
+}
+
+// An empty value is refused, and isn't taken as one that's left out.
+pub Search is http.Query {
+  condition as "where"
+  null_is_none = false
+}
+
+// Each of `cables` has an id, a reference, an envelope and `is_acknowledged`.
+pub fn Search.narrow<T: sql.Named>(self, cables: sql.Rows<T>) -> sql.Rows<T> {
+  var found = cables
+  if @state is some(state) {
+    found = found.where("is_acknowledged = {state is :acknowledged}")
+  }
+
+  if @reference is some(reference) { found = found.where("reference = {reference}") }
+  if @condition is some(text) {
+    picked = matching(cables, conditions.parse(text).for_sql())
+    found = found.where("id in (select picked.id from {picked} picked)")
+  }
+
+  found
+}
+
+// ## By a condition
 
 pub data CableId is Row { id: Int }
 
