@@ -59,6 +59,18 @@ fn Rights.as_chief(self, section_id: Int) -> Chief {
   Chief { name: @name, clearance: @clearance, section_id }
 }
 
+// A chief of any section.
+pub check AnyChief { pub readonly clearance: Clearance }
+
+pub AnyChief is verbs.Caller<Text> {
+  checks = ["officer", "chief"]
+  fn admit(take by: SignedIn<Text>, _given: (), edit tx: Tx) -> AnyChief {
+    rights = rights_of(by, edit tx)
+    if rights.chief_of.is_empty() { fail error.forbidden() }
+    AnyChief { clearance: rights.clearance }
+  }
+}
+
 // A member of the communications unit.
 pub check Communicator { pub readonly name: Text }
 
@@ -212,6 +224,10 @@ fn cleared_cables(clearance: Clearance) -> sql.Rows<Cables> {
 
 const recent = 168h  // seven days
 
+fn cables_in_reach(clearance: Clearance) -> sql.Rows<Cables> {
+  cleared_cables(clearance).where("distributed_at > now() - {recent}")
+}
+
 pub data RecentCable is Row { id: Int, reference: Text, envelope: Envelope }
 
 // The cables that a chief's change reaches back to. A chief sees only their envelopes, and nothing
@@ -219,7 +235,7 @@ pub data RecentCable is Row { id: Int, reference: Text, envelope: Envelope }
 pub fn recent_cables(chief: Chief) -> sql.Rows<RecentCable> {
   """
     select id, reference, originator, tags, precedence, classification, caveats
-    from {cleared_cables(chief.clearance)} where distributed_at > now() - {recent}
+    from {cables_in_reach(chief.clearance)}
     """
 }
 
@@ -272,6 +288,11 @@ pub fn queue(me: Officer) -> sql.Rows<QueuedCable> {
     """
 }
 
+// Whether `officer` can read `cable`, if they have a delivery of it that isn't withdrawn.
+const officer_may_read: Sql = """
+  officer.is_active and cable.classification <= officer.level and cable.caveats <@ officer.caveats
+  """
+
 pub data UndeliveredCable is Row { id: Int, batch_id: Int, reference: Text }
 
 // The distributed cables that are in no active officer's `queue`. Only their references are shown.
@@ -282,10 +303,54 @@ pub fn undelivered_cables(_: Communicator) -> sql.Rows<UndeliveredCable> {
     where cable.distributed_at is not null and (
       select delivery.reader from {current_deliveries()}
       where delivery.cable_id = cable.id and (
-        select officer.is_active
-          and cable.classification <= officer.level and cable.caveats <@ officer.caveats
-        from {Officers.rows()} where officer.name = delivery.reader)
+        select {officer_may_read} from {Officers.rows()} where officer.name = delivery.reader)
       limit 1) is null
+    """
+}
+
+// ## Receipts
+
+pub data TracedCable is Row { cable: RecentCable, distributed_at: Moment, is_acknowledged: Bool }
+
+// The same cables as `recent_cables`. One is acknowledged while someone who has acknowledged it is
+// active, and has it in their `queue`.
+pub fn traced_cables(chief: AnyChief) -> sql.Rows<TracedCable> {
+  """
+    select id, reference, originator, tags, precedence, classification, caveats, distributed_at,
+      exists (
+        select from {Acknowledgements.rows()}
+        join {current_deliveries()}
+          on delivery.cable_id = acknowledgement.cable_id and delivery.reader = acknowledgement.reader
+        join {Officers.rows()} on officer.name = acknowledgement.reader
+        where acknowledgement.cable_id = cable.id and {officer_may_read}
+      ) as is_acknowledged
+    from {cables_in_reach(chief.clearance)} where distributed_at is not null
+    """
+}
+
+pub data Recipient is Row {
+  name: Text,
+  delivered_at: Moment,
+  acknowledged_at: Moment?,
+  admitted_by: RuleVersion,
+  can_read: Bool,
+}
+
+pub Recipient is Json { writes_null = true }
+
+pub data TracedDelivery is Row { cable_id: Int, recipient: Recipient }
+
+// Every delivery of those cables, even one that has been withdrawn.
+pub fn traced_deliveries(chief: AnyChief) -> sql.Rows<TracedDelivery> {
+  """
+    select delivery.cable_id, delivery.reader as name, delivery.delivered_at,
+      acknowledgement.acknowledged_at, delivery.rule_id, delivery.version,
+      delivery.withdrawn_at is null and {officer_may_read} as can_read
+    from {Deliveries.rows()}
+    join {cables_in_reach(chief.clearance)} on cable.id = delivery.cable_id
+    join {Officers.rows()} on officer.name = delivery.reader
+    left join {Acknowledgements.rows()}
+      on acknowledgement.cable_id = delivery.cable_id and acknowledgement.reader = delivery.reader
     """
 }
 

@@ -107,6 +107,10 @@ pub fn queue_of(reader: TestClient, query: Str = "") -> List<Text> {
   references_on(reader.get("/queue{query}"))
 }
 
+pub fn receipts_of(chief: TestClient, query: Str = "") -> List<Text> {
+  references_on(chief.get("/receipts{query}"))
+}
+
 pub fn references_on(page: Reply) -> List<Text> {
   List.filled_by(page.int_at("items.size"), at => page.text_at("items.{at}.reference"))
 }

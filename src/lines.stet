@@ -12,11 +12,12 @@ import server/slots
 import server/verbs { Caller, Outcome }
 
 // How many of each run at once, on one copy of the server. Saves take turns in the database anyway,
-// and so do batches. With distribution's four jobs, that's 11 of the 14 connections for
+// and so do batches. With distribution's four jobs, that's 13 of the 14 connections for
 // transactions.
 pub table Line | slots: Int | slots_per_officer: Int {
   previews     | 3          | 2
   progress     | 2          | 1
+  receipts     | 2          | 1
   saves        | 1          | 1
   batches      | 1          | 1
 }

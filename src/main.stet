@@ -18,6 +18,7 @@ import ./database
 import ./distribution
 import ./officers
 import ./queues
+import ./receipts
 import ./rules
 import ./sections
 
@@ -26,6 +27,7 @@ fn add_routes(edit router: http.Router<Text>) {
   batches.add_routes(edit router)
   officers.add_routes(edit router)
   queues.add_routes(edit router)
+  receipts.add_routes(edit router)
   rules.add_routes(edit router)
   sections.add_routes(edit router)
   router.background(distribution.run)

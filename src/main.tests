@@ -182,7 +182,11 @@ fn set_up_section(name: Str) -> Customer {
   _ = chief.post("{path}/preview", embassy.rule("false", roles: ["DUTY"]))
   expect chief.get("{path}/preview-delete").contains(name)
 
-  for list in ["/queue", "/sections", "/sections/{id}/readers", "{path}/versions"] {
+  for list in ["/queue", "/receipts"] {
+    expect chief.get("{list}?where=true&reference={code}%200").contains("{code} 0")
+  }
+
+  for list in ["/queue", "/receipts", "/sections", "/sections/{id}/readers", "{path}/versions"] {
     _ = chief.get("{list}?after={chief.get("{list}?limit=1").text_at("next")}")
   }
 

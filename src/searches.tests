@@ -30,9 +30,10 @@ fn bad_queries() -> List<Text> {
 test "a bad or empty option is refused" {
   with_server(() => {
     office = open_office()
-    for query in bad_queries() { expect office.bob.get("/queue?{query}").status() == 400 }
-
     longest = "tag in (" + "'X',".repeat(497) + "'Y')"
-    expect office.bob.get("/queue?{where_is(longest)}").status() == 200
+    for list in ["/queue", "/receipts"] {
+      for query in bad_queries() { expect office.ann.get("{list}?{query}").status() == 400 }
+      expect office.ann.get("{list}?{where_is(longest)}").status() == 200
+    }
   })
 }
