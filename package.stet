@@ -12,5 +12,6 @@ limits src/main.stet
   only src/distribution may use src/access.all_cables
   only src/deliveries may use src/access.all_deliveries
   only src/revisions may use src/access.current_deliveries
+  only src/queues may use src/access.cleared_envelopes
   only src/lines may use db.skip_caller_check
   nobody may use db.unchecked

@@ -276,6 +276,7 @@ pub data QueuedCable is Row { item: QueueItem, body: Text }
 // This is the only way to a cable's subject and text. It tests the reader's clearance again, so a
 // cable leaves their queue as soon as they lose its level or one of its caveats.
 pub fn queue(me: Officer) -> sql.Rows<QueuedCable> {
+  // With a plain join, Postgres may go through the whole queue once for each cable.
   """
     select delivery.cable_id as id, cable.reference, cable.originator, cable.tags, cable.precedence,
       cable.classification, cable.caveats, cable.subject, cable.body, delivery.delivered_at,
@@ -283,8 +284,19 @@ pub fn queue(me: Officer) -> sql.Rows<QueuedCable> {
         select acknowledgement.acknowledged_at from {own_acknowledgements(me)}
         where acknowledgement.cable_id = delivery.cable_id
       ) as acknowledged_at
-    from {Deliveries.rows()} join {cleared_cables(me.clearance)} on cable.id = delivery.cable_id
+    from {Deliveries.rows()}, lateral (
+      select * from {cleared_cables(me.clearance)} where cable.id = delivery.cable_id offset 0) cable
     where delivery.reader = {me.name} and delivery.withdrawn_at is null
+    """
+}
+
+pub data ClearedEnvelope is Row { id: Int, envelope: Envelope }
+
+// These are for testing a condition on the cables in `queue`. They include others too.
+pub fn cleared_envelopes(me: Officer) -> sql.Rows<ClearedEnvelope> {
+  """
+    select id, originator, tags, precedence, classification, caveats
+    from {cleared_cables(me.clearance)}
     """
 }
 
@@ -315,14 +327,18 @@ pub data TracedCable is Row { cable: RecentCable, distributed_at: Moment, is_ack
 // The same cables as `recent_cables`. One is acknowledged while someone who has acknowledged it is
 // active, and has it in their `queue`.
 pub fn traced_cables(chief: AnyChief) -> sql.Rows<TracedCable> {
+  // This reads a cable's rows together. A join may look up each of a week's deliveries by itself,
+  // and even by going through its reader's whole queue.
   """
     select id, reference, originator, tags, precedence, classification, caveats, distributed_at,
-      exists (
-        select from {Acknowledgements.rows()}
-        join {current_deliveries()}
-          on delivery.cable_id = acknowledgement.cable_id and delivery.reader = acknowledgement.reader
-        join {Officers.rows()} on officer.name = acknowledgement.reader
-        where acknowledgement.cable_id = cable.id and {officer_may_read}
+      exists (select from {Acknowledgements.rows()} where acknowledgement.cable_id = cable.id)
+      and exists (
+        select from {Officers.rows()}
+        where {officer_may_read} and officer.name = any(array(
+          select acknowledgement.reader from {Acknowledgements.rows()}
+          where acknowledgement.cable_id = cable.id
+          intersect
+          select delivery.reader from {current_deliveries()} where delivery.cable_id = cable.id))
       ) as is_acknowledged
     from {cables_in_reach(chief.clearance)} where distributed_at is not null
     """
@@ -343,14 +359,16 @@ pub data TracedDelivery is Row { cable_id: Int, recipient: Recipient }
 // Every delivery of those cables, even one that has been withdrawn.
 pub fn traced_deliveries(chief: AnyChief) -> sql.Rows<TracedDelivery> {
   """
-    select delivery.cable_id, delivery.reader as name, delivery.delivered_at,
-      acknowledgement.acknowledged_at, delivery.rule_id, delivery.version,
-      delivery.withdrawn_at is null and {officer_may_read} as can_read
-    from {Deliveries.rows()}
-    join {cables_in_reach(chief.clearance)} on cable.id = delivery.cable_id
-    join {Officers.rows()} on officer.name = delivery.reader
-    left join {Acknowledgements.rows()}
-      on acknowledgement.cable_id = delivery.cable_id and acknowledgement.reader = delivery.reader
+    select delivery.cable_id, delivery.reader as name, delivery.delivered_at, delivery.rule_id,
+      delivery.version, (
+        select acknowledgement.acknowledged_at from {Acknowledgements.rows()}
+        where acknowledgement.cable_id = delivery.cable_id
+          and acknowledgement.reader = delivery.reader
+      ) as acknowledged_at,
+      delivery.withdrawn_at is null and (
+        select {officer_may_read} from {Officers.rows()} where officer.name = delivery.reader
+      ) is true as can_read
+    from {Deliveries.rows()} join {cables_in_reach(chief.clearance)} on cable.id = delivery.cable_id
     """
 }
 

@@ -41,6 +41,12 @@ fn column(envelope: Envelope, name: Str) -> Value? {
 // In SQL, a list of codes is one text, such as "|PGOV|PREL|". No code has a bar in it.
 pub fn Condition.for_sql(self) -> Filter { with_lists_as_text(@filter) }
 
+// The tags and caveats that the condition tests for.
+pub fn Condition.codes(self) -> List<Text> {
+  paths = @filter.paths() else panic("a parsed condition isn't nested too deeply")
+  paths.filter_map(path => path[0].cut('|').1.map(code => copy code))
+}
+
 fn with_lists_as_text(filter: Filter) -> Filter {
   match filter {
     :all_of(parts) => :all_of(parts.map(part => with_lists_as_text(part)))

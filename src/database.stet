@@ -217,22 +217,31 @@ pub Migrations is db.Schema {
           acknowledged_at timestamptz not null default now(),
           primary key (cable_id, reader));
 
-        create function check_cable_is_queued() returns trigger language plpgsql
+        create function check_cables_are_queued() returns trigger language plpgsql
         set enable_seqscan = off as $$
+        declare
+          seen record;
+          marked record;
         begin
-          if not exists (
-            select from delivery, cable, officer
-            where delivery.cable_id = new.cable_id and delivery.reader = new.reader
-              and cable.id = new.cable_id and officer.name = new.reader
-              and delivery.withdrawn_at is null and officer.is_active
-              and officer.level >= cable.classification and officer.caveats @> cable.caveats)
-          then
-            raise serialization_failure using message = 'an acknowledged cable is not in the queue';
-          end if;
+          for seen in select cable_id, array_agg(reader) as readers from written group by cable_id
+          loop
+            select classification, caveats into marked from cable where id = seen.cable_id;
+            if cardinality(seen.readers) <> (
+              select count(*) from officer
+              where is_active and level >= marked.classification and caveats @> marked.caveats
+                and name = any(array(
+                  select reader from delivery
+                  where cable_id = seen.cable_id and withdrawn_at is null
+                    and array_position(seen.readers, reader) is not null)))
+            then
+              raise serialization_failure using message = 'an acknowledged cable is not queued';
+            end if;
+          end loop;
           return null;
         end $$;
         create trigger acknowledged_cable_is_queued after insert on acknowledgement
-          for each row execute function check_cable_is_queued()
+          referencing new table as written
+          for each statement execute function check_cables_are_queued()
         """,
     ).ignorable(),
     db_rules.on_update("acknowledgement_is_final", "acknowledgement", "false").ignorable(),

@@ -32,7 +32,8 @@ fn list_queue(me: Officer, edit tx: Tx, search: Search, wanted: Wanted<100>) -> 
     :urgent => "urgency, delivered_at, id"
   }
 
-  page = tx.page<Listed>(search.narrow(queue), order, wanted.page())
+  found = search.narrow(edit tx, queue, access.cleared_envelopes(me))
+  page = tx.page<Listed>(found, order, wanted.page())
   Page { items: page.items.map(listed => listed.item), next: page.next }
 }
 

@@ -37,7 +37,8 @@ fn list_receipts(
   search: Search,
   wanted: Wanted<100>,
 ) -> Page<Receipt> {
-  found = search.narrow(access.traced_cables(chief))
+  traced = access.traced_cables(chief)
+  found = search.narrow(edit tx, traced, traced)
   cables: sql.Rows<Listed> = "select *, -precedence as urgency from {found} found"
   order: sql.Order<Listed> = match search.order {
     :newest => "distributed_at desc, id desc"

@@ -1,7 +1,6 @@
 // What a change to one rule does to the deliveries of recent cables.
 import codec
 import error
-import filters
 import json { Json }
 import sha256 { Sha256 }
 import sql { Row }
@@ -223,8 +222,7 @@ fn steps_for(held: HeldCable, change: Change, others: [Rule], book: Rulebook) ->
 
 // The recent cables that the draft matches, and those that the rule has delivered.
 fn affected_ids(chief: Chief, edit tx: Tx, change: Change) -> List<Int> {
-  filter = change.draft?.condition.for_sql() else filters.no_rows()
-  matching = searches.matching(access.recent_cables(chief), filter)
+  matching = searches.matching(access.recent_cables(chief), change.draft?.condition)
   tx.all<Int>("""
     select matching.id from {matching} matching
     union

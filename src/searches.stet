@@ -1,9 +1,10 @@
 // Finds cables in SQL.
-import filters { Filter }
+import filters
 import sql { Row }
+import server/db { Tx }
 import server/db_query
 import server/http
-import ./conditions { ConditionText }
+import ./conditions { Condition, ConditionText }
 import ./markings { Code }
 
 // ## The options that a queue and the receipts share
@@ -24,31 +25,43 @@ pub Search is http.Query {
   null_is_none = false
 }
 
-// Each of `cables` has an id, a reference, an envelope and `is_acknowledged`.
-pub fn Search.narrow<T: sql.Named>(self, cables: sql.Rows<T>) -> sql.Rows<T> {
-  var found = cables
+// Each of `listed` has an id, a reference and `is_acknowledged`. A condition looks up their
+// envelopes in `cables`.
+pub fn Search.narrow<T: sql.Named + Row + record of Row, C: sql.Named>(
+  self,
+  edit tx: Tx,
+  listed: sql.Rows<T>,
+  cables: sql.Rows<C>,
+) -> sql.Rows<T> {
+  // Postgres may take longer to compile a search than to run it. This lasts for the transaction.
+  _ = tx.one<Text>("select set_config('jit', 'off', true)")
+
+  var found = listed
   if @state is some(state) {
     found = found.where("is_acknowledged = {state is :acknowledged}")
   }
 
   if @reference is some(reference) { found = found.where("reference = {reference}") }
-  if @condition is some(text) {
-    picked = matching(cables, conditions.parse(text).for_sql())
-    found = found.where("id in (select picked.id from {picked} picked)")
-  }
+  picked = matching(cables, conditions.parse(@condition else return found))
 
-  found
+  // With `in` or a join, Postgres may search all of the cables once for each.
+  "select * from {found} listed where (select true from {picked} picked where picked.id = listed.id)"
 }
 
 // ## By a condition
 
 pub data CableId is Row { id: Int }
 
-// Those of `cables` that pass a filter from `Condition.for_sql`. Each has an id and an envelope.
-pub fn matching<T: sql.Named>(cables: sql.Rows<T>, filter: Filter) -> sql.Rows<CableId> {
+// Each of `cables` has an id and an envelope. If there's no condition, none matches.
+pub fn matching<T: sql.Named>(
+  cables: sql.Rows<T>,
+  condition: read Condition?,
+) -> sql.Rows<CableId> {
+  (filter, codes) = (condition?.for_sql() else filters.no_rows(), condition?.codes() else [])
+
   // A condition's length already limits its terms.
   limits = db_query.Limits { max_terms: 2_000 }
-  db_query.build("cables", filter, [], _ => searchable(cables), limits).rows<CableId>()
+  db_query.build("cables", filter, [], _ => searchable(cables, codes), limits).rows<CableId>()
 }
 
 // The columns that `Condition.for_sql` is about.
@@ -61,12 +74,21 @@ data Searchable is Row {
   caveat_list: Text,
 }
 
-fn searchable<T: sql.Named>(cables: sql.Rows<T>) -> db_query.Table {
+fn searchable<T: sql.Named>(cables: sql.Rows<T>, codes: [Text]) -> db_query.Table {
+  // Hundreds of tests may each search a list. So it only has the codes that they ask about, and
+  // `offset 0` has it made once for a cable, and not for each test. `is true` has the codes put
+  // in a hash table once for all of the cables.
   rows: sql.Rows<Searchable> = """
-    select id, originator, precedence, classification,
-      '|' || array_to_string(tags, '|') || '|' as tag_list,
-      '|' || array_to_string(caveats, '|') || '|' as caveat_list
-    from {cables} cable
+    select id, originator, precedence, classification, tag_list, caveat_list
+    from {cables} cable, lateral (
+      select
+        '|' || array_to_string(array(
+          select code from unnest(cable.tags) code
+          where (code in (select unnest({codes}::text[]))) is true), '|') || '|' as tag_list,
+        '|' || array_to_string(array(
+          select code from unnest(cable.caveats) code
+          where (code in (select unnest({codes}::text[]))) is true), '|') || '|' as caveat_list
+      offset 0) lists
     """
 
   db_query.table(

@@ -1,0 +1,125 @@
+#!/usr/bin/env python3
+"""Times queues, counts, acknowledgements and receipts in a week of 5,000 cables and 500,000
+deliveries.
+
+Each should take under a second. The gate runs scripts side by side, perhaps on a slow machine, so
+it allows more. Set LIMIT=1 to check the second on a quiet one. READERS and TAGS are each cable's.
+"""
+import os
+import subprocess
+import threading
+import time
+from concurrent.futures import ThreadPoolExecutor
+from urllib.parse import urlencode
+
+from embassy import call, enroll, invite, keep_reading, log_in, rule, wait_for_batch, with_server
+
+LIMIT = float(os.environ.get("LIMIT", 5))
+READERS = int(os.environ.get("READERS", 100))
+CABLES = 500_000 // READERS
+TAGS = int(os.environ.get("TAGS", 3))
+CROWD = 20
+PRECEDENCES = ["routine", "priority", "immediate", "flash"]
+LONGEST = "tag in (" + ",".join(f"'{at}'" for at in range(349)) + ")"
+
+
+def cable(at):
+    return {"reference": f"PARIS {at}", "originator": "PARIS",
+            "tags": [f"{tag:040}" for tag in range(TAGS)], "precedence": PRECEDENCES[at % 4],
+            "classification": "secret", "caveats": [], "subject": "A visit", "body": "Text."}
+
+
+def sql(statement):
+    subprocess.run(["psql", "-q", "-v", "ON_ERROR_STOP=1", os.environ["DATABASE_URL"],
+                    "-c", statement], check=True)
+
+
+def quickly(token, method, path, body=None):
+    started = time.monotonic()
+    reply = call(token, method, path, body)
+    took = time.monotonic() - started
+    print(f"  {took:.2f} s  {path[:70]}", flush=True)
+    assert took < LIMIT, "too slow"
+    return reply
+
+
+def time_lists(situation, reader, chief, in_queue, in_receipts):
+    """`in_queue` and `in_receipts` are the one state that each list's cables are in, if any."""
+    print(situation)
+    for token, path, state in [(reader, "/queue?", in_queue), (chief, "/receipts?", in_receipts)]:
+        def size(**options):
+            return len(quickly(token, "GET", path + urlencode(options))["items"])
+
+        for wanted in ["pending", "acknowledged"]:
+            for order in ["newest", "urgent"]:
+                assert size(state=wanted, order=order) == (100 if wanted == state else 0)
+        assert size(reference="PARIS 7") == (1 if state else 0)
+        assert size(order="urgent", where=LONGEST) == 0
+        assert size(order="urgent", where=f"not {LONGEST}") == (100 if state else 0)
+    counts = quickly(reader, "GET", "/queue/counts")
+    assert counts == dict.fromkeys(PRECEDENCES, CABLES // 4 if in_queue == "pending" else 0)
+
+
+def read_in_a_crowd(reader, chiefs):
+    stop, waits = threading.Event(), []
+    reading = threading.Thread(target=keep_reading, args=(reader, stop, waits), daemon=True)
+    reading.start()
+    with ThreadPoolExecutor(CROWD) as pool:
+        path = "/receipts?state=acknowledged&order=urgent"
+        pages = pool.map(lambda at: call(chiefs[at % 2], "GET", path), range(CROWD))
+        assert all(len(page["items"][99]["readers"]) == READERS for page in pages)
+    stop.set()
+    reading.join()
+    assert waits[-1] == 0, "a read failed"
+    print(f"The slowest of {len(waits)} reads in a crowd of receipts took {max(waits):.2f} s")
+    assert max(waits) < LIMIT, "a reader was held up"
+
+
+def acknowledge_during_a_save(latecomer, chief):
+    print("A save is withdrawing every delivery, from the first cable on")
+    with ThreadPoolExecutor() as pool:
+        saving = pool.submit(call, chief, "DELETE", "/sections/1/rules/1")
+        time.sleep(1)
+        done = quickly(latecomer, "POST", "/queue/acknowledge", {"cables": [1]})
+        assert done == {"acknowledged": 1, "missing": []}
+        assert sum(quickly(latecomer, "GET", "/queue/counts").values()) == CABLES - 1
+        assert len(quickly(chief, "GET", "/receipts?state=acknowledged")["items"]) == 100
+        assert not saving.done()
+    assert saving.result()["summary"] == {"added": 0, "removed": CABLES * READERS}
+
+    [receipt] = call(chief, "GET", "/receipts?state=pending&reference=PARIS+0")["items"]
+    assert all(one["acknowledged_at"] and not one["can_read"] for one in receipt["readers"])
+
+
+def run():
+    admin = log_in("admin")
+    call(admin, "POST", "/sections", {"name": "Political"}, 201)
+    comms = enroll(admin, "comms", is_communicator=True)
+    chief = enroll(admin, "chief", chief_of=[1])
+    reader = enroll(admin, "reader", roles=["DESK"])
+    latecomer = enroll(admin, "latecomer", roles=["DESK"])
+    for at in range(READERS - 2):
+        invite(admin, f"officer{at}", roles=["DESK"])
+    call(chief, "POST", "/sections/1/rules", rule("true", roles=["DESK"]), 201)
+    for first in range(0, CABLES, 1000):
+        batch = {"cables": [cable(at) for at in range(first, first + 1000)]}
+        wait_for_batch(comms, call(comms, "POST", "/batches", batch, 202)["id"])
+
+    time_lists("Nothing is acknowledged", reader, chief, "pending", "pending")
+    done = quickly(reader, "POST", "/queue/acknowledge", {"cables": list(range(1, 101))})
+    assert done == {"acknowledged": 100, "missing": []}
+
+    sql("""insert into acknowledgement select cable_id, reader from delivery
+           where reader <> 'latecomer' on conflict do nothing""")
+    time_lists("All but one have acknowledged", reader, chief, "acknowledged", "acknowledged")
+    read_in_a_crowd(reader, [chief, enroll(admin, "deputy", chief_of=[1])])
+
+    # A cable is then only found to be pending once all of its acknowledgements have been tried.
+    sql("update officer set level = 0 where 'DESK' = any(roles)")
+    time_lists("They've all lost their clearance", reader, chief, None, "pending")
+    sql("update officer set level = 3")
+    acknowledge_during_a_save(latecomer, chief)
+    time_lists("Every delivery is withdrawn", reader, chief, None, "pending")
+
+
+with_server(run)
