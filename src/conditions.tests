@@ -117,6 +117,19 @@ fn check_previews(post: Embassy, formula: Formula) {
   }
 }
 
+// A list's `where` is only tested in SQL.
+fn check_searches(post: Embassy, formula: Formula) {
+  var expected = List<Text>()
+  for at, message in model.assorted_messages() {
+    if formula.picks(message) { expected.push("{at}") }
+  }
+
+  for list in ["/queue", "/receipts"] {
+    found = post.chief.get("{list}?where={formula.text().percent_encode()}")
+    expect embassy.references_on(found).sorted() == expected.sorted()
+  }
+}
+
 test "each comparison finds the same cables in SQL, in memory and in the model"
     with scenarios, Keys, keys.KeyChecks = embassy.server_keys() {
   set_time_limit(120s)
@@ -134,6 +147,15 @@ test "generated conditions find the same cables in SQL, in memory and in the mod
   })
 }
 
+test "a list's condition finds the cables that the model does" (picks: [Pick; 10])
+    with scenarios, Keys, keys.KeyChecks = embassy.server_keys() {
+  set_time_limit(120s)
+  with_assorted_cables(post => {
+    _ = post.add_rule(rule("true", readers: ["chief"]))
+    for pick in picks { check_searches(post, pick) }
+  })
+}
+
 // SQL's limit is lower than the parser's, so a rule that only parses mustn't be saved.
 test "a deep condition is previewed and saved rightly, or refused by both"
     with scenarios, Keys, keys.KeyChecks = embassy.server_keys() {
@@ -147,6 +169,7 @@ test "a deep condition is previewed and saved rightly, or refused by both"
       text = opening.repeat(depth) + `tag not in ("X", "Y")` + ")".repeat(depth)
       draft = rule(text, readers: ["chief"])
       (shown, saved) = (post.chief.post("{path}/preview", draft), post.chief.put(path, draft))
+      expect post.chief.get("/queue?where={text.percent_encode()}").status() == shown.status()
       if shown.status() != 200 {
         expect depth > 20 and shown.status() == 400 and saved.status() == 400
         continue

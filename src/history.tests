@@ -1,9 +1,11 @@
 // Generated histories of an embassy with two sections, in which grants change and cables grow old.
 // Who has a cable then depends on the order of events, so this follows NOTES.md step by step.
+import json
 import keys
 import server/scenarios { Reply, TestClient, day, move_clock }
 import server/test_db
 import ./embassy { Grants, enroll, grant, listed, log_in, send_and_wait, with_server }
+import ./envelopes { Precedence }
 import ./markings { Classification }
 import ./model { Holding, Message, Person, Policy, Word, Words }
 
@@ -19,7 +21,7 @@ fn Author.section(self) -> Int {
 
 type Regrant = role(Word) | caveat(Word) | level(Classification) | activity
 
-// A u8 chooses among the rules of the author's section.
+// A u8 chooses among the rules of the author's section, or among the cables.
 type Event =
   | save_again(Author, u8)
   | regrant(Person, Regrant)
@@ -28,6 +30,7 @@ type Event =
   | delete(Author, u8)
   | delete_again(Author, u8)
   | send(Message, Message)
+  | acknowledge(Person, [u8; 3])
   | pass_four_days
 
 // ## The model
@@ -43,6 +46,15 @@ type History {
   rules: List<SavedRule> = [],
   cables: List<SentCable> = [],
   deliveries: Map<(Int, Person), Record> = Map(),
+  last_recorded: Map<(Int, Person), Record> = Map(),
+  acknowledged_at: Map<(Int, Person), Text> = Map(),
+}
+
+fn History.can_read(self, at: Int, person: Person) -> Bool {
+  officer = @officers[Int(person)]
+  officer.is_active
+    and @deliveries.has((at, person))
+    and officer.holding.may_see(@cables[at].message)
 }
 
 // The rule's current version, if by that the person should have the cable.
@@ -175,6 +187,23 @@ fn History.change_rule(
   @catch_up(author, rule_id)
 }
 
+// A cable's id is one more than its position.
+fn History.acknowledge(edit self, reader: TestClient, person: Person, positions: [Int]) {
+  reply = embassy.acknowledge(reader, positions.map(at => at + 1))
+  var count = 0, missing = List<Int>()
+  for at in 0..=@cables.size {
+    if not positions.has(at) { continue }
+    if not @can_read(at, person) {
+      missing.push(at + 1)
+    } else if not @acknowledged_at.has((at, person)) {
+      count += 1
+      @acknowledged_at[(at, person)] = embassy.acknowledged_at(reader, at + 1)
+    }
+  }
+
+  expect reply.int_at("acknowledged") == count and reply.json_at("missing") == json.encode(missing)
+}
+
 fn History.happen(edit self, edit clients: Clients, event: Event) {
   match event {
     :add(author, policy) => @change_rule(edit clients, author, none, policy)
@@ -206,12 +235,19 @@ fn History.happen(edit self, edit clients: Clients, event: Event) {
         for person in Person.all { @deliver_by_oldest_rule(@cables.size - 1, person) }
       }
     }
+    :acknowledge(person, choices) => {
+      if not @officers[Int(person)].is_active { return }
+      positions = choices.map(choice => Int(choice) % (@cables.size + 1))
+      @acknowledge(clients.of(person.name), person, positions)
+    }
     :pass_four_days => {
       move_clock(day * 4)
       clients.by_name.clear()  // Every session has ended.
       for edit cable in @cables { cable.days_old += 4 }
     }
   }
+
+  for key, record in @deliveries { @last_recorded[key] = record }
 }
 
 fn History.check(self, edit clients: Clients) {
@@ -235,7 +271,12 @@ fn History.check(self, edit clients: Clients) {
 
     expect embassy.queue_of(clients.of(person.name)).sorted() == visible.sorted()
     readable.extend(visible)
+    @check_pending(clients.of(person.name), person)
   }
+
+  @check_receipts(clients.of("senior"), everything())
+  junior = @officers[Int(Person.cy)]
+  if junior.is_active { @check_receipts(clients.of("cy"), junior.holding) }
 
   // Each batch has two cables.
   for at in 0..@cables.size by 2 {
@@ -244,11 +285,68 @@ fn History.check(self, edit clients: Clients) {
   }
 }
 
+fn History.check_pending(self, reader: TestClient, person: Person) {
+  var pending = List<Int>()
+  for at in 0..@cables.size {
+    if @can_read(at, person) and not @acknowledged_at.has((at, person)) { pending.push(at) }
+  }
+
+  expect embassy.queue_of(reader, "?state=pending").sorted() == pending.map(at => "{at}").sorted()
+  expect embassy.counts_of(reader) == most_urgent_first.map(precedence => {
+    pending.count(at => @cables[at].message.precedence == precedence)
+  })
+}
+
+const most_urgent_first: List<Precedence> = [:flash, :immediate, :priority, :routine]
+
+fn History.check_receipts(self, chief: TestClient, holding: Holding) {
+  var traced = List<Int>()
+  for precedence in most_urgent_first {
+    for at, cable in @cables {
+      if cable.message.precedence == precedence
+          and cable.days_old <= 7
+          and holding.may_see(cable.message) {
+        traced.push(at)
+      }
+    }
+  }
+
+  for state in ["pending", "acknowledged"] {
+    expected = traced.filter(at => {
+      is_seen =
+        Person.all.any(person => @can_read(at, person) and @acknowledged_at.has((at, person)))
+      is_seen == (state == "acknowledged")
+    })
+
+    page = chief.get("/receipts?state={state}&order=urgent")
+    expect embassy.references_on(page) == expected.map(at => "{at}")
+    for item, at in expected { @check_readers(page, "items.{item}.readers", at) }
+  }
+}
+
+fn History.check_readers(self, page: Reply, path: Str, at: Int) {
+  readers = Person.all.filter(person => @last_recorded.has((at, person)))
+  expect page.int_at("{path}.size") == readers.size
+  for item, person in readers {
+    (reader, record) = ("{path}.{item}", @last_recorded[(at, person)])
+    expect page.text_at("{reader}.name") == person.name
+    expect page.int_at("{reader}.admitted_by.rule_id") == record.rule_id
+    expect page.int_at("{reader}.admitted_by.version") == record.version
+    expect page.json_at("{reader}.can_read") == "{@can_read(at, person)}"
+    expect page.json_at("{reader}.acknowledged_at")
+      == (@acknowledged_at.get((at, person)) else "null")
+  }
+}
+
+fn everything() -> Holding {
+  words = Words { flags: [true; 3] }
+  Holding { level: :top_secret, caveats: words, roles: words }
+}
+
 // Everyone begins with every grant, so that there are deliveries to lose.
 fn run_history(events: [Event]) {
   with_server(() => {
-    everything = Words { flags: [true; 3] }
-    holding = Holding { level: :top_secret, caveats: everything, roles: everything }
+    holding = everything()
     var history = History { officers: List.filled(3, Officer { holding, is_active: true }) }
     var clients = Clients {}
 
@@ -267,7 +365,7 @@ fn run_history(events: [Event]) {
   })
 }
 
-test "previews, saves and queues follow the notes through any history" (
+test "previews, saves, queues and receipts follow the notes through any history" (
   policies: [Policy; 4],
   messages: [Message; 8],
   regrants: [(Person, Regrant); 4],
@@ -280,6 +378,12 @@ test "previews, saves and queues follow the notes through any history" (
     events.push(:send(messages[2 * at], messages[2 * at + 1]))
   }
 
+  // These come before the losses, so that some acknowledgers lose their cables.
+  events.extend([
+    :acknowledge(:ann, [0, 1, 2]),
+    :acknowledge(:bo, [2, 3, 4]),
+    :acknowledge(:cy, [4, 5, 6]),
+  ])
   events.append(regrants.map(((person, regrant)) => Event.regrant(person, regrant)))
 
   // Chance would seldom strand a delivery and then come back for it.
