@@ -3,8 +3,8 @@ import keys
 import tasks
 import server/scenarios { Reply, TestClient }
 import ./embassy {
-  Cable, Embassy, Grants, enroll, grant, open_embassy, queue_of, rule, send, send_and_wait,
-  while_locked, with_server,
+  Cable, Embassy, Grants, Office, acknowledge, enroll, grant, open_embassy, queue_of, rule, send,
+  send_and_wait, while_locked, with_server,
 }
 
 with scenarios, Keys, keys.KeyChecks = embassy.server_keys()
@@ -77,11 +77,55 @@ test "however much slow work there is, officers read and grants change, and it's
       () => {
         expect queue_of(ann).has("A") and ann.get("/queue/1").status() == 200
         if not are_batches_stalled { expect embassy.undelivered(post.comms, 1).is_empty() }
+        expect acknowledge(ann, [1]).int_at("acknowledged") == 1
+        expect embassy.receipts_of(post.chief, "?state=acknowledged") == ["A"]
         grant(post.admin, "ann", Grants { roles: ["DESK"] })
       },
     )
 
     expect statuses == kinds.map(kind => kind.status)
+  })
+}
+
+// Any lock that stalls receipts stalls queues too, so test/busiest.py reads a queue in such a
+// crowd.
+test "a crowd of stalled requests for receipts leaves connections for everyone else" {
+  with_server(() => {
+    Office { post, ann, bob, cy, .. } = embassy.open_office()
+    send_and_wait(post.comms, [Cable { reference: "A" }])
+    chiefs = [ann, cy, post.chief]
+    statuses = while_locked(
+      "lock table acknowledgement",
+      () => tasks.map_index(crowd * 3, at => chiefs[at % 3].get("/receipts").status()),
+      () => { expect bob.get("/me").status() == 200 },
+    )
+
+    expect statuses == List.filled(crowd * 3, 200)
+  })
+}
+
+test "a cable is acknowledged, counted and traced while a save is withdrawing it" {
+  with_server(() => {
+    Office { post, bob, cy, rule: path, .. } = embassy.open_office()
+    send_and_wait(post.comms, [Cable { reference: "A 1" }, Cable { reference: "A 2" }])
+
+    // Bob saves this himself. It has withdrawn A 1 from him by the time that it's held up.
+    grant(post.admin, "bob", Grants { chief_of: [1] })
+    saved = while_locked(
+      "select from delivery where cable_id = 2 for update",
+      () => with_key(bob).put(path, embassy.politics_for(["dee"])),
+      () => {
+        expect acknowledge(bob, [1]).body == `{"acknowledged":1,"missing":[]}`
+        expect embassy.counts_of(bob) == [0, 0, 0, 1]
+        expect queue_of(bob, "?state=acknowledged") == ["A 1"]
+        expect embassy.receipts_of(cy, "?state=acknowledged") == ["A 1"]
+      },
+    )
+
+    expect saved.json_at("summary") == `{"added":0,"removed":2}`
+    receipts = cy.get("/receipts?state=pending&reference=A%201")
+    expect receipts.json_at("items.0.readers.0.acknowledged_at") != "null"
+    expect receipts.json_at("items.0.readers.0.can_read") == "false"
   })
 }
 

@@ -94,6 +94,7 @@ fn page_through_queue(reader: TestClient) {
 fn pry(junior: TestClient, rules: Str) {
   page_through_queue(junior)
   for id in 1..=5 { _ = junior.get("/queue/{id}") }
+  _ = acknowledge(junior, [2, 4, 5])
 
   conditions = [
     "true",
@@ -146,6 +147,12 @@ test "a chief is sent the same replies, whatever the cables that are hidden from
     embassy.wait_for_batch(post.comms, 1)
     embassy.grant(post.admin, "junior", junior_grants())
     pry(junior, post.rules)
+    worlds.also_get([
+      "/queue?state=pending&order=urgent",
+      "/queue?where=originator='ROME'",
+      "/receipts?state=pending&order=urgent",
+      "/receipts?where=originator='ROME'",
+    ])
   })
 }
 
@@ -222,6 +229,18 @@ test "an acknowledgement outlasts whatever becomes of its delivery" {
     expect acknowledge(bob, [1]).body == `{"acknowledged":0,"missing":[1]}`
     grant(post.admin, "bob", Grants {})
     expect acknowledged_at(bob, 1) == first
+  })
+}
+
+test "an acknowledgement that was answered outlasts crashes and lost replies" {
+  with_server(() => {
+    Office { post, bob, .. } = open_office()
+    send_numbered(post, 2)
+    expect acknowledge(bob, [1]).status() == 200
+    first = acknowledged_at(bob, 1)
+    is_answered = simulate(() => acknowledge(bob, [1, 2]).end is :status(200))
+    if not is_answered { expect acknowledge(bob, [1, 2]).status() == 200 }
+    expect acknowledged_at(bob, 1) == first and counts_of(bob) == [0, 0, 0, 0]
   })
 }
 
