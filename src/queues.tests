@@ -244,6 +244,21 @@ test "an acknowledgement that was answered outlasts crashes and lost replies" {
   })
 }
 
+test "a cable that's withdrawn just before its acknowledgement is written is missing" {
+  with_server(() => {
+    Office { post, ann, bob, rule: path, .. } = open_office()
+    send_numbered(post, 1)
+    reply = embassy.while_locked(
+      "lock table acknowledgement in share mode",
+      () => acknowledge(bob, [1]),
+      () => { expect ann.put(path, politics_for(["dee"])).status() == 200 },
+    )
+
+    expect reply.body == `{"acknowledged":0,"missing":[1]}`
+    expect ann.get("/receipts").json_at("items.0.readers.0.acknowledged_at") == "null"
+  })
+}
+
 test "acknowledgements that are sent at once count each cable once" {
   with_server(() => {
     Office { post, bob, dee, .. } = open_office()
