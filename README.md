@@ -1,6 +1,6 @@
 # Cable distribution rules
 
-An HTTP service, on Postgres, that sends an embassy's incoming cables to the right readers and nobody else. Section chiefs keep rules that pick cables and name readers or roles. The communications unit hands in batches, a background job distributes them, and officers read their queues. A reader who lacks a cable's level or one of its caveats never gets it, whatever the rules say.
+An HTTP service, on Postgres, that sends an embassy's incoming cables to the right readers and nobody else. Section chiefs keep rules that pick cables and name readers or roles. The communications unit hands in batches, a background job distributes them, officers read and acknowledge them, and chiefs see which have been neglected. A reader who lacks a cable's level or one of its caveats never gets it, whatever the rules say.
 
 ## Running it
 Build it with `stet build`, and give it a database (Postgres 14 or later) and its first administrator:
@@ -8,7 +8,7 @@ Build it with `stet build`, and give it a database (Postgres 14 or later) and it
     export ADMIN_NAME=admin ADMIN_PASSWORD='choose a long password'
     DATABASE_URL=postgres://cables@localhost/cables tmp/main
 
-It listens on 127.0.0.1:8080, unless HOST and PORT say otherwise. Once it's deployed, set HOSTS to the names that it answers to. Keep SQL_POOL at its default of 16 or more, since slow work can hold eleven connections. To try it on a development database, run `sh kit/bin/with-database tmp/main` instead.
+It listens on 127.0.0.1:8080, unless HOST and PORT say otherwise. Once it's deployed, set HOSTS to the names that it answers to. Keep SQL_POOL at its default of 16 or more, since slow work can hold thirteen connections. To try it on a development database, run `sh kit/bin/with-database tmp/main` instead.
 
 In this tour one officer does every job. It needs curl and jq, and the same two settings.
 
@@ -42,14 +42,43 @@ Send a login's `token` as a bearer token. A list takes `limit`, and the last pag
 | Signed in | `POST /logout`, `POST /password`, `GET /sections` | A new `password` needs the `old_password` |
 | Administrator | `POST /sections`, `POST /officers`, `GET /officers` | Adds a section, invites an officer, or lists them |
 | | `PUT /officers/:name` | Replaces all of an officer's grants |
-| Officer | `GET /me`, `GET /queue`, `GET /queue/:id` | Their grants, their queue with the newest first, or one cable. Each cable says which rule admitted it |
+| Officer | `GET /me`, `GET /queue`, `GET /queue/:id` | Their grants, their queue with the newest first, or one cable. Each cable says which rule admitted it, and has its `acknowledged_at` |
+| | `POST /queue/acknowledge`, `GET /queue/counts` | Acknowledges 1 to 100 `cables` by id, or counts the pending ones by precedence |
 | Communicator | `POST /batches`, `GET /batches/:id` | Hands in up to 1,000 cables, or shows how many are still `waiting`, and which are `undelivered` |
+| Any section's chief | `GET /receipts` | The last seven days' cables that they're cleared for, each with its `readers` |
 | Section's chief | `GET /sections/:section/readers` | The officers and their roles |
 | | `GET /sections/:section/rules`, `GET …/rules/:id/versions` | The current rules, or every version of one |
 | | `POST …/rules`, `PUT …/rules/:id`, `DELETE …/rules/:id` | Saves a change |
 | | `POST …/rules/preview`, `POST …/rules/:id/preview`, `GET …/rules/:id/preview-delete` | Previews the same three changes |
 
 A batch's `undelivered` has the references of its new cables that have been distributed, and that no active officer can read just now. That may be because no rule matches, or a caveat is mistyped, or their readers have since lost them.
+
+## Working the queue
+A cable is *pending* for you until you acknowledge it, and opening it doesn't do that. For a morning round, see how much is waiting, take the most urgent first, and acknowledge what you've dealt with. This goes on from the tour above.
+
+    api $ann GET /queue/counts
+    api $ann GET '/queue?state=pending&order=urgent&limit=20'
+    api $ann GET /queue/1
+    api $ann POST /queue/acknowledge '{"cables": [1]}'
+
+The reply says how many were newly `acknowledged`, and which ids are `missing` from your queue. Go on with the page's `next`, since acknowledging one page doesn't make the next skip a cable. An acknowledgement is yours alone, and can't be undone.
+
+`GET /queue` and `GET /receipts` take any of these together. A bad or empty value gets 400.
+
+| Option | Gives |
+|-|-|
+| `state=pending`, `state=acknowledged` | The cables in that state |
+| `where=` | Those that match a condition, which is written as a rule's is and then URL-encoded |
+| `reference=` | The one with exactly that reference |
+| `order=newest` | The latest delivery first, which is the default. Receipts go by the time of distribution |
+| `order=urgent` | The highest precedence first, then the earliest, then the lowest id |
+
+**Finding neglected cables.** In the receipts, a cable is pending unless someone who can read it now has acknowledged it. So it's pending if it reached nobody, and again if its only acknowledger loses it. A chief finds the most urgent of those first, and traces any one by its reference:
+
+    api $ann GET '/receipts?state=pending&order=urgent'
+    api $ann GET '/receipts?reference=27+PARIS+101'
+
+A receipt has no subject or text. Its `readers` are everyone to whom the cable was ever delivered, in order of name. Each has their `delivered_at` and `acknowledged_at`, the rule last recorded as `admitted_by`, and `can_read`, which is true if they're active and it's in their queue now.
 
 ## Rules
 A rule has a `name`, a `condition`, and the `readers` (by name) or `roles` who get what it matches.
@@ -78,6 +107,8 @@ These are **proved** of the functions that decide, for any cable, rules and offi
 
 It's **proved** that the function that reads a save's query either refuses it or returns a fingerprint to check, unless the query is empty.
 
+It's **proved** that an acknowledgement's `missing` has exactly the ids that were sent and weren't found in the queue, ascending and once each. Finding them is only tested.
+
 These are **proved** of the code that writes deliveries, which is all in src/deliveries.stet, and of each call to it:
 - Each delivery that the job or a save adds, brings back or passes on is for an active officer who has the cable's level and every caveat. It records a saved rule that matches the cable, and that names them or one of their roles.
 - The job takes its turn with saves before it reads the rules.
@@ -87,15 +118,19 @@ The proofs stop at the SQL. They take the cable, the rules and the officers as t
 - Loading and saving the rows, and that every decision is passed on to be written. So also that everyone who's due a cable gets it, that a save withdraws no other delivery, and that it does what its preview listed. Generated runs of the whole server are compared with plain models. They have two sections, grants that change, cables that grow old, a chief who isn't cleared for them all, and rules that are deleted again.
 - That a save with anything in its query is checked against its preview, or changes nothing. Each kind of save is tried with generated queries.
 - That `undelivered` has exactly the cables that are in no active officer's queue, in order. It's compared with the model at each step of those generated runs. For 1,000 cables with 500 readers each, it takes under 0.2 s, or 1 s if they've all lost access. The slowest case found took a minute: each cable had 100 of the longest caveats, and every reader had lost the last.
+- That acknowledging is for the caller alone, and that the counts, each `state` and the receipts' readers are right. They're compared with the model at each step of those runs too, and `where` is compared with it on generated conditions. Paging, `reference` and the orders have examples.
+- That acknowledgements, counts, searches and receipts are answered while a save is withdrawing the same delivery, and that an acknowledgement that was answered outlasts a crash.
+- That each of those takes under a second with 5,000 cables in the week and 500,000 deliveries. An acknowledgement or the counts took under 0.1 s, and a page of a queue under 0.2 s with the longest condition. A page of receipts took up to 0.8 s, when nearly every delivery was acknowledged. The second isn't met if every cable has 100 of the longest caveats. Receipts then took up to 2 s, or 23 s once everyone had acknowledged them all and lost the last caveat.
 - Who may call each route, and that a queue hides a cable once its reader loses the level or a caveat.
-- That a chief's previews, fingerprints, summaries and queue are the same whatever the cables hidden from them say, even when they delete a rule again. That's for two versions of one small batch. NOTES.md says what ids and delivery times can still reveal.
+- That a chief's previews, fingerprints, summaries, queue, counts, acknowledgements and receipts are the same whatever the cables hidden from them say, even when they delete a rule again. That's for two versions of one small batch. NOTES.md says what ids and delivery times can still reveal.
 - That an accepted batch is delivered despite crashes, lost replies, and saves or changes of grants that race it.
 - That a reader or a chief who loses a grant, early or late in a save or a distribution, gets nothing by it.
-- That reading and changes of grants go on however many batches, previews, saves and requests for a batch's progress are waiting. With 500 officers and 200 rules, 1,000 cables for 25 readers each were distributed in about 2 s, and no read took over 0.2 s.
+- That reading and changes of grants go on however many batches, previews, saves and requests for a batch's progress or for receipts are waiting. With 500 officers and 200 rules, 1,000 cables for 25 readers each were distributed in about 2 s, and no read took over 0.2 s.
 - That distribution, previews and saves finish under 1,600 of the longest rules, for cables with 100 of the longest tags. That takes about 0.1 s a cable.
 
 The database **checks on every write**, whatever code makes it:
 - When a delivery is added, brought back or passed to another rule, its reader is active and has the cable's level and every caveat, and it records the current version of a rule that names them. The database can't tell whether the rule's condition matches.
 - The job's or a save's work isn't committed if any officer has lost a grant since its turn began. Code that wrote deliveries without `access.take_turn` would only be checked at the write.
 - A reader has at most one delivery of a cable, and no delivery is ever deleted.
+- When an acknowledgement is added, its reader is active and the cable is in their queue. It's never changed or deleted.
 - Neither a rule's version nor a cable's originator, tags, precedence or markings ever change.
