@@ -1,7 +1,7 @@
 # Notes
 
 ## Open questions about the spec
-None.
+- Should an officer hear of a correction that wasn't delivered to them? For now they don't. `cited_by` leaves out any cable that isn't in their queue, even one that they're cleared for, since to list it would give them its subject with no rule that admits them (rules 1 to 3, and 12).
 
 ## Rules that must always hold
 1. I get a cable only if a saved rule that matches it names me or one of my roles.
@@ -17,6 +17,8 @@ None.
 11. Only I can acknowledge for me, only a cable that's in my queue, and my acknowledgement is never changed or lost.
 12. No list, count or receipt shows or counts a cable whose level or caveats I lack.
 13. A cable is pending in the receipts exactly when nobody who can read it now has acknowledged it.
+14. A cable's citations never change once it's accepted.
+15. Two cables are linked in the same way whichever arrives first.
 
 ## Other rules that a user would notice
 - The administrator has no queue, but grants every clearance and sees each invitation's code, so has to be trusted. Grant an officer nothing until they say that they've joined.
@@ -38,6 +40,8 @@ None.
 - A deleted rule stays deleted, gains no version, and keeps the record of who first deleted it and when. Editing it, or previewing an edit, gets 404.
 - A preview shows a cable's reference, originator, tags, precedence and markings, and never its subject or text.
 - Opening a cable doesn't acknowledge it. An acknowledgement keeps its first time and can't be undone. It lasts when its delivery is passed to another rule, withdrawn and brought back, or hidden and shown again, and makes no difference to previews, fingerprints or saves.
+- Citations only link the cables that are in the reader's queue just now. Any other cable looks as if it never came, whether it's above their clearance, was never delivered to them, has been withdrawn or is still waiting. In `cites` it has only the reference that the citing cable gave, and it isn't in `cited_by` or counted toward its 100.
+- Citing a cable delivers neither cable to anyone. Two cables may cite each other. A `cites` of null gets 400.
 - A repeated id counts once in an acknowledgement, toward its limit of 100 too. An id that isn't in the queue just now is `missing`, even if it was acknowledged before.
 - An empty `state`, `where`, `reference` or `order` gets 400. An empty `limit` or `after` counts as left out, and an unknown name is ignored, as on the other lists.
 - Receipts are the same for the chiefs of every section, apart from their clearance. A cable leaves them seven days after its distribution even if it's pending, but stays in its readers' queues and counts.
@@ -50,6 +54,6 @@ None.
 - Batches are accepted one at a time, and each copy of the server runs three previews at a time, or two for one chief. It works out two batches' progress at a time, or one for one communicator, and two pages of receipts, or one for one chief. The rest wait, and get 503 if their time runs out, which for a batch is 30 seconds.
 - A change of grants never waits for a save or for distribution. If it takes anything away from anyone, the work that's under way starts again with the new grants, and a save that has to start ten times gets 503.
 - A chief's save is refused with 403 if they lose their section or become inactive before it's done. Signing out or a new password doesn't stop a save that they've already sent.
-- A cable that comes again is skipped if it's identical. If anything differs, its whole batch is refused with 409, so a correction needs a new reference.
-- A batch has up to 16 MiB, a subject 500 characters, and a cable's text 200,000 bytes. A section has up to 200 rules, and a rule a condition of 2,000 bytes and 500 readers. Any list of codes has up to 100. A condition may nest 20 deep, and one that's much deeper is refused with 400.
+- A cable that comes again is skipped if it's identical, down to the order of its `cites`. If anything differs, its whole batch is refused with 409, so a correction needs a new reference.
+- A batch has up to 16 MiB, a subject 500 characters, and a cable's text 200,000 bytes. A section has up to 200 rules, and a rule a condition of 2,000 bytes and 500 readers. A cable cites up to 20 references, and any other list of codes has up to 100. A condition may nest 20 deep, and one that's much deeper is refused with 400.
 - Cables are kept for good.
