@@ -24,7 +24,7 @@ pub fn add_routes(edit router: http.Router<Text>) {
 
 type Subject = Text where 1 <= it.char_count() <= 500
 
-// Nothing has a default, so a cable can't lose its caveats by leaving them out.
+// Only `cites` has a default, so a cable can't lose its caveats by leaving them out.
 data NewCable is Json, Row {
   reference: Code,
   originator: Code,
@@ -34,7 +34,11 @@ data NewCable is Json, Row {
   caveats: Codes,
   subject: Subject,
   body: CableText,
+  cites: Citations = [],
 }
+
+type Citations = List<Code>
+  where it.size <= 20 and Set.of(it).size == it.size, "must have up to 20 references, each once"
 
 type CableText = Text where it.size <= 200_000
 type NewCables = List<NewCable> where 1 <= it.size <= 1_000
@@ -46,6 +50,10 @@ data Receipt is Json { id: Int, new_cables: Int, repeats: Int }
 // The batch is saved whole or not at all. A cable that has come before is skipped, so it's always
 // safe to send a batch again.
 fn add_batch(sender: Communicator, edit tx: Tx, batch: NewBatch) -> Accepted<Receipt> {
+  if batch.cables.find_where(cable => cable.cites.has(cable.reference)) is some(at) {
+    fail error.bad_request("cables[{at}] cites itself")
+  }
+
   id = row.required(
     tx.execute_one<Int>(
       "insert into {access.batches(sender)} (sent_by) values ({sender.name}) returning id"

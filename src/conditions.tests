@@ -54,6 +54,7 @@ test "a condition that's probably a slip is refused" {
     `"PGOV" = tag`,
     `tag.any()`,
     `subject = "VISIT"`,
+    `cites = "A 1"`,
     `tag_list = "PGOV"`,
     `precedence = "secret"`,
     `precedence = 2`,

@@ -246,5 +246,9 @@ pub Migrations is db.Schema {
     ).ignorable(),
     db_rules.on_update("acknowledgement_is_final", "acknowledgement", "false").ignorable(),
     db_rules.on_delete("acknowledgement_is_kept", "acknowledgement", "false").ignorable(),
+    // A cable keeps the references that it cites, and no ids. They're looked up when it's opened,
+    // so it makes no difference which cable arrived first.
+    db.step("add_cable_cites", "alter table cable add column cites text[] not null default '\{}'"),
+    db_rules.on_update("citations_are_final", "cable", "new.cites = old.cites").ignorable(),
   ]
 }

@@ -99,6 +99,18 @@ test "a rule's version and a cable's envelope never change" {
   })
 }
 
+test "a cable's citations never change" {
+  with_server(() => {
+    send_and_wait(open_embassy().comms, [marked("A"), Cable { reference: "B", cites: ["A", "X"] }])
+    expect not is_accepted("update cable set cites = array['B'] where id = 1")
+    for cites in ["", "A", "X A", "A X Y"] {
+      expect not is_accepted("update cable set cites = string_to_array({cites}, ' ') where id = 2")
+    }
+
+    expect is_accepted("update cable set cites = array['A', 'X'] where id = 2")
+  })
+}
+
 test "an acknowledgement is only written for a cable in its reader's queue, and is final" {
   with_server(() => {
     post = open_embassy()

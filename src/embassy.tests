@@ -15,9 +15,13 @@ import ./markings { Classification }
 // The test database accepts any client, so its password is empty.
 pub fn server_keys() -> FakeKeys { FakeKeys.with_keys([("DATABASE_URL", "".bytes)]) }
 
-pub fn with_server(scene: fn()) {
+pub fn with_server(scene: fn()) { with_old_rows(database.Migrations.steps.size, [], scene) }
+
+// The server starts on a database that has had that many migrations, and then `inserts`.
+pub fn with_old_rows(migrations: Int, inserts: [Sql], scene: fn()) {
   settings: [Text] = ["ADMIN_NAME=admin", "ADMIN_PASSWORD={password_of("admin")}"]
-  test_db.run(main.main, database.Migrations.steps, settings: settings, scene)
+  steps = database.Migrations.steps
+  test_db.run(main.main, steps[..migrations], settings: settings, inserts: inserts, scene)
 }
 
 pub fn password_of(name: Str) -> Text { "the long password of {name}" }
@@ -83,6 +87,7 @@ pub data Cable is Json {
   caveats: List<Text> = [],
   subject: Text = "The minister's visit",
   body: Text = "The minister arrives on Tuesday.",
+  cites: List<Text>? = none,  // None leaves it out.
 }
 
 pub fn send(communicator: TestClient, cables: [Cable]) -> Reply {

@@ -170,6 +170,7 @@ fn set_up_section(name: Str) -> Customer {
     caveats: [code, code],
     subject: "For {name}",
     body: "Only {name} may read this.",
+    cites: ["{code} {(at + 1) % 4}", "{code} {(at + 2) % 4}"],
   }))
 
   // The first rule gets a second version, so that its versions have a second page.
