@@ -271,7 +271,7 @@ pub data QueueItem is Row {
 
 pub QueueItem is Json { writes_null = true }
 
-pub data QueuedCable is Row { item: QueueItem, body: Text }
+pub data QueuedCable is Row { item: QueueItem, body: Text, cites: List<Text> }
 
 // This is the only way to a cable's subject and text. It tests the reader's clearance again, so a
 // cable leaves their queue as soon as they lose its level or one of its caveats.
@@ -279,14 +279,30 @@ pub fn queue(me: Officer) -> sql.Rows<QueuedCable> {
   // With a plain join, Postgres may go through the whole queue once for each cable.
   """
     select delivery.cable_id as id, cable.reference, cable.originator, cable.tags, cable.precedence,
-      cable.classification, cable.caveats, cable.subject, cable.body, delivery.delivered_at,
-      delivery.rule_id, delivery.version, (
+      cable.classification, cable.caveats, cable.subject, cable.body, cable.cites,
+      delivery.delivered_at, delivery.rule_id, delivery.version, (
         select acknowledgement.acknowledged_at from {own_acknowledgements(me)}
         where acknowledgement.cable_id = delivery.cable_id
       ) as acknowledged_at
     from {Deliveries.rows()}, lateral (
       select * from {cleared_cables(me.clearance)} where cable.id = delivery.cable_id offset 0) cable
     where delivery.reader = {me.name} and delivery.withdrawn_at is null
+    """
+}
+
+pub data Link is Json, Row { reference: Text, id: Int, subject: Text }
+
+// The cables in `queue` that have one of these references.
+pub fn links_to(me: Officer, references: [Text]) -> sql.Rows<Link> {
+  links(me, Cables.rows().where("reference = any({references})").read_only())
+}
+
+// A link shows a cable's subject, so being cleared for it isn't enough.
+fn links(me: Officer, cables: sql.Rows<Cables>) -> sql.Rows<Link> {
+  // Finding the ids first keeps Postgres from going through the whole queue.
+  """
+    select reference, id, subject from {queue(me)} queued
+    where id = any(array(select cable.id from {cables}))
     """
 }
 

@@ -4,7 +4,7 @@ import keys
 import sql
 import server/scenarios { TestClient }
 import server/test_db
-import ./embassy { Cable, Staff, rule, send, send_and_wait, with_server }
+import ./embassy { Cable, Grants, Office, Staff, grant, rule, send, send_and_wait, with_server }
 
 with scenarios, Keys, keys.KeyChecks = embassy.server_keys()
 
@@ -74,6 +74,86 @@ test "too many citations, or a misspelled, repeated or own one, refuse the whole
   })
 }
 
+// ## Following citations back
+
+// One of an opened cable's lists. An entry is "REFERENCE=id", or just the reference if it has no
+// id.
+fn list_of(reader: TestClient, id: Int, list: Str) -> List<Text> {
+  opened = reader.get("/queue/{id}")
+  List.filled_by(opened.int_at("{list}.size"), at => {
+    reference = opened.text_at("{list}.{at}.reference")
+    (linked, subject) = (opened.json_at("{list}.{at}.id"), opened.json_at("{list}.{at}.subject"))
+    expect subject == if linked == "null" { "null" } else { "\"About {reference}\"" }
+    if linked == "null" { reference } else { "{reference}={linked}" }
+  })
+}
+
+fn cites_of(reader: TestClient, id: Int) -> List<Text> { list_of(reader, id, "cites") }
+
+test "a cable lists what it cites in the order sent, whether or not that has come" {
+  with_server(() => {
+    Staff { post, bob, .. } = open_for_bob()
+    send_correction(post.comms)
+    entries = [
+      `{"reference":"B 1","id":2,"subject":"About B 1"}`,
+      `{"reference":"X 9","id":null,"subject":null}`,
+      `{"reference":"A 1","id":1,"subject":"About A 1"}`,
+    ]
+
+    expect bob.get("/queue/3").json_at("cites") == "[{entries.join(",")}]"
+    expect bob.get("/queue/1").json_at("cites") == "[]"
+    expect embassy.counts_of(bob) == [0, 0, 0, 3]
+    for page in [bob.get("/queue"), post.chief.get("/receipts")] {
+      expect not page.contains("cite")
+    }
+  })
+}
+
+test "a cable that comes late is linked, and acknowledging makes no difference" {
+  with_server(() => {
+    Staff { post, bob, .. } = open_for_bob()
+    send_correction(post.comms)
+    expect embassy.acknowledge(bob, [1, 3]).int_at("acknowledged") == 2
+    send_and_wait(post.comms, [about("X 9", ["C 1", "A 1"])])
+    expect cites_of(bob, 3) == ["B 1=2", "X 9=4", "A 1=1"]
+    expect cites_of(bob, 4) == ["C 1=3", "A 1=1"]
+  })
+}
+
+test "a cable may cite twenty that never came" {
+  with_server(() => {
+    Staff { post, bob, .. } = open_for_bob()
+    send_and_wait(post.comms, [about("G 1"), about("D 1", numbered("X", 20).reversed())])
+    expect cites_of(bob, 2) == numbered("X", 20).reversed()
+  })
+}
+
+test "a cable is only linked while it's in the reader's queue" {
+  with_server(() => {
+    Office { post, ann, bob, dee, .. } = embassy.open_office()
+    grant(post.admin, "bob", Grants { caveats: ["NOFORN"] })
+    send_and_wait(post.comms, [
+      about("A 1", ["S 1", "N 1", "E 1"]),
+      Cable { ..about("S 1", ["A 1"]), classification: :secret },
+      Cable { ..about("N 1", ["A 1"]), caveats: ["NOFORN"] },
+      Cable { ..about("E 1", ["A 1"]), tags: ["ECON"] },
+    ])
+
+    // Both are cleared for E 1, but no rule sends it to them.
+    expect cites_of(bob, 1) == ["S 1=2", "N 1=3", "E 1"]
+    expect cites_of(dee, 1) == ["S 1=2", "N 1", "E 1"]
+
+    economics = post.add_rule(embassy.tag_for_bob("ECON"))
+    grant(post.admin, "bob", Grants { clearance: :confidential })
+    expect cites_of(bob, 1) == ["S 1", "N 1", "E 1=4"]
+    expect cites_of(dee, 1) == ["S 1=2", "N 1", "E 1"]
+
+    expect ann.delete(economics).status() == 200
+    grant(post.admin, "bob", Grants { caveats: ["NOFORN"] })
+    expect cites_of(bob, 1) == ["S 1=2", "N 1=3", "E 1"]
+  })
+}
+
 // ## Cables from before there were citations
 
 const earlier_migrations = 21
@@ -88,10 +168,21 @@ const earlier_cable: Sql = """
     'The minister arrives on Tuesday.', now() - interval '8 days')
   """
 
-test "an earlier cable cites nothing" {
+test "an earlier cable cites nothing, and can be cited however old it is" {
   embassy.with_old_rows(earlier_migrations, [earlier_cable], () => {
-    Staff { post, .. } = open_for_bob()
+    Staff { post, bob, .. } = open_for_bob()
+    with db.Pool = db.new_pool(), db.Db = test_db.of_scene() {
+      db.transaction(tx => {
+        tx.execute("insert into delivery values (1, 'bob', 1, 1, now() - interval '8 days')")
+      })
+    }
+
+    expect cites_of(bob, 1).is_empty()
     expect send(post.comms, [about("A 1"), about("A 1", [])]).int_at("repeats") == 2
     expect send(post.comms, [about("A 1", ["B 1"])]).status() == 409
+
+    send_and_wait(post.comms, [about("C 1", ["A 1"])])
+    id = bob.get("/queue?reference=C+1").int_at("items.0.id")
+    expect cites_of(bob, id) == ["A 1=1"]
   })
 }
