@@ -36,3 +36,12 @@ fn link_all(references: [Text], queued: [Link]) -> List<Citation> {
     Citation { reference, id: link?.id, subject: link?.subject }
   })
 }
+
+const max_cited_by = 100
+
+pub fn cited_by(me: Officer, edit tx: Tx, cable: QueuedCable) -> List<Link> {
+  tx.all<Link>("""
+    select * from {access.links_citing(me, cable.item.reference)} linked
+    order by id desc limit {max_cited_by}
+    """)
+}

@@ -33,10 +33,13 @@ fn send_correction(comms: TestClient) {
 
 test "a cable that comes again is only a repeat if it has the same citations in the same order" {
   with_server(() => {
-    comms = open_for_bob().post.comms
+    Staff { post, bob, .. } = open_for_bob()
+    comms = post.comms
     send_correction(comms)
     again = send(comms, [about("C 1", ["B 1", "X 9", "A 1"]), about("A 1", [])])
     expect again.int_at("new_cables") == 0 and again.int_at("repeats") == 2
+    embassy.wait_for_batch(comms, again.int_at("id"))
+    expect citing(bob, 1) == ["C 1=3"]
 
     saved = test_db.rows("select * from cable order by id")
     for changed in [about("C 1"), about("C 1", ["A 1", "B 1", "X 9"]), about("A 1", ["B 1"])] {
@@ -74,7 +77,7 @@ test "too many citations, or a misspelled, repeated or own one, refuse the whole
   })
 }
 
-// ## Following citations back
+// ## Following citations
 
 // One of an opened cable's lists. An entry is "REFERENCE=id", or just the reference if it has no
 // id.
@@ -89,8 +92,9 @@ fn list_of(reader: TestClient, id: Int, list: Str) -> List<Text> {
 }
 
 fn cites_of(reader: TestClient, id: Int) -> List<Text> { list_of(reader, id, "cites") }
+fn citing(reader: TestClient, id: Int) -> List<Text> { list_of(reader, id, "cited_by") }
 
-test "a cable lists what it cites in the order sent, whether or not that has come" {
+test "a cable lists what it cites in the order sent, and is found from each that has come" {
   with_server(() => {
     Staff { post, bob, .. } = open_for_bob()
     send_correction(post.comms)
@@ -102,6 +106,9 @@ test "a cable lists what it cites in the order sent, whether or not that has com
 
     expect bob.get("/queue/3").json_at("cites") == "[{entries.join(",")}]"
     expect bob.get("/queue/1").json_at("cites") == "[]"
+    expect bob.get("/queue/3").json_at("cited_by") == "[]"
+    expect bob.get("/queue/1").json_at("cited_by")
+      == `[{"reference":"C 1","id":3,"subject":"About C 1"}]`
     expect embassy.counts_of(bob) == [0, 0, 0, 3]
     for page in [bob.get("/queue"), post.chief.get("/receipts")] {
       expect not page.contains("cite")
@@ -117,6 +124,46 @@ test "a cable that comes late is linked, and acknowledging makes no difference" 
     send_and_wait(post.comms, [about("X 9", ["C 1", "A 1"])])
     expect cites_of(bob, 3) == ["B 1=2", "X 9=4", "A 1=1"]
     expect cites_of(bob, 4) == ["C 1=3", "A 1=1"]
+    expect citing(bob, 3) == ["X 9=4"] and citing(bob, 1) == ["X 9=4", "C 1=3"]
+    expect citing(bob, 2) == ["C 1=3"] and citing(bob, 4) == ["C 1=3"]
+  })
+}
+
+test "two cables are linked in the same way whichever arrives first" {
+  (is_old_first, is_one_batch) = (each(true, false), each(true, false))
+  with_server(() => {
+    Staff { post, bob, .. } = open_for_bob()
+    (older, newer) = (about("A 1"), about("C 1", ["A 1"]))
+    cables = if is_old_first { [older, newer] } else { [newer, older] }
+    for batch in cables.chunks(if is_one_batch { 2 } else { 1 }) {
+      send_and_wait(post.comms, batch)
+    }
+
+    (a, c) = if is_old_first { (1, 2) } else { (2, 1) }
+    expect cites_of(bob, c) == ["A 1={a}"] and citing(bob, a) == ["C 1={c}"]
+    expect cites_of(bob, a).is_empty() and citing(bob, c).is_empty()
+  })
+}
+
+test "the latest hundred that cite a cable are listed, and hidden ones don't take their places" {
+  with_server(() => {
+    Staff { post, bob, .. } = open_for_bob()
+    references = numbered("N", 101)
+    send_and_wait(
+      post.comms,
+      references.map(reference => about(reference, ["A 1"])) + [about("A 1")],
+    )
+    latest = List.filled_by(100, at => "N {101 - at}={101 - at}")
+    expect citing(bob, 102) == latest and cites_of(bob, 1) == ["A 1=102"]
+
+    send_and_wait(post.comms, [
+      Cable { ..about("S 1", ["A 1"]), classification: :secret },
+      Cable { ..about("S 2", ["A 1"]), caveats: ["NOFORN"] },
+    ])
+
+    expect citing(bob, 102) == ["S 1=103"] + latest[..99]
+    grant(post.admin, "bob", Grants { clearance: :confidential })
+    expect citing(bob, 102) == latest
   })
 }
 
@@ -142,15 +189,18 @@ test "a cable is only linked while it's in the reader's queue" {
     // Both are cleared for E 1, but no rule sends it to them.
     expect cites_of(bob, 1) == ["S 1=2", "N 1=3", "E 1"]
     expect cites_of(dee, 1) == ["S 1=2", "N 1", "E 1"]
+    expect citing(bob, 1) == ["N 1=3", "S 1=2"] and citing(dee, 1) == ["S 1=2"]
 
     economics = post.add_rule(embassy.tag_for_bob("ECON"))
     grant(post.admin, "bob", Grants { clearance: :confidential })
     expect cites_of(bob, 1) == ["S 1", "N 1", "E 1=4"]
     expect cites_of(dee, 1) == ["S 1=2", "N 1", "E 1"]
+    expect citing(bob, 1) == ["E 1=4"] and citing(dee, 1) == ["S 1=2"]
 
     expect ann.delete(economics).status() == 200
     grant(post.admin, "bob", Grants { caveats: ["NOFORN"] })
     expect cites_of(bob, 1) == ["S 1=2", "N 1=3", "E 1"]
+    expect citing(bob, 1) == ["N 1=3", "S 1=2"]
   })
 }
 
@@ -177,12 +227,12 @@ test "an earlier cable cites nothing, and can be cited however old it is" {
       })
     }
 
-    expect cites_of(bob, 1).is_empty()
+    expect cites_of(bob, 1).is_empty() and citing(bob, 1).is_empty()
     expect send(post.comms, [about("A 1"), about("A 1", [])]).int_at("repeats") == 2
     expect send(post.comms, [about("A 1", ["B 1"])]).status() == 409
 
     send_and_wait(post.comms, [about("C 1", ["A 1"])])
     id = bob.get("/queue?reference=C+1").int_at("items.0.id")
-    expect cites_of(bob, id) == ["A 1=1"]
+    expect cites_of(bob, id) == ["A 1=1"] and citing(bob, 1) == ["C 1={id}"]
   })
 }

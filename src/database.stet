@@ -250,5 +250,13 @@ pub Migrations is db.Schema {
     // so it makes no difference which cable arrived first.
     db.step("add_cable_cites", "alter table cable add column cites text[] not null default '\{}'"),
     db_rules.on_update("citations_are_final", "cable", "new.cites = old.cites").ignorable(),
+    // With `fastupdate`, each opening would go through a list of the latest cables' citations.
+    db.step(
+      "index_cable_by_citation",
+      """
+        create index concurrently if not exists cable_by_citation on cable using gin (cites)
+          with (fastupdate = off)
+        """,
+    ),
   ]
 }

@@ -7,7 +7,7 @@ import server/http
 import server/owned { Wanted }
 import server/row
 import server/verbs { Verbs }
-import ./access { Officer, QueueItem, QueuedCable }
+import ./access { Link, Officer, QueueItem, QueuedCable }
 import ./citations { Citation }
 import ./envelopes { Precedence }
 import ./searches { Search }
@@ -50,12 +50,17 @@ fn count_pending(me: Officer, edit tx: Tx) -> Counts {
     """))
 }
 
-data CableView is Json { cable: QueueItem, body: Text, cites: List<Citation> }
+data CableView is Json { cable: QueueItem, body: Text, cites: List<Citation>, cited_by: List<Link> }
 
 // A cable that isn't in the queue gets 404, whether or not it exists.
 fn read_cable(me: Officer, edit tx: Tx, id: Int) -> CableView {
   found = error.found(tx.one<QueuedCable>("select * from {access.queue(me)} where id = {id}"))
-  CableView { cable: found.item, body: found.body, cites: citations.cites(me, edit tx, found) }
+  CableView {
+    cable: found.item,
+    body: found.body,
+    cites: citations.cites(me, edit tx, found),
+    cited_by: citations.cited_by(me, edit tx, found),
+  }
 }
 
 // ## Acknowledging
