@@ -2,6 +2,7 @@
 import json
 import keys
 import sql
+import tasks
 import server/scenarios { TestClient }
 import server/test_db
 import ./embassy { Cable, Grants, Office, Staff, grant, rule, send, send_and_wait, with_server }
@@ -201,6 +202,66 @@ test "a cable is only linked while it's in the reader's queue" {
     grant(post.admin, "bob", Grants { caveats: ["NOFORN"] })
     expect cites_of(bob, 1) == ["S 1=2", "N 1=3", "E 1"]
     expect citing(bob, 1) == ["N 1=3", "S 1=2"]
+  })
+}
+
+// ## While other work is under way
+
+test "a cable is opened at once, without the links of a save that isn't done" {
+  with_server(() => {
+    Office { post, ann, bob, .. } = embassy.open_office()
+    send_and_wait(post.comms, [
+      about("A 1", ["C 1"]),
+      Cable { ..about("C 1", ["A 1"]), tags: ["ECON"] },
+      Cable { ..about("E 1"), tags: ["ECON"] },
+    ])
+
+    // The save has added C 1 for Bob by the time that it's held up.
+    embassy.while_locked(
+      "select from cable where reference = 'E 1' for update",
+      () => {
+        expect ann.post(post.rules, embassy.tag_for_bob("ECON")).status() == 201
+      },
+      () => {
+        expect cites_of(bob, 1) == ["C 1"] and citing(bob, 1).is_empty()
+      },
+    )
+
+    expect cites_of(bob, 1) == ["C 1=2"] and citing(bob, 1) == ["C 1=2"]
+  })
+}
+
+test "a cable is opened at once, without the links of a distribution that isn't done" {
+  with_server(() => {
+    Staff { post, bob, .. } = open_for_bob()
+    _ = post.add_rule(rule(`tag = "ECON"`, readers: ["cy"]))
+    send_and_wait(post.comms, [about("A 1", ["C 1"])])
+
+    // The job has dealt with C 1 by the time that it's held up.
+    batch = [about("C 1", ["A 1"]), Cable { ..about("E 1"), tags: ["ECON"] }]
+    embassy.while_locked(
+      "select from officer where name = 'cy' for update",
+      () => send_and_wait(post.comms, batch),
+      () => {
+        expect cites_of(bob, 1) == ["C 1"] and citing(bob, 1).is_empty()
+      },
+    )
+
+    expect cites_of(bob, 1) == ["C 1=2"] and citing(bob, 1) == ["C 1=2"]
+  })
+}
+
+test "cables that cite each other are linked when they're sent at once" {
+  with_server(() => {
+    Staff { post, bob, .. } = open_for_bob()
+    references = numbered("N", 4)
+    _ = tasks.map(references, own => {
+      send_and_wait(post.comms, [about(own, references.filter(other => other != own))])
+    })
+
+    for id in 1..=4 {
+      expect citing(bob, id).size == 3 and cites_of(bob, id).sorted() == citing(bob, id).sorted()
+    }
   })
 }
 

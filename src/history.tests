@@ -4,7 +4,7 @@ import json
 import keys
 import server/scenarios { Reply, TestClient, day, move_clock }
 import server/test_db
-import ./embassy { Grants, enroll, grant, listed, log_in, send_and_wait, with_server }
+import ./embassy { Cable, Grants, enroll, grant, listed, log_in, send_and_wait, with_server }
 import ./envelopes { Precedence }
 import ./markings { Classification }
 import ./model { Holding, Message, Person, Policy, Word, Words }
@@ -21,6 +21,9 @@ fn Author.section(self) -> Int {
 
 type Regrant = role(Word) | caveat(Word) | level(Classification) | activity
 
+// It cites a few of the first twelve cables, which needn't have been sent.
+data Draft { message: Message, cites: [u8; 3] }
+
 // A u8 chooses among the rules of the author's section, or among the cables.
 type Event =
   | save_again(Author, u8)
@@ -29,7 +32,7 @@ type Event =
   | add(Author, Policy)
   | delete(Author, u8)
   | delete_again(Author, u8)
-  | send(Message, Message)
+  | send(Draft, Draft)
   | acknowledge(Person, [u8; 3])
   | pass_four_days
 
@@ -37,7 +40,7 @@ type Event =
 
 data Officer { holding: Holding, is_active: Bool }
 data SavedRule { section: Int, versions: List<Policy>, is_deleted: Bool }
-data SentCable { message: Message, days_old: Int }
+data SentCable { message: Message, cites: List<Int>, days_old: Int }
 data Record { rule_id: Int, version: Int }
 
 // A cable's reference is its position, and a rule's id is one more than its.
@@ -55,6 +58,12 @@ fn History.can_read(self, at: Int, person: Person) -> Bool {
   officer.is_active
     and @deliveries.has((at, person))
     and officer.holding.may_see(@cables[at].message)
+}
+
+fn Draft.sent_as(self, at: Int) -> SentCable {
+  var cites = List<Int>()
+  for choice in @cites { cites.push_unique(Int(choice) % 12) }
+  SentCable { message: @message, cites: cites.filter(cited => cited != at), days_old: 0 }
 }
 
 // The rule's current version, if by that the person should have the cable.
@@ -126,6 +135,10 @@ fn Officer.grants(self, person: Person) -> Grants {
     is_active: @is_active,
     chief_of: if person is :cy { [2] } else { [] },
   }
+}
+
+fn SentCable.cable(self, at: Int) -> Cable {
+  Cable { ..@message.cable("{at}"), subject: "About {at}", cites: @cites.map(cited => "{cited}") }
 }
 
 // Each delivery that's saved, as "REFERENCE reader" with the rule that it records. A reader's queue
@@ -229,9 +242,10 @@ fn History.happen(edit self, edit clients: Clients, event: Event) {
     }
     :send(first, second) => {
       at = @cables.size
-      send_and_wait(clients.of("comms"), [first.cable("{at}"), second.cable("{at + 1}")])
-      for message in [first, second] {
-        @cables.push(SentCable { message, days_old: 0 })
+      sent = [first.sent_as(at), second.sent_as(at + 1)]
+      send_and_wait(clients.of("comms"), [sent[0].cable(at), sent[1].cable(at + 1)])
+      for cable in sent {
+        @cables.push(cable)
         for person in Person.all { @deliver_by_oldest_rule(@cables.size - 1, person) }
       }
     }
@@ -272,6 +286,7 @@ fn History.check(self, edit clients: Clients) {
     expect embassy.queue_of(clients.of(person.name)).sorted() == visible.sorted()
     readable.extend(visible)
     @check_pending(clients.of(person.name), person)
+    @check_citations(clients.of(person.name), person)
   }
 
   @check_receipts(clients.of("senior"), everything())
@@ -295,6 +310,31 @@ fn History.check_pending(self, reader: TestClient, person: Person) {
   expect embassy.counts_of(reader) == most_urgent_first.map(precedence => {
     pending.count(at => @cables[at].message.precedence == precedence)
   })
+}
+
+fn History.check_citations(self, reader: TestClient, person: Person) {
+  for at, cable in @cables {
+    if not @can_read(at, person) { continue }
+    var cited_by = List<Text>()
+    for other, citing in reverse @cables {
+      if citing.cites.has(at) and @can_read(other, person) { cited_by.push(@entry(other, person)) }
+    }
+
+    opened = reader.get("/queue/{at + 1}")
+    expect opened.json_at("cites")
+      == "[{cable.cites.map(cited => @entry(cited, person)).join(",")}]"
+    expect opened.json_at("cited_by") == "[{cited_by.join(",")}]"
+  }
+}
+
+fn History.entry(self, at: Int, person: Person) -> Text {
+  (id, subject) = if @can_read(at, person) {
+    ("{at + 1}", json.quote("About {at}"))
+  } else {
+    ("null", "null")
+  }
+
+  "\{\"reference\":\"{at}\",\"id\":{id},\"subject\":{subject}}"
 }
 
 const most_urgent_first: List<Precedence> = [:flash, :immediate, :priority, :routine]
@@ -367,7 +407,7 @@ fn run_history(events: [Event]) {
 
 test "previews, saves, queues and receipts follow the notes through any history" (
   policies: [Policy; 4],
-  messages: [Message; 8],
+  drafts: [Draft; 8],
   regrants: [(Person, Regrant); 4],
   then: [Event; 24],
 ) {
@@ -375,7 +415,7 @@ test "previews, saves, queues and receipts follow the notes through any history"
   var events = List<Event>()
   for at, policy in policies {
     events.push(:add(if at % 2 == 0 { :senior_in_first } else { :junior }, policy))
-    events.push(:send(messages[2 * at], messages[2 * at + 1]))
+    events.push(:send(drafts[2 * at], drafts[2 * at + 1]))
   }
 
   // These come before the losses, so that some acknowledgers lose their cables.

@@ -48,10 +48,11 @@ test "a chief's saves leave alone the cables that they aren't cleared for" {
   })
 }
 
-// Three cables that anyone may read, with the two given ones among them.
+// Three cables that anyone may read, with the two given ones among them. The first cites both
+// worlds' hidden cables.
 fn traffic(first: Cable, second: Cable) -> List<Cable> {
   [
-    Cable { reference: "B", tags: ["PGOV"] },
+    Cable { reference: "B", tags: ["PGOV"], cites: ["A", "C", "F", "Y", "Z"] },
     first,
     Cable { reference: "D", tags: ["ECON"] },
     second,
@@ -62,8 +63,8 @@ fn traffic(first: Cable, second: Cable) -> List<Cable> {
 // Between the two worlds, the hidden cables differ in every field, and in which rules match them.
 fn one_world() -> List<Cable> {
   traffic(
-    Cable { reference: "A", classification: :top_secret },
-    Cable { reference: "C", caveats: ["NOFORN"] },
+    Cable { reference: "A", classification: :top_secret, cites: ["B"] },
+    Cable { reference: "C", caveats: ["NOFORN"], cites: ["B", "D"] },
   )
 }
 
@@ -75,6 +76,7 @@ fn other_world() -> List<Cable> {
     precedence: :flash,
     subject: "A coup",
     body: "It begins at dawn, and the army is divided.",
+    cites: ["F"],
   }
 
   traffic(
