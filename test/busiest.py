@@ -1,6 +1,6 @@
 #!/usr/bin/env python3
-"""Times queues, counts, acknowledgements and receipts in a week of 5,000 cables and 500,000
-deliveries.
+"""Times queues, counts, acknowledgements, citations and receipts in a week of 5,000 cables and
+500,000 deliveries.
 
 Each should take under a second. The gate runs scripts side by side, perhaps on a slow machine, so
 it allows more. Set LIMIT=1 to check the second on a quiet one. READERS and TAGS are each cable's.
@@ -24,9 +24,12 @@ LONGEST = "tag in (" + ",".join(f"'{at}'" for at in range(349)) + ")"
 
 
 def cable(at):
-    return {"reference": f"PARIS {at}", "originator": "PARIS",
+    """Each cites the first cable, and the 19 before itself."""
+    cited = [0, *range(max(1, at - 19), at)] if at else []
+    return {"reference": f"PARIS {at}", "originator": "PARIS" if at else "ROME",
             "tags": [f"{tag:040}" for tag in range(TAGS)], "precedence": PRECEDENCES[at % 4],
-            "classification": "secret", "caveats": [], "subject": "A visit", "body": "Text."}
+            "classification": "secret", "caveats": [], "subject": "A visit", "body": "Text.",
+            "cites": [f"PARIS {earlier}" for earlier in cited]}
 
 
 def sql(statement):
@@ -60,6 +63,16 @@ def time_lists(situation, reader, chief, in_queue, in_receipts):
     assert counts == dict.fromkeys(PRECEDENCES, CABLES // 4 if in_queue == "pending" else 0)
 
 
+def time_openings(reader):
+    """Postgres may change its plan once it has run a statement five times."""
+    for _ in range(3):
+        first = quickly(reader, "GET", "/queue/1")
+        assert [link["id"] for link in first["cited_by"]] == list(range(CABLES, CABLES - 100, -1))
+        middle = quickly(reader, "GET", "/queue/500")
+        assert [link["id"] for link in middle["cites"]] == [1, *range(481, 500)]
+        assert [link["id"] for link in middle["cited_by"]] == list(range(519, 500, -1))
+
+
 def read_in_a_crowd(reader, chiefs):
     stop, waits = threading.Event(), []
     reading = threading.Thread(target=keep_reading, args=(reader, stop, waits), daemon=True)
@@ -84,6 +97,7 @@ def acknowledge_during_a_save(latecomer, chief):
         assert done == {"acknowledged": 1, "missing": []}
         assert sum(quickly(latecomer, "GET", "/queue/counts").values()) == CABLES - 1
         assert len(quickly(chief, "GET", "/receipts?state=acknowledged")["items"]) == 100
+        assert len(quickly(latecomer, "GET", "/queue/1")["cited_by"]) == 100
         assert not saving.done()
     assert saving.result()["summary"] == {"added": 0, "removed": CABLES * READERS}
 
@@ -106,6 +120,7 @@ def run():
         wait_for_batch(comms, call(comms, "POST", "/batches", batch, 202)["id"])
 
     time_lists("Nothing is acknowledged", reader, chief, "pending", "pending")
+    time_openings(reader)
     done = quickly(reader, "POST", "/queue/acknowledge", {"cables": list(range(1, 101))})
     assert done == {"acknowledged": 100, "missing": []}
 
@@ -120,6 +135,11 @@ def run():
     sql("update officer set level = 3")
     acknowledge_during_a_save(latecomer, chief)
     time_lists("Every delivery is withdrawn", reader, chief, None, "pending")
+
+    # Every cable that cites the first then has to be tried.
+    call(chief, "POST", "/sections/1/rules", rule("originator = 'ROME'", readers=["reader"]), 201)
+    print("Only the cable that they all cite is in the queue")
+    assert quickly(reader, "GET", "/queue/1")["cited_by"] == []
 
 
 with_server(run)

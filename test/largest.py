@@ -17,11 +17,12 @@ BATCHES = int(os.environ.get("BATCHES", 2))
 BATCH_SIZE = 1000
 
 
-def batch(number, body, size, originator="PARIS"):
+def batch(number, body, size, originator="PARIS", cites=0):
     return {"cables": [
         {"reference": f"PARIS {number}-{at}", "originator": originator, "tags": [f"T{at % 20}"],
          "precedence": "routine", "classification": "secret", "caveats": [],
-         "subject": "A visit", "body": body}
+         "subject": "A visit", "body": body,
+         "cites": [f"{at:020}{cited:020}" for cited in range(cites)]}
         for at in range(size)]}
 
 
@@ -46,15 +47,18 @@ def run():
     reading = threading.Thread(target=keep_reading, args=(reader, stop, waits), daemon=True)
     reading.start()
 
-    def send(number, body="Text.", size=BATCH_SIZE):
-        return call(comms, "POST", "/batches", batch(number, body, size), 202)
+    def send(number, body="Text.", size=BATCH_SIZE, cites=0):
+        return call(comms, "POST", "/batches", batch(number, body, size, cites=cites), 202)
 
     def wait_for(receipt):
         wait_for_batch(comms, receipt["id"])
 
-    receipt = timed("accept a 16 MB batch", lambda: send(0, "word " * 3300))
+    def send_largest():
+        return send(0, "word " * 3125, cites=20)
+
+    receipt = timed("accept a 16 MB batch", send_largest)
     timed("distribute it", lambda: wait_for(receipt))
-    assert timed("accept it again", lambda: send(0, "word " * 3300))["repeats"] == BATCH_SIZE
+    assert timed("accept it again", send_largest)["repeats"] == BATCH_SIZE
     for number in range(1, BATCHES - 1):
         wait_for(send(number))
 
