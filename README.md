@@ -42,7 +42,7 @@ Send a login's `token` as a bearer token. A list takes `limit`, and the last pag
 | Signed in | `POST /logout`, `POST /password`, `GET /sections` | A new `password` needs the `old_password` |
 | Administrator | `POST /sections`, `POST /officers`, `GET /officers` | Adds a section, invites an officer, or lists them |
 | | `PUT /officers/:name` | Replaces all of an officer's grants |
-| Officer | `GET /me`, `GET /queue`, `GET /queue/:id` | Their grants, their queue with the newest first, or one cable. Each cable says which rule admitted it, and has its `acknowledged_at` |
+| Officer | `GET /me`, `GET /queue`, `GET /queue/:id` | Their grants, their queue with the newest first, or one cable. Each cable says which rule admitted it, and has its `acknowledged_at`. An opened one comes with `cites` and `cited_by` |
 | | `POST /queue/acknowledge`, `GET /queue/counts` | Acknowledges 1 to 100 `cables` by id, or counts the pending ones by precedence |
 | Communicator | `POST /batches`, `GET /batches/:id` | Hands in up to 1,000 cables, or shows how many are still `waiting`, and which are `undelivered` |
 | Any section's chief | `GET /receipts` | The last seven days' cables that they're cleared for, each with its `readers` |
@@ -80,6 +80,24 @@ The reply says how many were newly `acknowledged`, and which ids are `missing` f
 
 A receipt has no subject or text. Its `readers` are everyone to whom the cable was ever delivered, in order of name. Each has their `delivered_at` and `acknowledged_at`, the rule last recorded as `admitted_by`, and `can_read`, which is true if they're active and it's in their queue now.
 
+## Following citations
+A cable may have `cites`, a list of up to 20 references, which needn't have arrived. One that's badly spelled, repeated or the cable's own gets 400 for the whole batch. A correction is a new cable that cites the old one. This goes on from the tour too.
+
+    api $ann POST /batches '{"cables": [{"reference": "27 PARIS 102", "originator": "PARIS",
+      "tags": ["PGOV"], "precedence": "immediate", "classification": "secret", "caveats": ["NOFORN"],
+      "subject": "Correction: a visit", "body": "The minister arrives on Wednesday.",
+      "cites": ["27 PARIS 101", "27 ROME 7"]}]}'
+    sleep 1
+
+    api $ann GET /queue/1 | jq -c .cited_by
+    # [{"reference":"27 PARIS 102","id":2,"subject":"Correction: a visit"}]
+    api $ann GET /queue/2 | jq -c .cites
+    # [{"reference":"27 PARIS 101","id":1,"subject":"A visit"},{"reference":"27 ROME 7","id":null,"subject":null}]
+
+`cites` is in the order sent. `cited_by` has the highest id first, and stops at 100. Both have only direct citations, as of the moment of opening, however old the cables are.
+
+**Only the cables in your own queue are linked.** Any other has a null `id` and `subject` in `cites`, as if it never came, and is left out of `cited_by`. So you won't learn of a correction that isn't delivered to you. To reach the old cable's readers, give it the same originator, tags, precedence and markings.
+
 ## Rules
 A rule has a `name`, a `condition`, and the `readers` (by name) or `roles` who get what it matches.
 
@@ -109,6 +127,8 @@ It's **proved** that the function that reads a save's query either refuses it or
 
 It's **proved** that an acknowledgement's `missing` has exactly the ids that were sent and weren't found in the queue, ascending and once each. Finding them is only tested.
 
+It's **proved** that an opened cable's `cites` has an entry for each reference that was read from the database, in order. An entry has the id and subject of the cable that was found in the queue under its reference, and neither if none was. Finding them is only tested, as is all of `cited_by`.
+
 These are **proved** of the code that writes deliveries, which is all in src/deliveries.stet, and of each call to it:
 - Each delivery that the job or a save adds, brings back or passes on is for an active officer who has the cable's level and every caveat. It records a saved rule that matches the cable, and that names them or one of their roles.
 - The job takes its turn with saves before it reads the rules.
@@ -121,8 +141,9 @@ The proofs stop at the SQL. They take the cable, the rules and the officers as t
 - That acknowledging is for the caller alone, and that the counts, each `state` and the receipts' readers are right. They're compared with the model at each step of those runs too, and `where` is compared with it on generated conditions. Paging, `reference` and the orders have examples.
 - That acknowledgements, counts, searches and receipts are answered while a save is withdrawing the same delivery, and that an acknowledgement that was answered outlasts a crash.
 - That each of those takes under a second with 5,000 cables in the week and 500,000 deliveries. An acknowledgement or the counts took under 0.1 s, and a page of a queue under 0.2 s with the longest condition. A page of receipts took up to 0.8 s, when nearly every delivery was acknowledged. The second isn't met if every cable has 100 of the longest caveats. Receipts then took up to 2 s, or 23 s once everyone had acknowledged them all and lost the last caveat.
+- That citations link just the cables in the reader's queue, whichever arrived first. Both lists are compared with the model at each step of the generated runs. What's refused in `cites`, repeats, the limit of 100, cables from before there were citations, and opening during a save or a distribution have examples. In that busiest week, opening a cable that all of the others cite took under 0.1 s.
 - Who may call each route, and that a queue hides a cable once its reader loses the level or a caveat.
-- That a chief's previews, fingerprints, summaries, queue, counts, acknowledgements and receipts are the same whatever the cables hidden from them say, even when they delete a rule again. That's for two versions of one small batch. NOTES.md says what ids and delivery times can still reveal.
+- That a chief's previews, fingerprints, summaries, queue, citations, counts, acknowledgements and receipts are the same whatever the cables hidden from them say, even when they delete a rule again. That's for two versions of one small batch. NOTES.md says what ids and delivery times can still reveal.
 - That an accepted batch is delivered despite crashes, lost replies, and saves or changes of grants that race it.
 - That a reader or a chief who loses a grant, early or late in a save or a distribution, gets nothing by it.
 - That reading and changes of grants go on however many batches, previews, saves and requests for a batch's progress or for receipts are waiting. With 500 officers and 200 rules, 1,000 cables for 25 readers each were distributed in about 2 s, and no read took over 0.2 s.
@@ -133,4 +154,4 @@ The database **checks on every write**, whatever code makes it:
 - The job's or a save's work isn't committed if any officer has lost a grant since its turn began. Code that wrote deliveries without `access.take_turn` would only be checked at the write.
 - A reader has at most one delivery of a cable, and no delivery is ever deleted.
 - When an acknowledgement is added, its reader is active and the cable is in their queue. It's never changed or deleted.
-- Neither a rule's version nor a cable's originator, tags, precedence or markings ever change.
+- Neither a rule's version nor a cable's originator, tags, precedence, markings or citations ever change.
