@@ -96,7 +96,7 @@ A cable may have `cites`, a list of up to 20 references, which needn't have arri
 
 `cites` is in the order sent. `cited_by` has the highest id first, and stops at 100. Both have only direct citations, as of the moment of opening, however old the cables are.
 
-**Only the cables in your own queue are linked.** Any other has a null `id` and `subject` in `cites`, as if it never came, and is left out of `cited_by`. So you won't learn of a correction that isn't delivered to you. To reach the old cable's readers, give it the same originator, tags, precedence and markings.
+**Only the cables in your own queue are linked.** Any other has a null `id` and `subject` in `cites`, as if it never came, and is left out of `cited_by`. So you won't learn of a correction that isn't delivered to you. It's distributed by its own originator, tags, precedence and markings, whatever it cites.
 
 ## Rules
 A rule has a `name`, a `condition`, and the `readers` (by name) or `roles` who get what it matches.
