@@ -116,33 +116,34 @@ A saved change applies to all later cables. It also adds and removes deliveries 
 **When to ask a colleague to repeat a deletion.** If you delete a rule that could have matched a cable above your clearance, or one with a caveat that you lack, its readers keep that cable. Nothing tells you whether there is one. So give the rule's id to a better cleared chief of your section, who can preview its deletion and delete it again by the same two routes. Each delivery that they reach is withdrawn, or passed to the oldest rule that admits its reader. Ask at once, since no change reaches a cable more than seven days after its distribution. It does no harm if there's nothing to do.
 
 ## What's proved, and what's tested
-These are **proved** of the functions that decide, for any cable, rules and officers that they're given:
-- Those who get a new cable are exactly the active officers who have its level and all of its caveats, and whom a matching rule names, by name or by role. The rule that's recorded is the oldest of those.
-- A change to a rule never adds a reader who lacks the level or a caveat, or who has the cable already. It adds every other active officer whom the changed rule admits.
-- A change only removes a delivery that records that rule, and only if its reader is no longer cleared and active, or no rule admits them any more. If only other rules do, the oldest of them is recorded. The other rules are all of the saved ones but that one.
-- If a cable is with those whom the old rules would send it to, each under a rule that admits them, it ends up with those whom the new rules would.
-- A preview's entry for a cable lists exactly the readers whom the change adds and removes.
+Who gets a new cable is **proved**, for any cable, rules and officers. A rule *admits* an officer if it matches the cable, and names them or one of their roles. An officer is *cleared* if they have the cable's level and all of its caveats.
+- A new cable goes to exactly the active, cleared officers whom some rule admits. Each delivery records the oldest rule that admits its reader, which is the one with the lowest id.
 
-It's **proved** that the function that reads a save's query either refuses it or returns a fingerprint to check, unless the query is empty.
+What a change to a rule does is **proved** for each cable that it reaches:
+- It adds exactly the active, cleared officers whom the changed rule admits, and who don't have the cable yet.
+- It only removes a delivery that records that rule, and only if its reader is inactive, isn't cleared, or is no longer admitted by any saved rule. If only other rules still admit them, the oldest of those is recorded.
+- If the cable's deliveries were up to date with the old rules, its readers end up being just those whom the new rules would send it to.
+- A preview's entry for the cable lists exactly the readers whom the change adds and removes.
 
-It's **proved** that an acknowledgement's `missing` has exactly the ids that were sent and weren't found in the queue, ascending and once each. Finding them is only tested.
+These are **proved** too:
+- Each delivery that distribution or a save adds, brings back or passes to another rule is for an active, cleared officer, and records a saved rule that admits them.
+- Before distribution reads the rules, it asks for the lock that keeps saves out.
+- If a save has anything in its query, that's either refused or taken as a preview's fingerprint.
+- An acknowledgement's `missing` has exactly the ids that were sent and weren't found in the queue, ascending and once each.
+- An opened cable's `cites` has an entry for each of its saved references, in order. An entry has the id and subject of the cable that was found in the queue under that reference, and neither if none was.
 
-It's **proved** that an opened cable's `cites` has an entry for each reference that was read from the database, in order. An entry has the id and subject of the cable that was found in the queue under its reference, and neither if none was. Finding them is only tested, as is all of `cited_by`.
+**No proof covers the SQL.** The proofs begin with the rows that were read, and end with the rows that are handed to the database. So the lock itself isn't proved, nor is finding the cables that a change reaches, nor what an officer can then list, open or acknowledge, nor any of `cited_by`. The proofs also take it on trust that a condition matches the right cables.
 
-These are **proved** of the code that writes deliveries, which is all in src/deliveries.stet, and of each call to it:
-- Each delivery that the job or a save adds, brings back or passes on is for an active officer who has the cable's level and every caveat. It records a saved rule that matches the cable, and that names them or one of their roles.
-- The job takes its turn with saves before it reads the rules.
-
-The proofs stop at the SQL. They take the cable, the rules and the officers as they were read, and end at the rows that are handed to the database. "Matching" is whatever the condition's evaluator says, and "oldest" is the rule with the lowest id. These are **only tested**:
+These are **only tested**:
 - What a condition means, and that SQL finds the same cables. Every comparison, and generated conditions that nest them, are tried in SQL, in memory and in a plain model.
-- Loading and saving the rows, and that every decision is passed on to be written. So also that everyone who's due a cable gets it, that a save withdraws no other delivery, and that it does what its preview listed. Generated runs of the whole server are compared with plain models. They have two sections, grants that change, cables that grow old, a chief who isn't cleared for them all, and rules that are deleted again.
+- That the right rows are read, and every decision is written. So it's only tested that everyone who's due a cable really gets it, that a change reaches just the last seven days' cables that its chief is cleared for, that it withdraws no other delivery, and that it does what its preview listed. Generated runs of the whole server are compared with plain models. They have two sections, grants that change, cables that grow old, a chief who isn't cleared for them all, and rules that are deleted again.
 - That a save with anything in its query is checked against its preview, or changes nothing. Each kind of save is tried with generated queries.
 - That `undelivered` has exactly the cables that are in no active officer's queue, in order. It's compared with the model at each step of those generated runs. For 1,000 cables with 500 readers each, it takes under 0.2 s, or 1 s if they've all lost access. The slowest case found took a minute: each cable had 100 of the longest caveats, and every reader had lost the last.
 - That acknowledging is for the caller alone, and that the counts, each `state` and the receipts' readers are right. They're compared with the model at each step of those runs too, and `where` is compared with it on generated conditions. Paging, `reference` and the orders have examples.
 - That acknowledgements, counts, searches and receipts are answered while a save is withdrawing the same delivery, and that an acknowledgement that was answered outlasts a crash.
 - That each of those takes under a second with 5,000 cables in the week and 500,000 deliveries. An acknowledgement or the counts took under 0.1 s, and a page of a queue under 0.2 s with the longest condition. A page of receipts took up to 0.8 s, when nearly every delivery was acknowledged. The second isn't met if every cable has 100 of the longest caveats. Receipts then took up to 2 s, or 23 s once everyone had acknowledged them all and lost the last caveat.
 - That citations link just the cables in the reader's queue, whichever arrived first. Both lists are compared with the model at each step of the generated runs. What's refused in `cites`, repeats, the limit of 100, cables from before there were citations, and opening during a save or a distribution have examples. In that busiest week, opening a cable that all of the others cite took under 0.1 s.
-- Who may call each route, and that a queue hides a cable once its reader loses the level or a caveat.
+- Who may call each route, that a queue has only its own officer's deliveries, and that it hides a cable once its reader loses the level or a caveat.
 - That a chief's previews, fingerprints, summaries, queue, citations, counts, acknowledgements and receipts are the same whatever the cables hidden from them say, even when they delete a rule again. That's for two versions of one small batch. NOTES.md says what ids and delivery times can still reveal.
 - That an accepted batch is delivered despite crashes, lost replies, and saves or changes of grants that race it.
 - That a reader or a chief who loses a grant, early or late in a save or a distribution, gets nothing by it.
