@@ -208,6 +208,13 @@ pub fn listed(preview: Reply) -> List<Text> {
 data ListedCable is Json { reference: Text, added: List<Text>, removed: List<Text> }
 data Preview is Json { cables: List<ListedCable> }
 
+// All that a save can change.
+pub fn rules_and_deliveries() -> List<List<Text?>> {
+  test_db.rows("select * from rule")
+    + test_db.rows("select * from rule_version")
+    + test_db.rows("select * from delivery order by cable_id, reader")
+}
+
 // ## Races
 
 // Starts `work` while another transaction has the locks that `statement` takes. Once that has got

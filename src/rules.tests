@@ -1,9 +1,8 @@
 import keys
 import server/scenarios { Reply }
-import server/test_db
 import ./embassy {
   Cable, Embassy, Grants, Staff, add_section, enroll, grant, log_in, open_embassy, open_with_staff,
-  queue_of, rule, send_and_wait, tag_for_bob, with_server,
+  queue_of, rule, rules_and_deliveries, send_and_wait, tag_for_bob, with_server,
 }
 
 with scenarios, Keys, keys.KeyChecks = embassy.server_keys()
@@ -179,12 +178,6 @@ fn Save.send(self, post: Embassy, query: Str) -> Reply {
     :replace => post.chief.put("{post.rules}/1?{query}", rule("true", readers: ["comms"]))
     :delete => post.chief.delete("{post.rules}/1?{query}")
   }
-}
-
-fn rules_and_deliveries() -> List<List<Text?>> {
-  test_db.rows("select * from rule")
-    + test_db.rows("select * from rule_version")
-    + test_db.rows("select * from delivery order by cable_id, reader")
 }
 
 test "a save with anything in its query does what was previewed, or changes nothing" (
