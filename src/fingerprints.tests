@@ -1,10 +1,11 @@
 // Tests that a preview's fingerprint is good for just the change that was previewed.
 import json { Json }
 import keys
-import server/scenarios { Reply }
+import tasks
+import server/scenarios { Reply, TestClient }
 import ./embassy {
-  Cable, Staff, enroll, listed, open_with_staff, queue_of, rules_and_deliveries, send_and_wait,
-  with_server,
+  Cable, Grants, Staff, enroll, listed, open_with_staff, queue_of, rules_and_deliveries,
+  send_and_wait, with_server,
 }
 
 with scenarios, Keys, keys.KeyChecks = embassy.server_keys()
@@ -91,5 +92,121 @@ test "a colleague's repeated deletion of hidden deliveries doesn't spoil a finge
     expect ann.get("{path}/preview-delete").body == shown.body
     deleted = ann.delete("{path}{query_for(shown)}")
     expect deleted.status() == 200 and deleted.json_at("summary") == `{"added":0,"removed":0}`
+  })
+}
+
+// ## Every change, and everything that can come between
+
+// It adds a rule if there's no id, and deletes one if there's no draft.
+data Change { section: Int = 1, id: Int?, draft: Draft? }
+
+fn Change.path(self) -> Text { "/sections/{@section}/rules{@id.map(id => "/{id}") else ""}" }
+
+fn Change.preview(self, chief: TestClient) -> Reply {
+  draft = @draft else return chief.get("{@path()}/preview-delete")
+  chief.post("{@path()}/preview", draft.body())
+}
+
+fn Change.save(self, chief: TestClient, query: Str = "") -> Reply {
+  method = if @id is none { "POST" } else if @draft is none { "DELETE" } else { "PUT" }
+  chief.call(method, "{@path()}{query}", @draft?.body() else "")
+}
+
+// Rules 1 and 2 are the same, and the chief keeps a second section too. There are no cables, so
+// every preview lists the same.
+fn open_with_twins() -> Staff {
+  staff = open_with_staff()
+  _ = embassy.add_section(staff.post.admin, "Consular")
+  embassy.grant(staff.post.admin, "ann", Grants { chief_of: [1, 2] })
+  for _ in 0..2 { _ = staff.post.add_rule(Draft {}.body()) }
+  staff
+}
+
+// Some differ only in spelling or order, or in where one field ends and the next begins.
+fn drafts() -> List<Draft> {
+  [
+    Draft {},
+    Draft { name: "politics" },
+    Draft { condition: "true " },
+    Draft { condition: "false" },
+    Draft { condition: "not false" },
+    Draft { name: "Politicsnot ", condition: "false" },
+    Draft { readers: ["bob", "bob"] },
+    Draft { readers: ["bob", "cy"] },
+    Draft { readers: ["cy", "bob"] },
+    Draft { roles: ["A", "B"] },
+    Draft { roles: ["B", "A"] },
+    Draft { roles: ["A,B"] },
+  ]
+}
+
+test "a fingerprint is refused for every change but its own" {
+  set_time_limit(120s)
+  var changes = drafts().flat_map(draft => [Change { id: none, draft }, Change { id: 1, draft }])
+  changes.extend([
+    Change { section: 2, id: none, draft: Draft {} },
+    Change { id: 2, draft: Draft {} },
+    Change { id: 1, draft: none },
+    Change { id: 2, draft: none },
+  ])
+
+  with_server(() => {
+    ann = open_with_twins().ann
+    before = rules_and_deliveries()
+    for previewed in changes {
+      query = query_for(previewed.preview(ann))
+      for other in changes {
+        if other != previewed { expect is_stale(other.save(ann, query)) }
+      }
+    }
+
+    expect rules_and_deliveries() == before
+  })
+}
+
+// The second edit saves a rule just as it was.
+fn kinds_of_change(id: Int) -> List<Change> {
+  [
+    Change { id: none, draft: Draft {} },
+    Change { id, draft: Draft { readers: ["cy"] } },
+    Change { id, draft: Draft {} },
+    Change { id, draft: none },
+  ]
+}
+
+test "a colleague's change only spoils a fingerprint if it gives that rule a version" {
+  set_time_limit(120s)
+  mine = kinds_of_change(1)[each(0..4)]
+  theirs = kinds_of_change(each(1, 2))[each(0..4)]
+  with_server(() => {
+    Staff { ann, cy, .. } = open_with_twins()
+    query = query_for(mine.preview(ann))
+    expect theirs.save(cy).status() is 200 | 201
+
+    before = rules_and_deliveries()
+    saved = mine.save(ann, query)
+    is_same_rule = mine.id is not none and mine.id == theirs.id
+    if is_same_rule and theirs.draft is not none {
+      expect is_stale(saved) and rules_and_deliveries() == before
+    } else if is_same_rule and mine.draft is not none {
+      expect saved.status() == 404 and rules_and_deliveries() == before
+    } else {
+      expect saved.status() == if mine.id is none { 201 } else { 200 }
+    }
+  })
+}
+
+test "of the chiefs who previewed one version and save at once, only one succeeds" {
+  with_server(() => {
+    Staff { post, ann, cy, .. } = open_with_twins()
+    (chiefs, names) = ([ann, cy, post.chief], ["ann", "cy", "chief"])
+    edits = names.map(name => Change { id: 1, draft: Draft { readers: [name] } })
+    queries = List.filled_by(3, at => query_for(edits[at].preview(chiefs[at])))
+    statuses = tasks.map_index(3, at => edits[at].save(chiefs[at], queries[at]).status())
+    expect statuses.sorted() == [200, 409, 409]
+
+    saved = ann.get(post.rules)
+    expect saved.int_at("items.0.version") == 2
+    expect saved.text_at("items.0.readers.0") == names[statuses.find(200) else panic("no winner")]
   })
 }
