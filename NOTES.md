@@ -19,6 +19,7 @@
 13. A cable is pending in the receipts exactly when nobody who can read it now has acknowledged it.
 14. A cable's citations never change once it's accepted.
 15. Two cables are linked in the same way whichever arrives first.
+16. A save with a fingerprint makes just the change that I previewed, to the version that I previewed, or changes nothing.
 
 ## Other rules that a user would notice
 - The administrator has no queue, but grants every clearance and sees each invitation's code, so has to be trusted. Grant an officer nothing until they say that they've joined.
@@ -38,6 +39,7 @@
 - A delivery that a change doesn't reach stays, even if its rule is deleted. A deleted rule's versions can still be read.
 - Any chief of its section may preview a rule's deletion again, and delete it again. As far as that chief's change reaches, each delivery that still records the rule is withdrawn, or passed to the oldest rule that admits its reader. If there's nothing to do, they get 200 with nothing listed or counted.
 - A deleted rule stays deleted, gains no version, and keeps the record of who first deleted it and when. Editing it, or previewing an edit, gets 404.
+- A fingerprint isn't tied to a chief, or used up. A deletion gives a rule no version, so it only spoils another deletion's fingerprint by changing what that lists.
 - A preview shows a cable's reference, originator, tags, precedence and markings, and never its subject or text.
 - Opening a cable doesn't acknowledge it. An acknowledgement keeps its first time and can't be undone. It lasts when its delivery is passed to another rule, withdrawn and brought back, or hidden and shown again, and makes no difference to previews, fingerprints or saves.
 - Citations only link the cables that are in the reader's queue just now. Any other cable looks as if it never came, whether it's above their clearance, was never delivered to them, has been withdrawn or is still waiting. In `cites` it has only the reference that the citing cable gave, and it isn't in `cited_by` or counted toward its 100.

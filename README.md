@@ -111,7 +111,11 @@ A rule has a `name`, a `condition`, and the `readers` (by name) or `roles` who g
 
 Join tests with `and`, `or`, `not` and parentheses. `true` matches every cable.
 
-A saved change applies to all later cables. It also adds and removes deliveries of the last seven days' cables, as far as the chief is cleared for them, and that's what a preview lists. Save with `?preview=` and the preview's `fingerprint`, and the change is refused with 409 if it would no longer do just that. Anything else in a save's query gets 400, and nothing changes.
+A saved change applies to all later cables. It also adds and removes deliveries of the last seven days' cables, as far as the chief is cleared for them, and that's what a preview lists.
+
+**Checking a save.** Save with `?preview=` and the preview's `fingerprint`, which is good only for the change that you previewed. That's the same kind of change, section and rule, with the same name, condition, readers and roles, in the same order. The save gets 409 `stale_preview` if it's any other, if the rule has gained a version since, or if it would no longer add and remove just what was listed. Anything else in a save's query gets 400. Either way, nothing changes.
+
+This only guards against edits made after the preview. If you read a rule, a colleague edits it, and you then preview and save your own copy, you undo their edit. So read the rule again after your preview.
 
 **When to ask a colleague to repeat a deletion.** If you delete a rule that could have matched a cable above your clearance, or one with a caveat that you lack, its readers keep that cable. Nothing tells you whether there is one. So give the rule's id to a better cleared chief of your section, who can preview its deletion and delete it again by the same two routes. Each delivery that they reach is withdrawn, or passed to the oldest rule that admits its reader. Ask at once, since no change reaches a cable more than seven days after its distribution. It does no harm if there's nothing to do.
 
@@ -138,6 +142,7 @@ These are **only tested**:
 - What a condition means, and that SQL finds the same cables. Every comparison, and generated conditions that nest them, are tried in SQL, in memory and in a plain model.
 - That the right rows are read, and every decision is written. So it's only tested that everyone who's due a cable really gets it, that a change reaches just the last seven days' cables that its chief is cleared for, that it withdraws no other delivery, and that it does what its preview listed. Generated runs of the whole server are compared with plain models. They have two sections, grants that change, cables that grow old, a chief who isn't cleared for them all, and rules that are deleted again.
 - That a save with anything in its query is checked against its preview, or changes nothing. Each kind of save is tried with generated queries.
+- That a fingerprint is good for just the change and the version that were previewed. Each of 28 similar changes is tried with every other's fingerprint, and each kind is tried after each kind of change by a colleague.
 - That `undelivered` has exactly the cables that are in no active officer's queue, in order. It's compared with the model at each step of those generated runs. For 1,000 cables with 500 readers each, it takes under 0.2 s, or 1 s if they've all lost access. The slowest case found took a minute: each cable had 100 of the longest caveats, and every reader had lost the last.
 - That acknowledging is for the caller alone, and that the counts, each `state` and the receipts' readers are right. They're compared with the model at each step of those runs too, and `where` is compared with it on generated conditions. Paging, `reference` and the orders have examples.
 - That acknowledgements, counts, searches and receipts are answered while a save is withdrawing the same delivery, and that an acknowledgement that was answered outlasts a crash.

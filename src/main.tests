@@ -254,7 +254,9 @@ fn set_up_saves(name: Str) -> Customer {
   draft = embassy.rule("false", readers: chiefs).replace("a rule", "The rule of {name}")
   added = chief.post(as_shown(rules, chief.post("{rules}/preview", draft)), draft)
   path = "{rules}/{added.int_at("rule_id")}"
-  expect chief.put(as_shown(path, chief.post("{path}/preview", draft)), draft).status() == 200
+
+  // The access test repeats these calls, and an edit with a fingerprint would only work once.
+  expect chief.put(path, draft).status() == 200
   expect chief.delete(as_shown(path, chief.get("{path}/preview-delete"))).status() == 200
   customer
 }

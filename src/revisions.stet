@@ -33,8 +33,9 @@ pub data CableChange is Json {
 pub data Preview is Json { summary: Summary, fingerprint: Text, cables: List<CableChange> }
 pub data Summary is Json { added: Int = 0, removed: Int = 0 }
 
-pub fn preview(chief: Chief, edit tx: Tx, change: Change) -> Preview {
-  var cables = List<CableChange>(), tally = Tally {}
+// `asked` says exactly what the chief asked for. A save has to say the same to use the fingerprint.
+pub fn preview(chief: Chief, edit tx: Tx, change: Change, asked: Str) -> Preview {
+  var cables = List<CableChange>(), tally = Tally(asked)
   book = rulebook.load(edit tx)
   each_revision(chief, edit tx, book, change, (_, cable, steps) => {
     listed = listing(cable, steps) else return
@@ -45,8 +46,15 @@ pub fn preview(chief: Chief, edit tx: Tx, change: Change) -> Preview {
   Preview { summary: tally.summary, fingerprint: tally.fingerprint(), cables }
 }
 
-// Sums up a list of changes, so that a save can tell whether it's doing what a preview showed.
-type Tally { summary: Summary = Summary {}, hash: Sha256 = Sha256() }
+// Sums up what was asked for and what that does to each cable, so that a save can tell whether it's
+// doing what a preview showed.
+type Tally { summary: Summary = Summary {}, hash: Sha256 }
+
+fn Tally.new(asked: Str) -> Tally {
+  var hash = Sha256()
+  hash.add(asked)
+  Tally { hash }
+}
 
 fn Tally.count(edit self, listed: CableChange) {
   @summary.added += listed.added.size
@@ -99,14 +107,14 @@ fn readers_with(steps: Map<Text, Step>, wanted: Step) -> List<Text> {
 
 // ## Saving
 
-// Takes the steps for a rule that has just been saved or deleted. Fails with 409 if they aren't
-// those of the preview whose fingerprint is `previewed`.
-pub fn apply(editor: Editor, edit tx: Tx, rule_id: Int, previewed: Text?) -> Summary {
+// Takes the steps for a rule that has just been saved or deleted. Fails with 409 unless they and
+// `asked` are those of the preview whose fingerprint is `previewed`.
+pub fn apply(editor: Editor, edit tx: Tx, rule_id: Int, asked: Str, previewed: Text?) -> Summary {
   // The rule is read back, so that a delivery records just the version whose terms admitted it.
   book = rulebook.load(edit tx)
   saved: read Rule? = book.rules.first_where(rule => rule.saved_as.rule_id == rule_id)
 
-  var tally = Tally {}
+  var tally = Tally(asked)
   change = Change { rule_id, draft: saved?.terms }
   each_revision(editor.chief, edit tx, book, change, (same, cable, steps) => {
     if listing(cable, steps) is some(listed) { tally.count(listed) }

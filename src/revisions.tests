@@ -185,10 +185,8 @@ test "a better cleared chief deletes a rule again, and withdraws what the first 
     as_first_deleted = saved_rules()
     wait(1m)
 
-    // This is what a preview says if there are no cables at all.
-    nothing = ann.post("{post.rules}/preview", rule("false", readers: ["bob"]))
     empty = ann.get("{stranding_rule}/preview-delete")
-    expect listed(empty).is_empty() and empty.body == nothing.body
+    expect listed(empty).is_empty() and empty.json_at("summary") == no_change
     repeated = ann.delete(stranding_rule)
     expect repeated.status() == 200 and repeated.json_at("summary") == no_change
 

@@ -66,14 +66,16 @@ fn list_rules(chief: Chief, edit tx: Tx, wanted: Wanted<100>) -> Page<RuleView> 
 
 // This works for a deleted rule too, so that any delivery can be explained.
 fn list_versions(chief: Chief, edit tx: Tx, id: Int, wanted: Wanted<100>) -> Page<RuleView> {
-  check_known(chief, edit tx, id)
+  _ = last_version(chief, edit tx, id)
   versions = access.section_versions(chief).where("rule_id = {id}")
   tx.page<RuleView>(versions, "version", wanted.page())
 }
 
 // Fails with 404 unless the section has the rule, or once had it.
-fn check_known(chief: Chief, edit tx: Tx, id: Int) {
-  _ = error.found(tx.one<Int>("select id from {access.section_rules(chief)} where id = {id}"))
+fn last_version(chief: Chief, edit tx: Tx, id: Int) -> RuleVersion {
+  error.found(tx.one<RuleVersion>("""
+    select id as rule_id, version from {access.section_rules(chief)} where id = {id}
+    """))
 }
 
 // ## Previewing
@@ -88,36 +90,44 @@ data Draft is Json {
   roles: Codes = [],
 }
 
+// What a chief asks for, which a fingerprint covers. A new rule replaces no version, and a deletion
+// has no draft.
+data Proposal is Json { section_id: Int, replaces: RuleVersion?, draft: Draft? }
+
+fn proposal(chief: Chief, replaces: RuleVersion?, draft: Draft?) -> Text {
+  json.encode(Proposal { section_id: chief.section_id, replaces, draft })
+}
+
 fn preview_add(chief: Chief, edit tx: Tx, draft: Draft) -> Preview {
   check_room(chief, edit tx)
   terms = checked_terms(chief, edit tx, draft)
-  revisions.preview(chief, edit tx, Change { rule_id: none, draft: terms })
+  asked = proposal(chief, none, draft)
+  revisions.preview(chief, edit tx, Change { rule_id: none, draft: terms }, asked)
 }
 
 fn preview_edit(chief: Chief, edit tx: Tx, id: Int, draft: Draft) -> Preview {
-  check_undeleted(chief, edit tx, id)
+  asked = proposal(chief, undeleted_version(chief, edit tx, id), draft)
   terms = checked_terms(chief, edit tx, draft)
-  revisions.preview(chief, edit tx, Change { rule_id: id, draft: terms })
+  revisions.preview(chief, edit tx, Change { rule_id: id, draft: terms }, asked)
 }
 
 fn preview_delete(chief: Chief, edit tx: Tx, id: Int) -> Preview {
-  check_known(chief, edit tx, id)
-  revisions.preview(chief, edit tx, Change { rule_id: id, draft: none })
+  asked = proposal(chief, last_version(chief, edit tx, id), none)
+  revisions.preview(chief, edit tx, Change { rule_id: id, draft: none }, asked)
 }
 
-fn check_undeleted(chief: Chief, edit tx: Tx, id: Int) {
-  _ = error.found(
-    tx.one<Int>(
-      "select id from {access.section_rules(chief)} where id = {id} and deleted_at is null"
-    )
-  )
+fn undeleted_version(chief: Chief, edit tx: Tx, id: Int) -> RuleVersion {
+  error.found(tx.one<RuleVersion>("""
+    select id as rule_id, version from {access.section_rules(chief)}
+    where id = {id} and deleted_at is null
+    """))
 }
 
 // ## Saving
 
 const max_rules_per_section = 200
 
-// With a preview's fingerprint, a change is only saved if it still does just what that listed.
+// With a fingerprint, only the previewed change is saved, and only if it still does the same.
 data Previewed { fingerprint: Text? }
 
 // An `http.Query` would ignore a misspelled name, and so turn the check off.
@@ -155,19 +165,20 @@ fn add_rule(chief: Chief, edit tx: Tx, previewed: Previewed, draft: Draft) -> Cr
     """))
 
   add_version(editor, edit tx, saved_as, draft)
-  Created(finish(editor, edit tx, saved_as, previewed))
+  Created(finish(editor, edit tx, saved_as, proposal(chief, none, draft), previewed))
 }
 
 fn edit_rule(chief: Chief, edit tx: Tx, id: Int, previewed: Previewed, draft: Draft) -> Saved {
   editor = chief.take_turn(edit tx)
-  saved_as = error.found(tx.execute_one<RuleVersion>("""
+  replaced = undeleted_version(chief, edit tx, id)
+  saved_as = row.required(tx.execute_one<RuleVersion>("""
     update {access.rules_to_write(editor)} set version = version + 1
-    where id = {id} and deleted_at is null returning id as rule_id, version
+    where id = {id} returning id as rule_id, version
     """))
 
   _ = checked_terms(chief, edit tx, draft)
   add_version(editor, edit tx, saved_as, draft)
-  finish(editor, edit tx, saved_as, previewed)
+  finish(editor, edit tx, saved_as, proposal(chief, replaced, draft), previewed)
 }
 
 // A rule can be deleted again, to deal with deliveries that its first deletion didn't reach.
@@ -179,11 +190,17 @@ fn delete_rule(chief: Chief, edit tx: Tx, id: Int, previewed: Previewed) -> Save
     where id = {id} returning id as rule_id, version
     """))
 
-  finish(editor, edit tx, last, previewed)
+  finish(editor, edit tx, last, proposal(chief, last, none), previewed)
 }
 
-fn finish(editor: Editor, edit tx: Tx, saved_as: RuleVersion, previewed: Previewed) -> Saved {
-  summary = revisions.apply(editor, edit tx, saved_as.rule_id, previewed.fingerprint)
+fn finish(
+  editor: Editor,
+  edit tx: Tx,
+  saved_as: RuleVersion,
+  asked: Str,
+  previewed: Previewed,
+) -> Saved {
+  summary = revisions.apply(editor, edit tx, saved_as.rule_id, asked, previewed.fingerprint)
   Saved { rule_id: saved_as.rule_id, version: saved_as.version, summary }
 }
 
