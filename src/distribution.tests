@@ -2,7 +2,7 @@ import error
 import keys
 import tasks
 import server/db
-import server/scenarios { wait }
+import server/scenarios { TestClient, wait }
 import server/test_db
 import ./embassy {
   Cable, Grants, enroll, grant, open_embassy, queue_of, rule, send, send_and_wait, wait_for_batch,
@@ -152,5 +152,46 @@ test "the database refuses a second delivery, and a change to what a delivery re
         tx.execute("update {access.all_cables(turn)} set originator = 'ROME'")
       }) fails error.Error { status: 500, .. }
     }
+  })
+}
+
+// ## Precedence
+
+// When the cable was delivered, by reference.
+fn delivery_times(reader: TestClient) -> Map<Text, Text> {
+  var times = Map<Text, Text>(), query = ""
+  loop {
+    page = reader.get("/queue{query}")
+    for at, reference in embassy.references_on(page) {
+      times[reference] = page.text_at("items.{at}.delivered_at")
+    }
+
+    if not page.contains(`"next":"`) { return times }
+    query = "?after={page.text_at("next")}"
+  }
+}
+
+test "a flash cable goes ahead of earlier batches' routine cables" {
+  with_server(() => {
+    post = open_embassy()
+    _ = post.add_rule(rule("true", readers: ["chief"]))
+    urgent = [
+      Cable { reference: "P 1", precedence: :priority },
+      Cable { reference: "F 1", precedence: :flash },
+    ]
+
+    embassy.while_locked(
+      "select from turn where id = 1 for update",
+      () => for batch in 0..8 {
+        expect send(post.comms, numbered("R{batch}", 30)).status() == 202
+      },
+      () => { expect send(post.comms, urgent).status() == 202 },
+    )
+
+    for id in 1..=9 { wait_for_batch(post.comms, id) }
+    times = delivery_times(post.chief)
+    expect times.size == 242 and times["F 1"] <= times["P 1"]
+    expect times.count((_, time) => time < times["P 1"]) == 0
+    expect times.count((_, time) => time > times["P 1"]) > 200
   })
 }
