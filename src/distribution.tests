@@ -8,6 +8,7 @@ import ./embassy {
   Cable, Grants, enroll, grant, open_embassy, queue_of, rule, send, send_and_wait, wait_for_batch,
   with_server,
 }
+import ./envelopes { Precedence }
 
 with scenarios, Keys, keys.KeyChecks = embassy.server_keys()
 
@@ -193,5 +194,73 @@ test "a flash cable goes ahead of earlier batches' routine cables" {
     expect times.size == 242 and times["F 1"] <= times["P 1"]
     expect times.count((_, time) => time < times["P 1"]) == 0
     expect times.count((_, time) => time > times["P 1"]) > 200
+  })
+}
+
+// A batch has three runs of cables. Each run has one precedence, and may fill a transaction.
+data Run { precedence: Precedence, is_long: Bool }
+data Waiting { reference: Text, batch: Int, precedence: Precedence }
+
+fn waiting_in(batch: Int, runs: [Run]) -> List<Waiting> {
+  precedences = runs.flat_map(run => List.filled(if run.is_long { 30 } else { 1 }, run.precedence))
+  List.filled_by(precedences.size, at => {
+    Waiting { reference: "B{batch} {at}", batch, precedence: precedences[at] }
+  })
+}
+
+// The cables are in the order that they were sent.
+fn expect_urgent_first(cables: [Waiting], times: Map<Text, Text>) {
+  for at, early in cables {
+    for late in cables[at + 1..] {
+      if late.precedence.rank > early.precedence.rank {
+        expect times[late.reference] <= times[early.reference]
+      } else if late.precedence != early.precedence or late.batch == early.batch {
+        expect times[early.reference] <= times[late.reference]
+      }
+    }
+  }
+}
+
+test "waiting cables go highest precedence first, whichever batch brought them" (
+  drawn: [[Run; 3]; 6],
+  has_begun: Bool,
+) {
+  set_time_limit(120s)
+  batches = List.filled_by(drawn.size, at => waiting_in(at + 1, drawn[at]))
+  with_server(() => {
+    post = open_embassy()
+    _ = enroll(post.admin, "bob")
+    _ = post.add_rule(rule("true", readers: ["bob"]))
+
+    // Distribution is held up as a save would hold it, or else as it writes its first delivery.
+    embassy.while_locked(
+      if has_begun {
+        "select from officer where name = 'bob' for update"
+      } else {
+        "select from turn where id = 1 for update"
+      },
+      () => for batch in batches {
+        cables = batch.map(sent => Cable { reference: sent.reference, precedence: sent.precedence })
+        expect send(post.comms, cables).status() == 202
+        wait(200ms)
+      },
+      () => {},
+    )
+
+    for id in 1..=batches.size { wait_for_batch(post.comms, id) }
+    (cables, times) = (batches.flat_map(batch => batch), delivery_times(embassy.log_in("bob")))
+    expect times.size == cables.size
+
+    first = times.values().min() else panic("nothing was delivered")
+    taken_up = cables.filter(cable => has_begun and times[cable.reference] == first)
+    expect taken_up.size <= 25
+    expect_urgent_first(cables.filter(cable => not taken_up.has(cable)), times)
+
+    // Work that was already waiting for its turn doesn't date a cable from before it came.
+    expect test_db.rows("""
+      select 1 from delivery join cable on cable.id = cable_id join batch on batch.id = batch_id
+      where (delivered_at < received_at or delivered_at <> distributed_at)
+      """)
+      .is_empty()
   })
 }
