@@ -20,6 +20,7 @@
 14. A cable's citations never change once it's accepted.
 15. Two cables are linked in the same way whichever arrives first.
 16. A save with a fingerprint makes just the change that I previewed, to the version that I previewed, or changes nothing.
+17. No cable's distribution begins while one of higher precedence is waiting, apart from the few already taken up.
 
 ## Other rules that a user would notice
 - The administrator has no queue, but grants every clearance and sees each invitation's code, so has to be trusted. Grant an officer nothing until they say that they've joined.
@@ -34,7 +35,7 @@
 - A save reaches back seven days from each cable's distribution, over the cables that its chief is cleared for. It leaves other cables' deliveries as they are, and the saved rule applies to every later cable, whatever its markings.
 - Gaining a clearance or a role brings no earlier cables, and losing a role takes none away. The next save of a rule brings that rule's recent deliveries up to date with those, and its preview lists them.
 - If several rules admit a reader, the oldest is recorded, both for a new cable and when a delivery's own rule drops its reader. A delivery that a save adds records the rule that was saved. A delivery keeps the version that admitted it for as long as its rule goes on admitting the reader.
-- A delivery's time is when its save or its part of the batch began, so after a long save it's earlier than the reader could have seen it.
+- A delivery's time is when its save began, or when distribution took its cable up, so after a long save it's earlier than the reader could have seen it.
 - A delivery that was removed and is added again keeps its first time and its place in the queue, and records the rule that brought it back.
 - A delivery that a change doesn't reach stays, even if its rule is deleted. A deleted rule's versions can still be read.
 - Any chief of its section may preview a rule's deletion again, and delete it again. As far as that chief's change reaches, each delivery that still records the rule is withdrawn, or passed to the oldest rule that admits its reader. If there's nothing to do, they get 200 with nothing listed or counted.
@@ -48,10 +49,10 @@
 - An empty `state`, `where`, `reference` or `order` gets 400. An empty `limit` or `after` counts as left out, and an unknown name is ignored, as on the other lists.
 - Receipts are the same for the chiefs of every section, apart from their clearance. A cable leaves them seven days after its distribution even if it's pending, but stays in its readers' queues and counts.
 - Acknowledgements, queues, counts and receipts never wait for a save or for distribution. Until a save is done, they go by the deliveries as they were before it.
-- Officers may infer that hidden cables exist. A gap in the ids counts them, and in a batch of over 25, the times and order of deliveries hint at how many were more urgent.
+- Officers may infer that hidden cables exist. A gap in the ids counts them, and when over 25 are waiting, the times and order of deliveries hint at how many were more urgent.
 - The communications unit may learn of any cable, whatever their clearance. They can send a reference to learn whether it's taken, or a whole cable to confirm a guess at its text.
 - Any communicator sees a batch's `undelivered`, which has only references, in the order that they were sent. It follows later saves and changes of grants, and never waits for a save or for distribution. A cable that's still waiting isn't in it, and a repeat belongs to the batch that first brought it.
-- A cable is distributed by the rules as they are when its turn comes, which may be after it was accepted. Within a batch, higher precedence goes first.
+- A cable is distributed by the rules as they are when its turn comes, which may be after it was accepted. Up to 25 are taken up at a time. Those of equal precedence go in the order that they were accepted, and a lower one waits for as long as higher ones keep coming.
 - Distribution and other saves wait while a rule is being saved, for about a second for each 30,000 deliveries that it adds or removes. A save that takes five minutes, counting its wait, is undone.
 - Batches are accepted one at a time, and each copy of the server runs three previews at a time, or two for one chief. It works out two batches' progress at a time, or one for one communicator, and two pages of receipts, or one for one chief. The rest wait, and get 503 if their time runs out, which for a batch is 30 seconds.
 - A change of grants never waits for a save or for distribution. If it takes anything away from anyone, the work that's under way starts again with the new grants, and a save that has to start ten times gets 503.

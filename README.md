@@ -51,6 +51,8 @@ Send a login's `token` as a bearer token. A list takes `limit`, and the last pag
 | | `POST …/rules`, `PUT …/rules/:id`, `DELETE …/rules/:id` | Saves a change |
 | | `POST …/rules/preview`, `POST …/rules/:id/preview`, `GET …/rules/:id/preview-delete` | Previews the same three changes |
 
+Waiting cables are distributed highest precedence first, whichever batch brought them, apart from the few that have already been taken up. Distribution waits for a save that's under way.
+
 A batch's `undelivered` has the references of its new cables that have been distributed, and that no active officer can read just now. That may be because no rule matches, or a caveat is mistyped, or their readers have since lost them.
 
 ## Working the queue
@@ -151,6 +153,7 @@ These are **only tested**:
 - Who may call each route, that a queue has only its own officer's deliveries, and that it hides a cable once its reader loses the level or a caveat.
 - That a chief's previews, fingerprints, summaries, queue, citations, counts, acknowledgements and receipts are the same whatever the cables hidden from them say, even when they delete a rule again. That's for two versions of one small batch. NOTES.md says what ids and delivery times can still reveal.
 - That an accepted batch is delivered despite crashes, lost replies, and saves or changes of grants that race it.
+- That waiting cables go highest precedence first, and that equals keep their order within a batch. That's tried on generated batches. Behind 8,000 routine cables for 301 readers each, a flash cable took under a second. That's slow/backlog.py, which is run by hand.
 - That a reader or a chief who loses a grant, early or late in a save or a distribution, gets nothing by it.
 - That reading and changes of grants go on however many batches, previews, saves and requests for a batch's progress or for receipts are waiting. With 500 officers and 200 rules, 1,000 cables for 25 readers each were distributed in about 2 s, and no read took over 0.2 s.
 - That distribution, previews and saves finish under 1,600 of the longest rules, for cables with 100 of the longest tags. That takes about 0.1 s a cable.

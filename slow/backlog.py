@@ -1,7 +1,10 @@
 #!/usr/bin/env python3
 """Sends a flash cable just after eight batches of 1,000 routine ones, for 301 readers each.
 
-The backlog takes about two minutes to clear, so the gate doesn't run this. README.md says how to.
+The backlog takes about two minutes to clear, so the gate doesn't run this. After `stet build`:
+
+    DATA=$(mktemp -d) PROGRAM=tmp/main URL=http://127.0.0.1:8080 \\
+        sh kit/bin/with-database slow/backlog.py
 """
 import os
 import sys

@@ -258,5 +258,13 @@ pub Migrations is db.Schema {
           with (fastupdate = off)
         """,
     ),
+    // Otherwise distribution would sort the whole backlog to find each few cables.
+    db.step(
+      "index_waiting_cables",
+      """
+        create index concurrently if not exists cable_waiting on cable (precedence desc, id)
+          where distributed_at is null
+        """,
+    ),
   ]
 }

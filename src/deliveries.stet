@@ -34,11 +34,15 @@ fn rows_for(book: Rulebook, cable: Cable, admitted: Admitted) -> List<Delivery> 
   admitted.map((reader, admitted_by) => Delivery { cable_id: cable.id, reader, admitted_by })
 }
 
+data DatedDelivery is Row { delivery: Delivery, delivered_at: Moment }
+
 // For a cable that nobody has had yet.
-pub fn add(turn: Turn, edit tx: Tx, book: Rulebook, cable: Cable, admitted: Admitted) {
+pub fn add(turn: Turn, edit tx: Tx, book: Rulebook, cable: Cable, admitted: Admitted, at: Moment) {
   proved require are_due(admitted, cable.envelope, book)
 
-  _ = tx.insert_all(access.all_deliveries(turn), rows_for(book, cable, admitted))
+  rows =
+    rows_for(book, cable, admitted).map(delivery => DatedDelivery { delivery, delivered_at: at })
+  _ = tx.insert_all(access.all_deliveries(turn), rows)
 }
 
 // A reader who has the cable, or once had it, keeps that delivery under the rule that's given.

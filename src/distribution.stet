@@ -1,8 +1,9 @@
-// The background job that delivers a batch's cables.
+// The background job that delivers the waiting cables.
 import tasks
 import server/db { Tx }
 import server/jobs
 import server/jobs_sql
+import server/row
 import ./access
 import ./deliveries
 import ./routing
@@ -10,7 +11,8 @@ import ./rulebook
 
 data BatchJobs {}
 
-// Each batch is its own job's owner, so batches take turns.
+// Each batch adds a job, which goes on until no cable of any batch is waiting. So whichever job has
+// the turn takes the most urgent, and a new batch needn't wait for its own job to start.
 BatchJobs is jobs_sql.Queue<Text> {
   name = "distribute_batch"
   Value = Int
@@ -23,41 +25,45 @@ pub fn run() {
     waits: jobs.doubling(1s, 1m),
     give_up: :not_ever,
     max_concurrent: 4,  // This leaves most of the database's connections to readers.
-    limits: tasks.Limits { cpu: :between_waits(10s) },  // A whole batch may need much more.
+    limits: tasks.Limits { cpu: :between_waits(10s) },  // A whole backlog may need much more.
   }
 
-  BatchJobs {}.run_calls(:exact, (_: Text, job: jobs.Job<Int>) => deliver_batch(job.value), options)
+  BatchJobs {}.run_calls(:exact, (_: Text, _: jobs.Job<Int>) => deliver_all(), options)
 }
 
 // Each transaction is short, and marks the cables that it has dealt with. So a try that's cut short
 // loses little, and the next goes on from there.
-fn deliver_batch(batch_id: Int) {
-  while db.transaction(tx => deliver_some(edit tx, batch_id)) {}
+fn deliver_all() {
+  while db.transaction(tx => deliver_some(edit tx)) {}
 }
 
 // Matching a cable takes longer with each rule, so a count alone wouldn't keep a transaction short.
 const cables_per_transaction = 25
 const time_per_transaction = 1s
 
-// Delivers the batch's most urgent waiting cables, and returns whether there may be more.
-fn deliver_some(edit tx: Tx, batch_id: Int) -> Bool {
+// Delivers the most urgent waiting cables, and returns whether there may be more.
+fn deliver_some(edit tx: Tx) -> Bool {
   // No save can come between reading the rules and delivering by them.
   claim before rulebook.load(_) { access.take_turn returned _ }
 
   turn = access.take_turn(edit tx)
   waiting = tx.all<deliveries.Cable>("""
     select id, originator, tags, precedence, classification, caveats from {access.all_cables(turn)}
-    where batch_id = {batch_id} and distributed_at is null
-    order by precedence desc, id limit {cables_per_transaction}
+    where distributed_at is null order by precedence desc, id limit {cables_per_transaction}
     """)
 
+  if waiting.is_empty() { return false }
+
+  // `now()` is from before the wait for the turn, so it may be earlier than a cable that's ahead of
+  // these, or than their own arrival.
+  began_at = row.required(tx.one<Moment>("select clock_timestamp()"))
   book = rulebook.load(edit tx)
   stop_at = Clock.monotonic() + time_per_transaction
   for cable in waiting {
     admitted = routing.distribute(cable.envelope, book.rules, book.readers)
-    deliveries.add(turn, edit tx, book, cable, admitted)
+    deliveries.add(turn, edit tx, book, cable, admitted, began_at)
     tx.must_change(
-      "update {access.all_cables(turn)} set distributed_at = now() where id = {cable.id}"
+      "update {access.all_cables(turn)} set distributed_at = {began_at} where id = {cable.id}"
     )
 
     if Clock.monotonic() > stop_at { return true }
