@@ -3,8 +3,8 @@ import tasks
 import server/scenarios { day, kill, move_clock, start, wait }
 import server/test_db
 import ./embassy {
-  Cable, Grants, Staff, enroll, listed, log_in, open_embassy, open_with_staff, queue_of, rule,
-  send_and_wait, tag_for_bob, with_server,
+  Cable, Embassy, Grants, Staff, enroll, grant, listed, log_in, open_embassy, open_with_staff,
+  queue_of, rule, send_and_wait, tag_for_bob, with_server,
 }
 
 with scenarios, Keys, keys.KeyChecks = embassy.server_keys()
@@ -106,13 +106,13 @@ test "a save takes a cable from a reader who has lost a grant, unless another se
     expect consul.post(consular, rule(`tag = "ECON"`, readers: ["ann", "bo"])).status() == 201
     send_and_wait(post.comms, traffic())
 
-    embassy.grant(post.admin, "ann", Grants { ..desk, roles: [] })
-    embassy.grant(post.admin, "bo", Grants { ..desk, caveats: [] })
+    grant(post.admin, "ann", Grants { ..desk, roles: [] })
+    grant(post.admin, "bo", Grants { ..desk, caveats: [] })
     expect queue_of(ann) == ["C", "B", "A"]
     expect listed(post.chief.post("{path}/preview", for_desk)) == ["A -ann", "B -bo"]
     expect post.chief.put(path, for_desk).json_at("summary") == `{"added":0,"removed":2}`
 
-    embassy.grant(post.admin, "bo", desk)
+    grant(post.admin, "bo", desk)
     expect queue_of(ann) == ["C", "B"] and queue_of(bo) == ["C", "A"]
     expect ann.get("/queue/2").json_at("cable.admitted_by") == `{"rule_id":2,"version":1}`
   })
@@ -251,4 +251,74 @@ test "chiefs who delete a rule again at once withdraw each delivery once" {
     expect removed[0] == 0 and removed.sum() == 1
     expect queue_of(bob).is_empty() and saved_rules() == as_first_deleted
   })
+}
+
+// ## An officer who's away
+
+fn for_both(name: Str = "a rule") -> Text {
+  rule("true", readers: ["bob", "dee"]).replace("a rule", name)
+}
+
+// Rule 1 has sent Bob and Dee three cables. Dee is made inactive, after `first`.
+fn with_dee_away(first: fn(Embassy), scene: fn(Staff, Str)) {
+  with_server(() => {
+    staff = open_with_staff()
+    _ = enroll(staff.post.admin, "dee")
+    path = staff.post.add_rule(for_both())
+    send_and_wait(staff.post.comms, [
+      Cable { reference: "A 1" },
+      Cable { reference: "A 2" },
+      Cable { reference: "S 1", classification: :secret },
+    ])
+
+    first(staff.post)
+    grant(staff.post.admin, "dee", Grants { is_active: false })
+    scene(staff, path)
+  })
+}
+
+test "renaming a rule leaves an inactive officer's cables, and gives them no more" {
+  with_dee_away(
+    _ => {},
+    (Staff { post, ann, .. }, path) => {
+      send_and_wait(post.comms, [Cable { reference: "A 3" }])
+      expect listed(ann.post("{path}/preview", for_both("renamed"))).is_empty()
+      expect ann.put(path, for_both("renamed")).json_at("summary") == no_change
+      receipts = ann.get("/receipts?reference=A%201")
+      expect receipts.text_at("items.0.readers.1.name") == "dee"
+      expect receipts.json_at("items.0.readers.1.can_read") == "false"
+
+      grant(post.admin, "dee", Grants {})
+      dee = log_in("dee")
+      expect queue_of(dee) == ["S 1", "A 2", "A 1"]
+      for id in 1..=3 {
+        expect dee.get("/queue/{id}").int_at("cable.admitted_by.version") == 1
+      }
+
+      expect ann.put(path, for_both("renamed")).json_at("summary") == `{"added":1,"removed":0}`
+      expect queue_of(dee) == ["A 3", "S 1", "A 2", "A 1"]
+    },
+  )
+}
+
+test "an inactive officer who's taken off a rule loses its cables, whatever other rules say" {
+  has_other_rule = each(false, true)
+  with_dee_away(
+    post => if has_other_rule { _ = post.add_rule(rule("true", readers: ["dee"])) },
+    (Staff { ann, .. }, path) => {
+      saved = ann.put(path, rule("true", readers: ["bob"]))
+      expect saved.json_at("summary") == `{"added":0,"removed":3}`
+    },
+  )
+}
+
+test "an inactive officer only loses the cables that they're no longer cleared for" {
+  with_dee_away(
+    _ => {},
+    (Staff { post, ann, .. }, path) => {
+      grant(post.admin, "dee", Grants { is_active: false, clearance: :unclassified })
+      expect listed(ann.post("{path}/preview", for_both("renamed"))) == ["S 1 -dee"]
+      expect ann.put(path, for_both("renamed")).json_at("summary") == `{"added":0,"removed":1}`
+    },
+  )
 }
