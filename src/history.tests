@@ -66,15 +66,18 @@ fn Draft.sent_as(self, at: Int) -> SentCable {
   SentCable { message: @message, cites: cites.filter(cited => cited != at), days_old: 0 }
 }
 
-// The rule's current version, if by that the person should have the cable.
-fn History.admission(self, rule_id: Int, at: Int, person: Person) -> Record? {
+// Whether the person is cleared for the cable, and the rule admits them. They needn't be active.
+fn History.may_keep(self, rule_id: Int, at: Int, person: Person) -> Bool {
   (rule, officer, message) = (@rules[rule_id - 1], @officers[Int(person)], @cables[at].message)
-  is_admitted = not rule.is_deleted
-    and officer.is_active
+  not rule.is_deleted
     and officer.holding.may_see(message)
     and rule.versions[rule.versions.size - 1].admits(message, person, officer.holding)
+}
 
-  if is_admitted { Record { rule_id, version: rule.versions.size } } else { none }
+// The rule's current version, if by that the person should be given the cable.
+fn History.admission(self, rule_id: Int, at: Int, person: Person) -> Record? {
+  if not (@officers[Int(person)].is_active and @may_keep(rule_id, at, person)) { return none }
+  Record { rule_id, version: @rules[rule_id - 1].versions.size }
 }
 
 fn History.deliver_by_oldest_rule(edit self, at: Int, person: Person) {
@@ -92,10 +95,11 @@ fn History.catch_up(edit self, author: Author, rule_id: Int) {
     if is_hidden or @cables[at].days_old > 7 { continue }
 
     for person in Person.all {
-      admission = @admission(rule_id, at, person)
       if @deliveries.get((at, person)) is some(held) {
-        if held.rule_id == rule_id and admission is none { @deliver_by_oldest_rule(at, person) }
-      } else if admission is some(record) {
+        if held.rule_id == rule_id and not @may_keep(rule_id, at, person) {
+          @deliver_by_oldest_rule(at, person)
+        }
+      } else if @admission(rule_id, at, person) is some(record) {
         @deliveries[(at, person)] = record
       }
     }
@@ -426,8 +430,13 @@ test "previews, saves, queues and receipts follow the notes through any history"
   ])
   events.append(regrants.map(((person, regrant)) => Event.regrant(person, regrant)))
 
-  // Chance would seldom strand a delivery and then come back for it.
+  // Chance would seldom save a rule while its reader is away, or strand a delivery and then come
+  // back for it.
   ending: List<Event> = [
+    :regrant(:ann, :activity),
+    :save_again(:senior_in_first, 0),
+    :save_again(:senior_in_second, 0),
+    :regrant(:ann, :activity),
     :regrant(:cy, :level(:unclassified)),
     :delete(:junior, 0),
     :delete_again(:junior, 0),

@@ -214,6 +214,18 @@ pub fn revise(
     }
   }
 
+  // Nobody loses a cable while they're cleared for it and its recorded rule admits them, and that
+  // delivery isn't touched at all.
+  claim every name, reader in readers {
+    if holders.by_this_rule.has(name) {
+      (result.get(name) is none)
+        == (is_cleared(reader.clearance, envelope.markings)
+          and draft_admits(draft, envelope, name, reader))
+    } else {
+      result.get(name) is none | some(:add)
+    }
+  }
+
   is_match = draft is some(terms) and terms.condition.matches(envelope)
 
   // The other rules only matter to a delivery that this one might drop.
