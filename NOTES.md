@@ -21,6 +21,7 @@
 15. Two cables are linked in the same way whichever arrives first.
 16. A save with a fingerprint makes just the change that I previewed, to the version that I previewed, or changes nothing.
 17. No cable's distribution begins while one of higher precedence is waiting, apart from the few already taken up.
+18. A save never takes a cable from me while I'm cleared for it and its recorded rule still admits me.
 
 ## Other rules that a user would notice
 - The administrator has no queue, but grants every clearance and sees each invitation's code, so has to be trusted. Grant an officer nothing until they say that they've joined.
@@ -29,7 +30,7 @@
 - There's no password reset. An officer who forgets theirs is made inactive, and invited under a new name.
 - An officer's name is up to 40 small letters, digits or `-._`, begins with a letter, and is never changed or used again.
 - A reference, an originator, a tag, a caveat or a role is up to 40 capitals, digits, single spaces or `-./,'`. Any other spelling is refused, in a condition too. There's no list of known ones.
-- An inactive officer is signed out, and gets no cables.
+- An inactive officer is signed out, gets no cables, and counts as unable to read the ones that they have. A change leaves their delivery alone if its rule still admits them and they're still cleared for it. Otherwise it's withdrawn, even if another rule admits them. So to keep their cables, keep their clearance and roles when making them inactive.
 - Losing a level or a caveat hides the cables that need it at once, and regaining it shows them again.
 - A rule may name any officer. Officers have no section of their own, only the ones that they're chief of.
 - A save reaches back seven days from each cable's distribution, over the cables that its chief is cleared for. It leaves other cables' deliveries as they are, and the saved rule applies to every later cable, whatever its markings.

@@ -127,7 +127,8 @@ Who gets a new cable is **proved**, for any cable, rules and officers. A rule *a
 
 What a change to a rule does is **proved** for each cable that it reaches:
 - It adds exactly the active, cleared officers whom the changed rule admits, and who don't have the cable yet.
-- It only removes a delivery that records that rule, and only if its reader is inactive, isn't cleared, or is no longer admitted by any saved rule. If only other rules still admit them, the oldest of those is recorded.
+- It leaves a delivery alone if that records another rule, or if its reader is cleared and the changed rule still admits them, even while they're inactive.
+- Any other delivery passes to the oldest rule that admits its reader, if there is one and they're active and cleared. Otherwise it's removed.
 - If the cable's deliveries were up to date with the old rules, its readers end up being just those whom the new rules would send it to.
 - A preview's entry for the cable lists exactly the readers whom the change adds and removes.
 

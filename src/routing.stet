@@ -175,10 +175,12 @@ pub spec fn is_right_step(
   name: Str,
   reader: Reader,
 ) -> Bool {
-  is_wanted = is_eligible(reader, envelope) and draft_admits(draft, envelope, name, reader)
+  may_keep =
+    is_cleared(reader.clearance, envelope.markings) and draft_admits(draft, envelope, name, reader)
+  is_wanted = reader.is_active and may_keep
   is_wanted_elsewhere = is_eligible(reader, envelope)
     and any rule in others { admits(rule.terms, envelope, name, reader) }
-  is_dropped = holders.by_this_rule.has(name) and not is_wanted
+  is_dropped = holders.by_this_rule.has(name) and not may_keep
 
   match step {
     some(:add) => is_wanted and not holders.has(name)
@@ -262,8 +264,9 @@ fn step_for(
     return if is_new { some(:add) } else { none }
   }
 
+  // An inactive officer can keep a delivery, but can't be given one under another rule.
+  if is_admitted and reader.clearance.allows(envelope.markings) { return none }
   if not reader.may_receive(envelope) { return some(:remove) }
-  if is_admitted { return none }
   other = oldest_naming(matching, name, reader) else return some(:remove)
   some(:pass_to(other))
 }

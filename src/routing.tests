@@ -73,5 +73,5 @@ test "a delivery passes to the oldest other rule that admits its reader" {
 test "saving a rule unchanged removes only those who may no longer have the cable" {
   draft = terms("true", roles: ["DESK", "DUTY"])
   steps = revise(cable(:secret, []), draft, [], staff(), holders(["ann", "bo", "cy", "di"], []))
-  expect steps == Map.of_pairs([("cy", Step.remove), ("di", Step.remove)])
+  expect steps == Map.of_pairs([("cy", Step.remove)])
 }
