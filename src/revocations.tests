@@ -149,3 +149,25 @@ test "a chief who loses any grant before their change is saved can't use it" {
     }
   })
 }
+
+// ## Grants that are given back
+
+test "a reader who regains a grant late in a save keeps the cable" {
+  loss: Loss = each(:level, :caveat, :post)
+  with_server(() => {
+    post = open_desk()
+    path = post.add_rule(for_desk())
+    send_and_wait(post.comms, traffic())
+    grant(post.admin, "ann", loss.applied_to(ann_grants()))
+    grant(post.admin, "bo", Grants {})
+
+    // The save has withdrawn A from Ann by the time that it's held up.
+    saved = while_locked(
+      "select from delivery where reader = 'bo' for update",
+      () => post.chief.put(path, for_desk()),
+      () => grant(post.admin, "ann", ann_grants()),
+    )
+
+    expect delivered() == ["A ann"] and saved.int_at("summary.removed") == 1
+  })
+}
