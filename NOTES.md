@@ -56,7 +56,7 @@
 - A cable is distributed by the rules as they are when its turn comes, which may be after it was accepted. Up to 25 are taken up at a time. Those of equal precedence go in the order that they were accepted, and a lower one waits for as long as higher ones keep coming.
 - Distribution and other saves wait while a rule is being saved, for about a second for each 30,000 deliveries that it adds or removes. A save that takes five minutes, counting its wait, is undone.
 - Batches are accepted one at a time, and each copy of the server runs three previews at a time, or two for one chief. It works out two batches' progress at a time, or one for one communicator, and two pages of receipts, or one for one chief. The rest wait, and get 503 if their time runs out, which for a batch is 30 seconds.
-- A change of grants never waits for a save or for distribution. If it takes anything away from anyone, the work that's under way starts again with the new grants, and a save that has to start ten times gets 503.
+- A change of grants never waits for a save or for distribution. If it takes anything away from anyone, the work that's under way starts again with the new grants. So does a save, if it gives anything to someone from whom that's withdrawing a cable. A save that has to start ten times gets 503.
 - A chief's save is refused with 403 if they lose their section or become inactive before it's done. Signing out or a new password doesn't stop a save that they've already sent.
 - A cable that comes again is skipped if it's identical, down to the order of its `cites`. If anything differs, its whole batch is refused with 409, so a correction needs a new reference.
 - A batch has up to 16 MiB, a subject 500 characters, and a cable's text 200,000 bytes. A section has up to 200 rules, and a rule a condition of 2,000 bytes and 500 readers. A cable cites up to 20 references, and any other list of codes has up to 100. A condition may nest 20 deep, and one that's much deeper is refused with 400.

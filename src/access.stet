@@ -114,6 +114,11 @@ pub fn take_turn(edit tx: Tx) -> Turn {
   Turn {}
 }
 
+// Until the commit, a change to any of these officers' grants has to wait.
+pub fn hold_grants(_: Turn, edit tx: Tx, names: [Text]) {
+  _ = tx.all<Text>("select name from {Officers.rows()} where name = any({names}) for share")
+}
+
 // A chief whose rights were read during this turn. Only they can change a rule.
 pub check Editor { pub readonly chief: Chief, pub readonly turn: Turn }
 

@@ -114,7 +114,7 @@ pub fn apply(editor: Editor, edit tx: Tx, rule_id: Int, asked: Str, previewed: T
   book = rulebook.load(edit tx)
   saved: read Rule? = book.rules.first_where(rule => rule.saved_as.rule_id == rule_id)
 
-  var tally = Tally(asked)
+  var tally = Tally(asked), losers = Set<Text>()
   change = Change { rule_id, draft: saved?.terms }
   each_revision(editor.chief, edit tx, book, change, (same, cable, steps) => {
     if listing(cable, steps) is some(listed) { tally.count(listed) }
@@ -122,13 +122,17 @@ pub fn apply(editor: Editor, edit tx: Tx, rule_id: Int, asked: Str, previewed: T
     target = deliveries.Cable { id: cable.id, envelope: cable.envelope }
     admitted = admitted_by(steps, saved, cable.envelope, book)
     deliveries.add_or_renew(editor.turn, edit same, book, target, admitted)
-    deliveries.withdraw(editor.turn, edit same, cable.id, readers_with(steps, :remove))
+    removed = readers_with(steps, :remove)
+    deliveries.withdraw(editor.turn, edit same, cable.id, removed)
+    losers.extend(removed)
   })
 
   if previewed is some(fingerprint) and fingerprint != tally.fingerprint() {
     fail error.conflict("saving would no longer do what the preview showed", code: "stale_preview")
   }
 
+  // A turn only notices grants that are taken away, but one that's given may let them keep a cable.
+  book.confirm_readers(editor.turn, edit tx, losers.keys())
   tally.summary
 }
 

@@ -1,7 +1,7 @@
 // Loads what routing.stet decides by.
 import sql { Row }
 import server/db { Tx }
-import ./access { SavedRule }
+import ./access { SavedRule, Turn }
 import ./conditions
 import ./routing { Reader, Readers, Rule, Terms }
 
@@ -33,6 +33,18 @@ data NamedReader is Row { name: Text, reader: Reader }
 fn load_readers(edit tx: Tx) -> Readers {
   rows = tx.all<NamedReader>("select * from {access.all_officers()} order by name")
   Map.of(rows, row => (row.name, row.reader))
+}
+
+// Runs the transaction again if any of these officers' grants have changed since they were loaded.
+// A later change waits for the commit, so call this last.
+pub fn Rulebook.confirm_readers(self, turn: Turn, edit tx: Tx, names: [Text]) {
+  if names.is_empty() { return }
+
+  access.hold_grants(turn, edit tx, names)
+  rows = tx.all<NamedReader>("select * from {access.all_officers()} where name = any({names})")
+  if rows.any(row => row.reader != @readers[row.name]) {
+    tx.execute("do $$ begin raise serialization_failure using message = 'grants changed'; end $$")
+  }
 }
 
 fn load_rules(edit tx: Tx) -> List<Rule> {
