@@ -6,13 +6,13 @@ Each should take under a second. The gate runs scripts side by side, perhaps on 
 it allows more. Set LIMIT=1 to check the second on a quiet one. READERS and TAGS are each cable's.
 """
 import os
-import subprocess
 import threading
 import time
 from concurrent.futures import ThreadPoolExecutor
 from urllib.parse import urlencode
 
-from embassy import call, enroll, invite, keep_reading, log_in, rule, wait_for_batch, with_server
+from embassy import (
+    call, enroll, invite, keep_reading, log_in, rule, sql, wait_for_batch, with_server)
 
 LIMIT = float(os.environ.get("LIMIT", 5))
 READERS = int(os.environ.get("READERS", 100))
@@ -30,11 +30,6 @@ def cable(at):
             "tags": [f"{tag:040}" for tag in range(TAGS)], "precedence": PRECEDENCES[at % 4],
             "classification": "secret", "caveats": [], "subject": "A visit", "body": "Text.",
             "cites": [f"PARIS {earlier}" for earlier in cited]}
-
-
-def sql(statement):
-    subprocess.run(["psql", "-q", "-v", "ON_ERROR_STOP=1", os.environ["DATABASE_URL"],
-                    "-c", statement], check=True)
 
 
 def quickly(token, method, path, body=None):

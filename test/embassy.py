@@ -24,6 +24,11 @@ def call(token, method, path, body=None, expect=200):
     return json.loads(text) if text.startswith(b"{") else None
 
 
+def sql(statement):
+    subprocess.run(["psql", "-q", "-v", "ON_ERROR_STOP=1", os.environ["DATABASE_URL"],
+                    "-c", statement], check=True)
+
+
 def timed(what, work):
     started = time.monotonic()
     result = work()

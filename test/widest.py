@@ -1,0 +1,93 @@
+#!/usr/bin/env python3
+"""Runs the built server with 3,000 officers of 100 roles each, and eight sections of rules that all
+match and each name 100 roles.
+
+To try every officer's roles on every rule would take longer than a transaction may be idle.
+"""
+import time
+from concurrent.futures import ThreadPoolExecutor
+
+from embassy import call, enroll, log_in, rule, sql, timed, with_server
+
+OFFICERS = 3000
+SECTIONS = 8
+CROWD = 1585
+RULES = "/sections/1/rules"
+
+
+def codes(pattern, count):
+    """An array in SQL. The pattern may use `at`, which goes from 1 to `count`."""
+    return f"array(select {pattern} from generate_series(1, {count}) at)"
+
+
+def give_roles(pattern):
+    """The pattern may also use the officer's `number`. Their last role is ALL."""
+    sql(f"""update officer set level = 3, roles = {codes(pattern, 99)} || array['ALL']
+            from generate_series(1, {OFFICERS}) number where name = 'officer' || number""")
+
+
+def add_crowd(roles, readers="'{}'"):
+    """Replaces the rules of the last crowd. The arrays may use the rule's `number`."""
+    # Each save reads every rule, so saving these one at a time would take minutes.
+    sql(f"""
+        update rule set deleted_at = now()
+        where id in (select rule_id from rule_version where name = 'crowd');
+        with added as (
+          insert into rule (section_id)
+          select at % {SECTIONS} + 1 from generate_series(1, {CROWD}) at returning id)
+        insert into rule_version (rule_id, version, name, condition, readers, roles, saved_by)
+        select id, 1, 'crowd', 'true', {readers}, {roles}, 'chief'
+        from (select id, row_number() over (order by id) as number from added) numbered""")
+
+
+def add_rule(chief, **whom):
+    return f"{RULES}/{call(chief, 'POST', RULES, rule('true', **whom), 201)['rule_id']}"
+
+
+def distribute(comms, chief, reference, caveats=()):
+    """Sends one cable, and returns the names of its readers."""
+    cable = {"reference": reference, "originator": "PARIS", "tags": ["PGOV"],
+             "precedence": "routine", "classification": "unclassified", "caveats": caveats,
+             "subject": "A visit", "body": "Text."}
+    batch = call(comms, "POST", "/batches", {"cables": [cable]}, 202)["id"]
+    started = time.monotonic()
+    while call(comms, "GET", f"/batches/{batch}")["waiting"]:
+        assert time.monotonic() - started < 30, "the cable wasn't distributed"
+        time.sleep(0.1)
+    print(f"distribute: {time.monotonic() - started:.2f} s", flush=True)
+    [receipt] = call(chief, "GET", "/receipts?reference=" + reference)["items"]
+    return [reader["name"] for reader in receipt["readers"]]
+
+
+def change(chief, path, draft=None):
+    """Previews and saves an edit, or else a deletion. Returns how many it added and removed."""
+    method, asking = ("PUT", ("POST", path + "/preview", draft)) if draft else (
+        "DELETE", ("GET", path + "/preview-delete"))
+    preview = timed("preview", lambda: call(chief, *asking))
+    checked = f"{path}?preview={preview['fingerprint']}"
+    summary = timed("save", lambda: call(chief, method, checked, draft))["summary"]
+    assert summary == preview["summary"], (summary, preview["summary"])
+    return summary["added"], summary["removed"]
+
+
+def run():
+    admin = log_in("admin")
+    for at in range(SECTIONS):
+        call(admin, "POST", "/sections", {"name": f"Section {at}"}, 201)
+    comms = enroll(admin, "comms", is_communicator=True)
+    chief = enroll(admin, "chief", chief_of=[1])
+    enroll(admin, "bob")
+    with ThreadPoolExecutor(4) as pool:
+        list(pool.map(lambda at: call(admin, "POST", "/officers", {"name": f"officer{at}"}, 201),
+                      range(1, OFFICERS + 1)))
+
+    print("Nobody holds the roles that the crowd of rules names")
+    path = add_rule(chief, readers=["bob"])
+    give_roles("'HELD ' || at")
+    add_crowd(codes("'NAMED ' || number || '-' || at", 100))
+    assert distribute(comms, chief, "A") == ["bob"]
+    assert change(chief, path, rule("true", roles=["ALL"])) == (OFFICERS, 1)
+    assert change(chief, path) == (0, OFFICERS)
+
+
+with_server(run)
