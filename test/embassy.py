@@ -25,8 +25,10 @@ def call(token, method, path, body=None, expect=200):
 
 
 def sql(statement):
-    subprocess.run(["psql", "-q", "-v", "ON_ERROR_STOP=1", os.environ["DATABASE_URL"],
-                    "-c", statement], check=True)
+    """Returns any rows, each as a list of texts."""
+    done = subprocess.run(["psql", "-qAt", "-v", "ON_ERROR_STOP=1", os.environ["DATABASE_URL"],
+                           "-c", statement], check=True, stdout=subprocess.PIPE, text=True)
+    return [line.split("|") for line in done.stdout.splitlines()]
 
 
 def timed(what, work):

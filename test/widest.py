@@ -14,6 +14,10 @@ SECTIONS = 8
 CROWD = 1585
 RULES = "/sections/1/rules"
 
+# The size of the pool that roles are drawn from, so that many rules name an officer, or a few, or
+# seldom any. Then how many readers each rule has, and how many caveats each cable.
+DRAWN = [(5_000, 0, 0), (10_000_000, 0, 100), (1_000_000_000, 500, 0)]
+
 
 def codes(pattern, count):
     """An array in SQL. The pattern may use `at`, which goes from 1 to `count`."""
@@ -27,11 +31,9 @@ def give_roles(pattern):
 
 
 def add_crowd(roles, readers="'{}'"):
-    """Replaces the rules of the last crowd. The arrays may use the rule's `number`."""
+    """The arrays may use the rule's `number`."""
     # Each save reads every rule, so saving these one at a time would take minutes.
     sql(f"""
-        update rule set deleted_at = now()
-        where id in (select rule_id from rule_version where name = 'crowd');
         with added as (
           insert into rule (section_id)
           select at % {SECTIONS} + 1 from generate_series(1, {CROWD}) at returning id)
@@ -45,7 +47,7 @@ def add_rule(chief, **whom):
 
 
 def distribute(comms, chief, reference, caveats=()):
-    """Sends one cable, and returns the names of its readers."""
+    """Sends one cable, and returns its `readers_of`."""
     cable = {"reference": reference, "originator": "PARIS", "tags": ["PGOV"],
              "precedence": "routine", "classification": "unclassified", "caveats": caveats,
              "subject": "A visit", "body": "Text."}
@@ -55,8 +57,28 @@ def distribute(comms, chief, reference, caveats=()):
         assert time.monotonic() - started < 30, "the cable wasn't distributed"
         time.sleep(0.1)
     print(f"distribute: {time.monotonic() - started:.2f} s", flush=True)
+    return readers_of(chief, reference)
+
+
+def readers_of(chief, reference):
+    """Each officer who has the cable, with the rule that's recorded."""
     [receipt] = call(chief, "GET", "/receipts?reference=" + reference)["items"]
-    return [reader["name"] for reader in receipt["readers"]]
+    return {reader["name"]: reader["admitted_by"]["rule_id"]
+            for reader in receipt["readers"] if reader["can_read"]}
+
+
+def oldest_rules():
+    """Each officer whom a rule names, with the oldest that does."""
+    return {name: int(rule_id) for name, rule_id in sql("""
+        with saved as (
+          select id, readers, roles from rule_version saved
+          join rule on id = rule_id and rule.version = saved.version where deleted_at is null)
+        select name, min(id) from (
+          select unnest(readers) as name, id from saved
+          union all
+          select name, id from (select name, unnest(roles) as role from officer) held
+          join (select id, unnest(roles) as role from saved) named using (role)) found
+        group by name""")}
 
 
 def change(chief, path, draft=None):
@@ -68,6 +90,30 @@ def change(chief, path, draft=None):
     summary = timed("save", lambda: call(chief, method, checked, draft))["summary"]
     assert summary == preview["summary"], (summary, preview["summary"])
     return summary["added"], summary["removed"]
+
+
+def try_drawn_crowd(comms, chief, seed, pool, readers, caveats):
+    print(f"Roles from a pool of {pool}, {readers} readers and {caveats} caveats")
+    marked = [f"{at:040}" for at in range(1, caveats + 1)]
+    sql(f"""update cable set distributed_at = now() - interval '8 days';
+            update officer set caveats = {codes("lpad(at::text, 40, '0')", caveats)}""")
+
+    def draw(whose):
+        drawn = f"hashtext('{seed} {whose} ' || number || ' ' || at)::bigint"
+        return f"lpad((abs({drawn}) % {pool})::text, 40, '0')"
+
+    # This is the oldest rule, so deleting it has every reader look for another.
+    sql("update rule set deleted_at = now() where deleted_at is null")
+    path = add_rule(chief, roles=["ALL"])
+    give_roles(draw("officer"))
+    add_crowd(codes(draw("rule"), 100), codes("'officer' || at + number / 2", readers))
+    assert len(distribute(comms, chief, f"B{seed}", marked)) == OFFICERS
+
+    _, removed = change(chief, path)
+    expected = oldest_rules()
+    assert removed == OFFICERS - len(expected) and readers_of(chief, f"B{seed}") == expected
+    assert distribute(comms, chief, f"C{seed}", marked) == expected
+    print(f"{len(expected)} readers, under {len(set(expected.values()))} rules")
 
 
 def run():
@@ -85,9 +131,12 @@ def run():
     path = add_rule(chief, readers=["bob"])
     give_roles("'HELD ' || at")
     add_crowd(codes("'NAMED ' || number || '-' || at", 100))
-    assert distribute(comms, chief, "A") == ["bob"]
+    assert distribute(comms, chief, "A") == {"bob": 1}
     assert change(chief, path, rule("true", roles=["ALL"])) == (OFFICERS, 1)
     assert change(chief, path) == (0, OFFICERS)
+
+    for at, drawn in enumerate(DRAWN):
+        try_drawn_crowd(comms, chief, at, *drawn)
 
 
 with_server(run)
