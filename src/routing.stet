@@ -97,7 +97,7 @@ pub fn distribute(envelope: Envelope, rules: [Rule], readers: Readers) -> Map<Te
       and every caveat in envelope.markings.caveats { readers[name].clearance.caveats.has(caveat) }
   }
 
-  matching = rules_matching(envelope, rules)
+  audience = audience_of(envelope, rules)
   var deliveries = Map<Text, RuleVersion>()
   for name, reader in readers {
     invariant every done: Text {
@@ -105,7 +105,7 @@ pub fn distribute(envelope: Envelope, rules: [Rule], readers: Readers) -> Map<Te
     }
 
     if not reader.may_receive(envelope) { continue }
-    recorded = oldest_naming(matching, name, reader) else continue
+    recorded = audience.oldest_admitting(name, reader) else continue
     prove is_admitted_by(recorded, rules, envelope, name, reader)
     prove is_oldest(recorded, rules, envelope, name, reader)
     deliveries[name] = recorded
@@ -122,26 +122,98 @@ fn Terms.names(self, name: Str, reader: Reader) -> Bool {
   @readers.has(name) or reader.roles.any(role => @roles.has(role))
 }
 
-fn rules_matching(envelope: Envelope, rules: [Rule]) -> List<Rule> {
-  rules.filter(rule => rule.terms.condition.matches(envelope))
-}
+// ## Finding the oldest rule that admits a reader
 
-fn oldest_naming(rules: [Rule], name: Str, reader: Reader) -> RuleVersion? {
-  claim (result is none) == every rule in rules { not rule.terms.names(name, reader) }
-  claim if result is some(found) {
-    any rule in rules { rule.saved_as == found and rule.terms.names(name, reader) }
-  }
+// The names and the roles in the rules that match one cable, each with the oldest that has it. To
+// try each reader's roles on each rule instead would take too long in a large embassy.
+data Audience { by_name: Map<Text, RuleVersion>, by_role: Map<Text, RuleVersion> }
 
-  claim if result is some(found) {
-    every rule in rules {
-      if rule.terms.names(name, reader) { found.rule_id <= rule.saved_as.rule_id }
+spec fn Audience.is_of(self, envelope: Envelope, rules: [Rule]) -> Bool {
+  are_names_right = every name, found in @by_name {
+    any rule in rules {
+      rule.is_match(found, envelope) and rule.terms.readers.has(name)
     }
   }
 
-  var oldest: RuleVersion? = none
-  for rule in rules {
-    if oldest is some(found) and found.rule_id <= rule.saved_as.rule_id { continue }
-    if rule.terms.names(name, reader) { oldest = rule.saved_as }
+  are_roles_right = every role, found in @by_role {
+    any rule in rules {
+      rule.is_match(found, envelope) and rule.terms.roles.has(role)
+    }
+  }
+
+  is_complete = every rule in rules {
+    if rule.terms.condition.matches(envelope) {
+      covers(@by_name, rule.terms.readers, rule.saved_as)
+        and covers(@by_role, rule.terms.roles, rule.saved_as)
+    }
+  }
+
+  are_names_right and are_roles_right and is_complete
+}
+
+spec fn Rule.is_match(self, saved_as: RuleVersion, envelope: Envelope) -> Bool {
+  @saved_as == saved_as and @terms.condition.matches(envelope)
+}
+
+// Each of the keys has that rule, or an older one.
+spec fn covers(oldest: Map<Text, RuleVersion>, keys: Set<Text>, saved_as: RuleVersion) -> Bool {
+  every key in keys {
+    oldest.get(key) is some(found) and found.rule_id <= saved_as.rule_id
+  }
+}
+
+fn audience_of(envelope: Envelope, rules: [Rule]) -> Audience {
+  claim result.is_of(envelope, rules)
+
+  var audience = Audience { by_name: Map(), by_role: Map() }
+  for at, rule in rules {
+    invariant audience.is_of(envelope, rules[..at])
+
+    if not rule.terms.condition.matches(envelope) { continue }
+    keep_oldest(edit audience.by_name, rule.terms.readers, rule.saved_as)
+    keep_oldest(edit audience.by_role, rule.terms.roles, rule.saved_as)
+  }
+
+  audience
+}
+
+fn keep_oldest(edit oldest: Map<Text, RuleVersion>, keys: Set<Text>, saved_as: RuleVersion) {
+  claim covers(oldest, keys, saved_as)
+  claim every key, found in oldest {
+    (old oldest).get(key) == some(found) or (keys.has(key) and found == saved_as)
+  }
+
+  claim every key, before in old oldest {
+    oldest.get(key) is some(found) and found.rule_id <= before.rule_id
+  }
+
+  for key in keys {
+    if oldest.get(key) is some(found) and found.rule_id <= saved_as.rule_id { continue }
+    oldest[key] = saved_as
+  }
+}
+
+fn Audience.oldest_admitting(self, name: Str, reader: Reader) -> RuleVersion? {
+  claim if result is some(found) {
+    @by_name.get(name) == some(found)
+      or any role in reader.roles { @by_role.get(role) == some(found) }
+  }
+
+  claim if @by_name.get(name) is some(other) {
+    result is some(found) and found.rule_id <= other.rule_id
+  }
+
+  claim every role in reader.roles {
+    if @by_role.get(role) is some(other) {
+      result is some(found) and found.rule_id <= other.rule_id
+    }
+  }
+
+  var oldest: RuleVersion? = @by_name.get(name)
+  for role in reader.roles {
+    other = @by_role.get(role) else continue
+    if oldest is some(found) and found.rule_id <= other.rule_id { continue }
+    oldest = other
   }
 
   oldest
@@ -231,7 +303,7 @@ pub fn revise(
   is_match = draft is some(terms) and terms.condition.matches(envelope)
 
   // The other rules only matter to a delivery that this one might drop.
-  matching = if holders.by_this_rule.is_empty() { [] } else { rules_matching(envelope, others) }
+  audience = audience_of(envelope, if holders.by_this_rule.is_empty() { [] } else { others })
 
   var steps = Map<Text, Step>()
   for name, reader in readers {
@@ -243,7 +315,7 @@ pub fn revise(
     invariant every done, _ in steps { readers.has(done) and not _rest.has(done) }
 
     is_admitted = is_match and draft is some(terms) and terms.names(name, reader)
-    step = step_for(envelope, is_admitted, matching, holders, name, reader)
+    step = step_for(envelope, is_admitted, audience, holders, name, reader)
     prove is_right_step(step, envelope, draft, others, holders, name, reader)
     if step is some(found) { steps[name] = found }
   }
@@ -254,7 +326,7 @@ pub fn revise(
 fn step_for(
   envelope: Envelope,
   is_admitted: Bool,
-  matching: [Rule],
+  audience: Audience,
   holders: Holders,
   name: Str,
   reader: Reader,
@@ -267,7 +339,7 @@ fn step_for(
   // An inactive officer can keep a delivery, but can't be given one under another rule.
   if is_admitted and reader.clearance.allows(envelope.markings) { return none }
   if not reader.may_receive(envelope) { return some(:remove) }
-  other = oldest_naming(matching, name, reader) else return some(:remove)
+  other = audience.oldest_admitting(name, reader) else return some(:remove)
   some(:pass_to(other))
 }
 
