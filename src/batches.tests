@@ -49,6 +49,26 @@ test "a cable whose markings are missing or misspelled is refused" {
   })
 }
 
+test "a batch that's refused for a NUL names the cable and its field" {
+  with_server(() => {
+    Staff { post, bob, .. } = open_with_staff()
+    _ = post.add_rule(tag_for_bob("PGOV"))
+    for (bad, field) in [
+      (Cable { reference: "N 1", body: "a\0b" }, "cables[1].body"),
+      (Cable { reference: "N 1", subject: "a\0b" }, "cables[1].subject"),
+    ] {
+      refusal = send(post.comms, [Cable { reference: "G 1" }, bad])
+      expect refusal.status() == 400 and refusal.text_at("error").contains(field)
+      expect refusal.text_at("field") == field
+    }
+
+    expect test_db.rows("select id from cable").is_empty()
+    send_and_wait(post.comms, [Cable { reference: "N 1", body: "a\tb\nc" }])
+    id = bob.get("/queue").int_at("items.0.id")
+    expect bob.get("/queue/{id}").text_at("body") == "a\tb\nc"
+  })
+}
+
 // Sends the batches, which are lists of references, at once. An unfinished transaction has taken
 // the reference HELD, so each gets that far and no further until it's undone.
 fn send_together(comms: TestClient, batches: [Text]) -> List<Reply> {

@@ -82,6 +82,23 @@ test "a bad rule isn't saved, nor one too many" {
   })
 }
 
+test "a rule's name with a NUL is refused by name, previewed or saved" {
+  with_server(() => {
+    post = open_embassy()
+    draft = rule("true", roles: ["DESK"])
+    (path, bad) = (post.add_rule(draft), draft.replace("a rule", `a\u0000b`))
+    for refusal in [
+      post.chief.post(post.rules, bad),
+      post.chief.post("{post.rules}/preview", bad),
+      post.chief.put(path, bad),
+      post.chief.post("{path}/preview", bad),
+    ] {
+      expect refusal.status() == 400 and refusal.text_at("error").starts_with("name:")
+      expect refusal.text_at("field") == "name"
+    }
+  })
+}
+
 // ## A save's query
 
 test "a rule isn't added if its query has any name but preview" {
