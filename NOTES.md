@@ -60,4 +60,5 @@
 - A chief's save is refused with 403 if they lose their section or become inactive before it's done. Signing out or a new password doesn't stop a save that they've already sent.
 - A cable that comes again is skipped if it's identical, down to the order of its `cites`. If anything differs, its whole batch is refused with 409, so a correction needs a new reference.
 - A batch has up to 16 MiB, a subject 500 characters, and a cable's text 200,000 bytes. A section has up to 200 rules, and a rule a condition of 2,000 bytes and 500 readers. A cable cites up to 20 references, and any other list of codes has up to 100. A condition may nest 20 deep, and one that's much deeper is refused with 400.
+- A subject, a cable's text, or a rule's or a section's name may have any character but NUL. That gets a 400 that names the field in `error` and `field`, as in `cables[1].body`, in a preview too.
 - Cables are kept for good.

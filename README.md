@@ -151,6 +151,7 @@ These are **only tested**:
 - That acknowledgements, counts, searches and receipts are answered while a save is withdrawing the same delivery, and that an acknowledgement that was answered outlasts a crash.
 - That each of those takes under a second with 5,000 cables in the week and 500,000 deliveries. An acknowledgement or the counts took under 0.1 s, and a page of a queue under 0.2 s with the longest condition. A page of receipts took up to 0.8 s, when nearly every delivery was acknowledged. The second isn't met if every cable has 100 of the longest caveats. Receipts then took up to 2 s, or 23 s once everyone had acknowledged them all and lost the last caveat.
 - That citations link just the cables in the reader's queue, whichever arrived first. Both lists are compared with the model at each step of the generated runs. What's refused in `cites`, repeats, the limit of 100, cables from before there were citations, and opening during a save or a distribution have examples. In that busiest week, opening a cable that all of the others cite took under 0.1 s.
+- That a NUL in a cable, or in a rule's or a section's name, is refused by the name of its field.
 - Who may call each route, that a queue has only its own officer's deliveries, and that it hides a cable once its reader loses the level or a caveat.
 - That a chief's previews, fingerprints, summaries, queue, citations, counts, acknowledgements and receipts are the same whatever the cables hidden from them say, even when they delete a rule again. That's for two versions of one small batch. NOTES.md says what ids and delivery times can still reveal.
 - That an accepted batch is delivered despite crashes, lost replies, and saves or changes of grants that race it.

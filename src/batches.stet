@@ -10,6 +10,7 @@ import ./distribution
 import ./envelopes { Precedence }
 import ./lines
 import ./markings { Classification, Code, Codes }
+import ./texts { Prose }
 
 pub fn add_routes(edit router: http.Router<Text>) {
   router.with(http.Options { max_body: 16 << 20, cpu: 2s, time_limit: 30s }, group => {
@@ -22,7 +23,7 @@ pub fn add_routes(edit router: http.Router<Text>) {
   })
 }
 
-type Subject = Text where 1 <= it.char_count() <= 500
+type Subject = Prose where 1 <= it.char_count() <= 500
 
 // Only `cites` has a default, so a cable can't lose its caveats by leaving them out.
 data NewCable is Json, Row {
@@ -40,7 +41,7 @@ data NewCable is Json, Row {
 type Citations = List<Code>
   where it.size <= 20 and Set.of(it).size == it.size, "must have up to 20 references, each once"
 
-type CableText = Text where it.size <= 200_000
+type CableText = Prose where it.size <= 200_000
 type NewCables = List<NewCable> where 1 <= it.size <= 1_000
 
 data NewBatch is Json { cables: NewCables }

@@ -15,6 +15,7 @@ import ./markings { Codes }
 import ./officers { OfficerName }
 import ./revisions { Change, Preview, Summary }
 import ./routing { RuleVersion, Terms }
+import ./texts { Prose }
 
 pub fn add_routes(edit router: http.Router<Text>) {
   router.query("GET /sections/:section/readers", list_readers)
@@ -80,7 +81,7 @@ fn last_version(chief: Chief, edit tx: Tx, id: Int) -> RuleVersion {
 
 // ## Previewing
 
-type RuleName = Text where 1 <= it.char_count() <= 100
+type RuleName = Prose where 1 <= it.char_count() <= 100
 type OfficerNames = List<OfficerName> where it.size <= 500
 
 data Draft is Json {

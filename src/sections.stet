@@ -8,13 +8,14 @@ import server/owned { Wanted }
 import server/row_ids { Id }
 import server/verbs { Verbs }
 import ./access { Admin, Sections }
+import ./texts { Prose }
 
 pub fn add_routes(edit router: http.Router<Text>) {
   router.change("POST /sections", add_section)
   router.query("GET /sections", list_sections)
 }
 
-type SectionName = Text where 1 <= it.char_count() <= 100
+type SectionName = Prose where 1 <= it.char_count() <= 100
 
 data NewSection is Json { name: SectionName }
 data Section is Json, Row { id: Id<Sections>, name: Text }
