@@ -1,7 +1,7 @@
 # Notes
 
 ## Open questions about the spec
-- Should an officer hear of a correction that wasn't delivered to them? For now they don't. `cited_by` leaves out any cable that isn't in their queue, even one that they're cleared for, since to list it would give them its subject with no rule that admits them (rules 1 to 3, and 12).
+None.
 
 ## Rules that must always hold
 1. I get a cable only if a saved rule that matches it names me or one of my roles.
