@@ -41,7 +41,7 @@ None.
 - A delivery that a change doesn't reach stays, even if its rule is deleted. A deleted rule's versions can still be read.
 - Any chief of its section may preview a rule's deletion again, and delete it again. As far as that chief's change reaches, each delivery that still records the rule is withdrawn, or passed to the oldest rule that admits its reader. If there's nothing to do, they get 200 with nothing listed or counted.
 - A deleted rule stays deleted, gains no version, and keeps the record of who first deleted it and when. Editing it, or previewing an edit, gets 404.
-- A fingerprint isn't tied to a chief, or used up. A deletion gives a rule no version, so it only spoils another deletion's fingerprint by changing what that lists.
+- A fingerprint isn't tied to a chief, and a new rule's passes again for as long as it lists the same. A deletion gives a rule no version, so it only spoils another deletion's fingerprint by changing what that lists.
 - A preview shows a cable's reference, originator, tags, precedence and markings, and never its subject or text.
 - Opening a cable doesn't acknowledge it. An acknowledgement keeps its first time and can't be undone. It lasts when its delivery is passed to another rule, withdrawn and brought back, or hidden and shown again, and makes no difference to previews, fingerprints or saves.
 - Citations only link the cables that are in the reader's queue just now. Any other cable looks as if it never came, whether it's above their clearance, was never delivered to them, has been withdrawn or is still waiting. In `cites` it has only the reference that the citing cable gave, and it isn't in `cited_by` or counted toward its 100.
@@ -56,7 +56,7 @@ None.
 - A cable is distributed by the rules as they are when its turn comes, which may be after it was accepted. Up to 25 are taken up at a time. Those of equal precedence go in the order that they were accepted, and a lower one waits for as long as higher ones keep coming.
 - Distribution and other saves wait while a rule is being saved, for about a second for each 30,000 deliveries that it adds or removes. A save that takes five minutes, counting its wait, is undone.
 - Batches are accepted one at a time, and each copy of the server runs three previews at a time, or two for one chief. It works out two batches' progress at a time, or one for one communicator, and two pages of receipts, or one for one chief. The rest wait, and get 503 if their time runs out, which for a batch is 30 seconds.
-- A change of grants never waits for a save or for distribution. If it takes anything away from anyone, the work that's under way starts again with the new grants. So does a save, if it gives anything to someone from whom that's withdrawing a cable. A save that has to start ten times gets 503.
+- A change of grants never waits for a save or for distribution. If it takes anything away from anyone, the work that's under way starts again with the new grants. A save also starts again if someone whose cable it's withdrawing is made active, or gains a level, a caveat or a role. A save that has to start ten times gets 503.
 - A chief's save is refused with 403 if they lose their section or become inactive before it's done. Signing out or a new password doesn't stop a save that they've already sent.
 - A cable that comes again is skipped if it's identical, down to the order of its `cites`. If anything differs, its whole batch is refused with 409, so a correction needs a new reference.
 - A batch has up to 16 MiB, a subject 500 characters, and a cable's text 200,000 bytes. A section has up to 200 rules, and a rule a condition of 2,000 bytes and 500 readers. A cable cites up to 20 references, and any other list of codes has up to 100. A condition may nest 20 deep, and one that's much deeper is refused with 400.

@@ -159,7 +159,7 @@ These are **only tested**:
 - That a reader or a chief who loses a grant, early or late in a save or a distribution, gets nothing by it, and that a reader who regains one late in a save keeps the cable.
 - That reading and changes of grants go on however many batches, previews, saves and requests for a batch's progress or for receipts are waiting. With 500 officers and 200 rules, 1,000 cables for 25 readers each were distributed in about 2 s, and no read took over 0.2 s.
 - That distribution, previews and saves finish under 1,600 of the longest rules, for cables with 100 of the longest tags. That takes about 0.1 s a cable.
-- That they finish for 3,000 officers with 100 roles each, under 1,585 matching rules that each name 100 roles. Each took under a second for one cable, and under 30 s for 1,000.
+- That they also finish for 3,000 officers with 100 roles each, under 1,585 matching rules that each name 100 roles. Each took under a second for one cable, and under 30 s for 1,000.
 
 The database **checks on every write**, whatever code makes it:
 - When a delivery is added, brought back or passed to another rule, its reader is active and has the cable's level and every caveat, and it records the current version of a rule that names them. The database can't tell whether the rule's condition matches.
