@@ -49,6 +49,27 @@ test "a cable whose markings are missing or misspelled is refused" {
   })
 }
 
+test "the largest cable is accepted, and a larger one or a larger batch is refused by its field" {
+  with_server(() => {
+    comms = embassy.open_embassy().comms
+    tags = List.filled_by(100, at => "T{at}")
+    largest = Cable { reference: "A 1", subject: "é".repeat(500), body: "é".repeat(100_000), tags }
+    too_large: List<(List<Cable>, Text)> = [
+      ([Cable { ..largest, subject: largest.subject + "é" }], "cables[0].subject"),
+      ([Cable { ..largest, body: largest.body + "a" }], "cables[0].body"),
+      ([Cable { ..largest, tags: tags + ["T100"] }], "cables[0].tags"),
+      (List.filled_by(1_001, at => Cable { reference: "A {at}" }), "cables"),
+    ]
+
+    for (cables, field) in too_large {
+      refusal = send(comms, cables)
+      expect refusal.status() == 400 and refusal.text_at("field") == field
+    }
+
+    expect send(comms, [largest]).status() == 202
+  })
+}
+
 test "a batch that's refused for a NUL names the cable and its field" {
   with_server(() => {
     Staff { post, bob, .. } = open_with_staff()

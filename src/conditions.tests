@@ -157,6 +157,22 @@ test "a list's condition finds the cables that the model does" (picks: [Pick; 10
   })
 }
 
+test "no cable's tag is in an empty list, whether or not it has any"
+    with scenarios, Keys, keys.KeyChecks = embassy.server_keys() {
+  with_server(() => {
+    post = embassy.open_with_staff().post
+    send_and_wait(post.comms, [
+      embassy.Cable { reference: "A 1" },
+      embassy.Cable { reference: "A 2", tags: [] },
+    ])
+
+    for (condition, added) in [("tag in ()", 0), ("tag not in ()", 2)] {
+      shown = post.chief.post("{post.rules}/preview", rule(condition, readers: ["bob"]))
+      expect shown.int_at("summary.added") == added
+    }
+  })
+}
+
 // SQL's limit is lower than the parser's, so a rule that only parses mustn't be saved.
 test "a deep condition is previewed and saved rightly, or refused by both"
     with scenarios, Keys, keys.KeyChecks = embassy.server_keys() {

@@ -95,6 +95,42 @@ test "a colleague's repeated deletion of hidden deliveries doesn't spoil a finge
   })
 }
 
+test "a new rule's fingerprint passes for any chief, and again while it lists the same" {
+  with_server(() => {
+    Staff { post, ann, cy, .. } = open_with_staff()
+    checked = "{post.rules}{query_for(ann.post("{post.rules}/preview", Draft {}.body()))}"
+    for at, chief in [cy, ann] {
+      saved = chief.post(checked, Draft {}.body())
+      expect saved.status() == 201 and saved.int_at("rule_id") == at + 1
+    }
+  })
+}
+
+// A chief may preview before an upgrade, and save after it.
+test "a preview's cables and its fingerprint are the same from one build to the next" {
+  with_server(() => {
+    Staff { post, ann, .. } = open_with_staff()
+    send_and_wait(post.comms, [
+      Cable { reference: "A 1", precedence: :flash, classification: :secret },
+      Cable { reference: "A 2" },
+    ])
+
+    draft = Draft { roles: ["DESK"] }.body()
+    shown = ann.post("{post.rules}/preview", draft)
+    expect shown.json_at("cables.0")
+      == `{"id":1,"reference":"A 1","originator":"PARIS","tags":["PGOV"],"precedence":"flash",`
+        + `"classification":"secret","caveats":[],"added":["bob"],"removed":[]}`
+    expect shown.text_at("fingerprint")
+      == "61b062d1b2078c97a26d6fe25e805ef6944eb09e6f7f76217dd7bdc72a19ce53"
+
+    path = post.add_rule(draft)
+    expect ann.post("{path}/preview", Draft { readers: ["cy"] }.body()).text_at("fingerprint")
+      == "44792e5bb39f93531687f973173f23c30ec03bbdbddbb26122afcc4b1e59b1a4"
+    expect ann.get("{path}/preview-delete").text_at("fingerprint")
+      == "fb32bb38b6997246533e5476506f1238e7ff3fb3812f00b98ca8aaa121f278d2"
+  })
+}
+
 // ## Every change, and everything that can come between
 
 // It adds a rule if there's no id, and deletes one if there's no draft.

@@ -22,6 +22,18 @@ test "an invitation works once, and gives no grants" {
   })
 }
 
+test "making an invited officer inactive ends their invitation" {
+  with_server(() => {
+    admin = log_in("admin")
+    ended = invite(admin, "eve").text_at("code")
+    grant(admin, "eve", embassy.Grants { is_active: false })
+    grant(admin, "eve", embassy.Grants { clearance: :secret })
+    expect join("eve", ended).status() == 403
+    expect join("eve", invite(admin, "eve").text_at("code")).status() == 204
+    expect log_in("eve").get("/me").text_at("clearance") == "secret"
+  })
+}
+
 test "only the administrator changes grants" {
   with_server(() => {
     admin = log_in("admin")

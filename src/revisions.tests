@@ -155,6 +155,22 @@ test "the longest condition can be saved" {
   })
 }
 
+test "a better cleared chief saves a rule as it is, and withdraws what an edit left behind" {
+  with_server(() => {
+    Staff { post, ann, bob, cy } = open_with_staff()
+    dee = enroll(post.admin, "dee")
+    path = post.add_rule(rule("true", readers: ["bob", "dee"]))
+    send_and_wait(post.comms, [Cable { reference: "T 1", classification: :top_secret }])
+
+    for_bob = rule("true", readers: ["bob"])
+    expect ann.put(path, for_bob).json_at("summary") == no_change and queue_of(dee) == ["T 1"]
+    expect cy.put(path, for_bob).body
+      == `{"rule_id":1,"version":3,"summary":{"added":0,"removed":1}}`
+    expect queue_of(dee).is_empty()
+    expect bob.get("/queue/1").json_at("cable.admitted_by") == `{"rule_id":1,"version":1}`
+  })
+}
+
 // ## Deleting a rule again
 
 const stranding_rule = "/sections/1/rules/1"
@@ -321,4 +337,21 @@ test "an inactive officer only loses the cables that they're no longer cleared f
       expect ann.put(path, for_both("renamed")).json_at("summary") == `{"added":0,"removed":1}`
     },
   )
+}
+
+test "an inactive officer loses a role's cables once their grants are sent without it" {
+  with_server(() => {
+    Staff { post, ann, .. } = open_with_staff()
+    dee = enroll(post.admin, "dee", Grants { roles: ["DESK"] })
+    for_desk = rule("true", roles: ["DESK"])
+    path = post.add_rule(for_desk)
+    send_and_wait(post.comms, [Cable { reference: "A 1" }])
+    expect queue_of(dee) == ["A 1"]
+
+    grant(post.admin, "dee", Grants { is_active: false, roles: ["DESK"] })
+    expect ann.put(path, for_desk).int_at("summary.removed") == 0
+    no_roles = `{"is_active": false, "clearance": "top_secret"}`
+    expect post.admin.put("/officers/dee", no_roles).status() == 204
+    expect ann.put(path, for_desk).int_at("summary.removed") == 1
+  })
 }

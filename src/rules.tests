@@ -82,6 +82,52 @@ test "a bad rule isn't saved, nor one too many" {
   })
 }
 
+// Expects the same refusal of a draft's preview and of its save, and returns it.
+fn refusal_of_both(post: Embassy, id: Int?, draft: Str) -> Reply {
+  path = "{post.rules}{id.map(known => "/{known}") else ""}"
+  shown = post.chief.post("{path}/preview", draft)
+  saved = post.chief.call(if id is none { "POST" } else { "PUT" }, "{path}?preview=x", draft)
+  expect saved.status() == shown.status() and saved.body == shown.body
+  shown
+}
+
+test "a preview and its save find a change's faults in the same order" {
+  with_server(() => {
+    post = open_embassy()
+    (good, bad) = (rule("true", readers: ["chief"]), rule(`tag = "pgov"`, readers: ["nobody"]))
+    path = post.add_rule(good)
+    expect refusal_of_both(post, 9, bad).status() == 404
+    for id in [some(1), none] {
+      refusal = refusal_of_both(post, id, bad)
+      expect refusal.status() == 400 and refusal.text_at("code") == "bad_condition"
+    }
+
+    unknown = refusal_of_both(post, 1, rule("true", readers: ["nobody"]))
+    expect unknown.status() == 400 and unknown.text_at("code") == "unknown_reader"
+
+    for _ in 1..200 { _ = post.add_rule(good) }
+    full = refusal_of_both(post, none, bad)
+    expect full.status() == 409 and full.text_at("code") == "too_many_rules"
+    expect post.chief.post("{path}/preview", good).status() == 200
+    expect post.chief.put(path, good).status() == 200
+  })
+}
+
+test "a rule's name has up to 100 characters, and its readers up to 500 entries" {
+  with_server(() => {
+    post = open_with_staff().post
+    for (letters, readers, field) in [(101, 500, "name"), (100, 501, "readers"), (100, 500, "")] {
+      draft = rule("true", List.filled(readers, "bob")).replace("a rule", "é".repeat(letters))
+      reply = post.chief.post(post.rules, draft)
+      if field.is_empty() {
+        expect reply.status() == 201
+      } else {
+        expect reply.status() == 400 and reply.text_at("field") == field
+      }
+    }
+  })
+}
+
 test "a rule's name with a NUL is refused by name, previewed or saved" {
   with_server(() => {
     post = open_embassy()
