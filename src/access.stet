@@ -181,6 +181,10 @@ RuleVersions is tables.Shared { name = "rule_version" }
 // Deleted rules are among these.
 pub fn section_rules(chief: Chief) -> sql.Rows<Rules> { rules_of(chief).read_only() }
 
+pub fn current_rules(chief: Chief) -> sql.Rows<Rules> {
+  section_rules(chief).where("deleted_at is null")
+}
+
 pub fn section_versions(chief: Chief) -> sql.Rows<RuleVersions> { versions_of(chief).read_only() }
 
 pub fn rules_to_write(editor: Editor) -> sql.Writable<Rules, sql.Everyone> {

@@ -6,15 +6,13 @@ import sha256 { Sha256 }
 import sql { Row }
 import server/db { Tx }
 import ./access { Chief, Editor, RecentCable }
+import ./changes { Change }
 import ./deliveries { Admitted }
 import ./envelopes { Envelope, Precedence }
 import ./markings { Classification }
 import ./routing { Holders, Rule, RuleVersion, Step, Terms }
 import ./rulebook { Rulebook }
 import ./searches
-
-// A rule that isn't saved yet has no id, and one that's being deleted has no draft.
-pub data Change { rule_id: Int?, draft: Terms? }
 
 // ## Previewing
 
@@ -33,11 +31,10 @@ pub data CableChange is Json {
 pub data Preview is Json { summary: Summary, fingerprint: Text, cables: List<CableChange> }
 pub data Summary is Json { added: Int = 0, removed: Int = 0 }
 
-// `asked` says exactly what the chief asked for. A save has to say the same to use the fingerprint.
-pub fn preview(chief: Chief, edit tx: Tx, change: Change, asked: Str) -> Preview {
-  var cables = List<CableChange>(), tally = Tally(asked)
+pub fn preview(chief: Chief, edit tx: Tx, change: Change) -> Preview {
+  var cables = List<CableChange>(), tally = Tally(change)
   book = rulebook.load(edit tx)
-  each_revision(chief, edit tx, book, change, (_, cable, steps) => {
+  each_revision(chief, edit tx, book, change.rule_id(), change.terms, (_, cable, steps) => {
     listed = listing(cable, steps) else return
     tally.count(listed)
     cables.push(listed)
@@ -50,9 +47,9 @@ pub fn preview(chief: Chief, edit tx: Tx, change: Change, asked: Str) -> Preview
 // doing what a preview showed.
 type Tally { summary: Summary = Summary {}, hash: Sha256 }
 
-fn Tally.new(asked: Str) -> Tally {
+fn Tally.new(change: Change) -> Tally {
   var hash = Sha256()
-  hash.add(asked)
+  hash.add(change.as_json())
   Tally { hash }
 }
 
@@ -107,16 +104,21 @@ fn readers_with(steps: Map<Text, Step>, wanted: Step) -> List<Text> {
 
 // ## Saving
 
-// Takes the steps for a rule that has just been saved or deleted. Fails with 409 unless they and
-// `asked` are those of the preview whose fingerprint is `previewed`.
-pub fn apply(editor: Editor, edit tx: Tx, rule_id: Int, asked: Str, previewed: Text?) -> Summary {
-  // The rule is read back, so that a delivery records just the version whose terms admitted it.
+pub data Saved is Json { rule_id: Int, version: Int, summary: Summary }
+
+// Writes the change, and takes its steps. Given a preview's fingerprint, it fails with 409 unless
+// both are just what was previewed.
+pub fn save(editor: Editor, edit tx: Tx, change: Change, previewed: Text?) -> Saved {
+  RuleVersion { rule_id, version } = change.write(editor, edit tx)
+
+  // This goes by the rule that's read back, and not by `change.terms`, so that a delivery records
+  // just the version whose terms admitted it.
   book = rulebook.load(edit tx)
   saved: read Rule? = book.rules.first_where(rule => rule.saved_as.rule_id == rule_id)
+  terms = copy saved?.terms
 
-  var tally = Tally(asked), losers = Set<Text>()
-  change = Change { rule_id, draft: saved?.terms }
-  each_revision(editor.chief, edit tx, book, change, (same, cable, steps) => {
+  var tally = Tally(change), losers = Set<Text>()
+  each_revision(editor.chief, edit tx, book, rule_id, terms, (same, cable, steps) => {
     if listing(cable, steps) is some(listed) { tally.count(listed) }
 
     target = deliveries.Cable { id: cable.id, envelope: cable.envelope }
@@ -133,7 +135,7 @@ pub fn apply(editor: Editor, edit tx: Tx, rule_id: Int, asked: Str, previewed: T
 
   // A turn only notices grants that are taken away, but one that's given may let them keep a cable.
   book.confirm_readers(editor.turn, edit tx, losers.keys())
-  tally.summary
+  Saved { rule_id, version, summary: tally.summary }
 }
 
 // The deliveries that the steps add or pass on. `saved` is none if the rule was deleted.
@@ -179,32 +181,34 @@ const time_between_statements = 1s
 
 data HeldCable is Row { cable: RecentCable, holders: Holders }
 
-// Calls `visit` with each recent cable that the change may affect, in order, and its steps.
+// Calls `visit` with each recent cable that the change may affect, in order, and its steps. A
+// rule that isn't saved yet has no id, and one that's being deleted has no terms.
 fn each_revision(
   chief: Chief,
   edit tx: Tx,
   book: Rulebook,
-  change: Change,
+  rule_id: Int?,
+  terms: Terms?,
   visit: fn(edit Tx, RecentCable, Map<Text, Step>) fails error.Error,
 ) {
-  others = book.rules_except(change.rule_id)
-  for ids in affected_ids(chief, edit tx, change).chunks(cables_per_read) {
+  others = book.rules_except(rule_id)
+  for ids in affected_ids(chief, edit tx, rule_id, terms).chunks(cables_per_read) {
     cables = tx.all<HeldCable>("""
       select cable.*,
         array(
           select delivery.reader from {access.current_deliveries()}
-          where delivery.cable_id = cable.id and delivery.rule_id = {change.rule_id}
+          where delivery.cable_id = cable.id and delivery.rule_id = {rule_id}
         ) as by_this_rule,
         array(
           select delivery.reader from {access.current_deliveries()}
-          where delivery.cable_id = cable.id and delivery.rule_id is distinct from {change.rule_id}
+          where delivery.cable_id = cable.id and delivery.rule_id is distinct from {rule_id}
         ) as by_other_rules
       from {access.recent_cables(chief)} cable where cable.id = any({ids}) order by cable.id
       """)
 
     var read_at = Clock.monotonic()
     for held in cables {
-      visit(edit tx, held.cable, steps_for(held, change, others, book))
+      visit(edit tx, held.cable, steps_for(held, rule_id, terms, others, book))
       if Clock.monotonic() - read_at > time_between_statements {
         _ = tx.one<Int>("select 1")
         read_at = Clock.monotonic()
@@ -213,15 +217,21 @@ fn each_revision(
   }
 }
 
-fn steps_for(held: HeldCable, change: Change, others: [Rule], book: Rulebook) -> Map<Text, Step> {
-  proved require book.are_all_but(others, change.rule_id)
+fn steps_for(
+  held: HeldCable,
+  rule_id: Int?,
+  terms: Terms?,
+  others: [Rule],
+  book: Rulebook,
+) -> Map<Text, Step> {
+  proved require book.are_all_but(others, rule_id)
 
-  claim routing.are_justified(result, held.cable.envelope, change.draft, book.rules, book.readers)
+  claim routing.are_justified(result, held.cable.envelope, terms, book.rules, book.readers)
   claim every name, reader in book.readers {
     routing.is_right_step(
       result.get(name),
       held.cable.envelope,
-      change.draft,
+      terms,
       others,
       held.holders,
       name,
@@ -229,19 +239,19 @@ fn steps_for(held: HeldCable, change: Change, others: [Rule], book: Rulebook) ->
     )
   }
 
-  routing.revise(held.cable.envelope, change.draft, others, book.readers, held.holders)
+  routing.revise(held.cable.envelope, terms, others, book.readers, held.holders)
 }
 
-// The recent cables that the draft matches, and those that the rule has delivered.
-fn affected_ids(chief: Chief, edit tx: Tx, change: Change) -> List<Int> {
-  matching = searches.matching(access.recent_cables(chief), change.draft?.condition)
+// The recent cables that the terms match, and those that the rule has delivered.
+fn affected_ids(chief: Chief, edit tx: Tx, rule_id: Int?, terms: Terms?) -> List<Int> {
+  matching = searches.matching(access.recent_cables(chief), terms?.condition)
   tx.all<Int>("""
     select matching.id from {matching} matching
     union
     select cable.id from {access.recent_cables(chief)} cable
     where exists (
       select 1 from {access.current_deliveries()}
-      where delivery.cable_id = cable.id and delivery.rule_id = {change.rule_id})
+      where delivery.cable_id = cable.id and delivery.rule_id = {rule_id})
     order by 1
     """)
 }
