@@ -192,6 +192,36 @@ pub fn Embassy.add_rule(self, body: Str) -> Text {
   "{@rules}/{@chief.post(@rules, body).int_at("rule_id")}"
 }
 
+// ## Previewing and saving
+
+// It adds a rule if there's no id, and deletes one if there's no draft.
+pub data Change { section: Int = 1, id: Int?, draft: Text? }
+
+fn Change.path(self) -> Text { "/sections/{@section}/rules{@id.map(id => "/{id}") else ""}" }
+
+pub fn Change.preview(self, chief: TestClient) -> Reply {
+  chief.post("{@path()}/preview", @draft else return chief.get("{@path()}/preview-delete"))
+}
+
+// To have the save checked, pass the `query_for` its preview.
+pub fn Change.save(self, chief: TestClient, query: Str = "") -> Reply {
+  method = if @id is none { "POST" } else if @draft is none { "DELETE" } else { "PUT" }
+  chief.call(method, "{@path()}{query}", @draft else "")
+}
+
+pub fn query_for(preview: Reply) -> Text { "?preview={preview.text_at("fingerprint")}" }
+
+// Previews the change, and expects it to be saved by that fingerprint. Returns both replies.
+pub fn Change.preview_and_save(self, chief: TestClient) -> (Reply, Reply) {
+  before = rules_and_deliveries()
+  shown = @preview(chief)
+  expect rules_and_deliveries() == before
+
+  saved = @save(chief, query_for(shown))
+  expect saved.status() == if @id is none { 201 } else { 200 }
+  (shown, saved)
+}
+
 // A preview's deliveries, each as "REFERENCE +reader" or "REFERENCE -reader".
 pub fn listed(preview: Reply) -> List<Text> {
   expect preview.status() == 200

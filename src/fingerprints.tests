@@ -4,8 +4,8 @@ import keys
 import tasks
 import server/scenarios { Reply, TestClient }
 import ./embassy {
-  Cable, Grants, Staff, enroll, listed, open_with_staff, queue_of, rules_and_deliveries,
-  send_and_wait, with_server,
+  Cable, Change, Grants, Staff, query_for, enroll, listed, open_with_staff, queue_of,
+  rules_and_deliveries, send_and_wait, with_server,
 }
 
 with scenarios, Keys, keys.KeyChecks = embassy.server_keys()
@@ -18,8 +18,6 @@ data Draft is Json {
 }
 
 fn Draft.body(self) -> Text { json.encode(self) }
-
-fn query_for(preview: Reply) -> Text { "?preview={preview.text_at("fingerprint")}" }
 
 fn is_stale(reply: Reply) -> Bool {
   reply.status() == 409 and reply.text_at("code") == "stale_preview"
@@ -133,21 +131,6 @@ test "a preview's cables and its fingerprint are the same from one build to the 
 
 // ## Every change, and everything that can come between
 
-// It adds a rule if there's no id, and deletes one if there's no draft.
-data Change { section: Int = 1, id: Int?, draft: Draft? }
-
-fn Change.path(self) -> Text { "/sections/{@section}/rules{@id.map(id => "/{id}") else ""}" }
-
-fn Change.preview(self, chief: TestClient) -> Reply {
-  draft = @draft else return chief.get("{@path()}/preview-delete")
-  chief.post("{@path()}/preview", draft.body())
-}
-
-fn Change.save(self, chief: TestClient, query: Str = "") -> Reply {
-  method = if @id is none { "POST" } else if @draft is none { "DELETE" } else { "PUT" }
-  chief.call(method, "{@path()}{query}", @draft?.body() else "")
-}
-
 // Rules 1 and 2 are the same, and the chief keeps a second section too. There are no cables, so
 // every preview lists the same.
 fn open_with_twins() -> Staff {
@@ -178,10 +161,13 @@ fn drafts() -> List<Draft> {
 
 test "a fingerprint is refused for every change but its own" {
   set_time_limit(120s)
-  var changes = drafts().flat_map(draft => [Change { id: none, draft }, Change { id: 1, draft }])
+  var changes = drafts().flat_map(draft => {
+    [Change { id: none, draft: draft.body() }, Change { id: 1, draft: draft.body() }]
+  })
+
   changes.extend([
-    Change { section: 2, id: none, draft: Draft {} },
-    Change { id: 2, draft: Draft {} },
+    Change { section: 2, id: none, draft: Draft {}.body() },
+    Change { id: 2, draft: Draft {}.body() },
     Change { id: 1, draft: none },
     Change { id: 2, draft: none },
   ])
@@ -203,9 +189,9 @@ test "a fingerprint is refused for every change but its own" {
 // The second edit saves a rule just as it was.
 fn kinds_of_change(id: Int) -> List<Change> {
   [
-    Change { id: none, draft: Draft {} },
-    Change { id, draft: Draft { readers: ["cy"] } },
-    Change { id, draft: Draft {} },
+    Change { id: none, draft: Draft {}.body() },
+    Change { id, draft: Draft { readers: ["cy"] }.body() },
+    Change { id, draft: Draft {}.body() },
     Change { id, draft: none },
   ]
 }
@@ -236,7 +222,7 @@ test "of the chiefs who previewed one version and save at once, only one succeed
   with_server(() => {
     Staff { post, ann, cy, .. } = open_with_twins()
     (chiefs, names) = ([ann, cy, post.chief], ["ann", "cy", "chief"])
-    edits = names.map(name => Change { id: 1, draft: Draft { readers: [name] } })
+    edits = names.map(name => Change { id: 1, draft: Draft { readers: [name] }.body() })
     queries = List.filled_by(3, at => query_for(edits[at].preview(chiefs[at])))
     statuses = tasks.map_index(3, at => edits[at].save(chiefs[at], queries[at]).status())
     expect statuses.sorted() == [200, 409, 409]

@@ -4,7 +4,9 @@ import json
 import keys
 import server/scenarios { Reply, TestClient, day, move_clock }
 import server/test_db
-import ./embassy { Cable, Grants, enroll, grant, listed, log_in, send_and_wait, with_server }
+import ./embassy {
+  Cable, Change, Grants, enroll, grant, listed, log_in, send_and_wait, with_server,
+}
 import ./envelopes { Precedence }
 import ./markings { Classification }
 import ./model { Holding, Message, Person, Policy, Word, Words }
@@ -156,17 +158,10 @@ fn saved_deliveries() -> Map<Text, Text> {
   Map.of(rows, row => (row[0] else panic("no reader"), row[1] else panic("no rule")))
 }
 
-// Previews a change, saves it, and checks that the save did just what the preview listed.
-fn save(chief: TestClient, method: Str, path: Str, body: Str) {
+// Checks that a save does just what its preview listed.
+fn check_save(chief: TestClient, change: Change) {
   before = saved_deliveries()
-  shown = if method == "DELETE" {
-    chief.get("{path}/preview-delete")
-  } else {
-    chief.post("{path}/preview", body)
-  }
-
-  expect saved_deliveries() == before
-  saved = chief.call(method, "{path}?preview={shown.text_at("fingerprint")}", body)
+  (shown, saved) = change.preview_and_save(chief)
   after = saved_deliveries()
 
   added = after.keys().filter(key => not before.has(key)).map(key => key.replace(" ", " +"))
@@ -190,11 +185,8 @@ fn History.change_rule(
 ) {
   if author is :junior and not @officers[Int(Person.cy)].is_active { return }
   chief = clients.of(if author is :junior { "cy" } else { "senior" })
-  (rules, body) = ("/sections/{author.section()}/rules", policy?.body() else "")
-  if id is some(known) {
-    save(chief, if policy is none { "DELETE" } else { "PUT" }, "{rules}/{known}", body)
-  } else {
-    save(chief, "POST", rules, body)
+  check_save(chief, Change { section: author.section(), id, draft: policy?.body() })
+  if id is none {
     @rules.push(SavedRule { section: author.section(), versions: [], is_deleted: false })
   }
 

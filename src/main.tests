@@ -5,7 +5,7 @@ import server/access_test { Customer }
 import server/scenarios { Reply, TestClient }
 import server/test_db
 import ./embassy {
-  Embassy, Grants, enroll, grant, listed, open_embassy, send_and_wait, with_server,
+  Change, Embassy, Grants, enroll, grant, listed, open_embassy, send_and_wait, with_server,
 }
 import ./model { Holding, Message, Person, Policy, Word }
 import ./envelopes
@@ -67,37 +67,31 @@ fn World.send(edit self, post: Embassy, messages: [Message]) {
 
 // Takes the action in the server and in the model. Returns its preview, if it changed a rule.
 fn World.act(edit self, post: Embassy, action: Action) -> Reply? {
-  match action {
+  change = match action {
     :send(first, second) => {
       @send(post, [first, second])
-      none
+      return none
     }
     :add(policy) => {
-      shown = post.chief.post("{post.rules}/preview", policy.body())
-      expect post.chief.post(as_shown(post.rules, shown), policy.body()).status() == 201
       @versions.push([policy])
       @live_ids.push(@versions.size)
-      shown
+      Change { id: none, draft: policy.body() }
     }
     :replace(choice, policy) => {
       if @live_ids.is_empty() { return none }
       id = @live_ids[Int(choice) % @live_ids.size]
-      shown = post.chief.post("{post.rules}/{id}/preview", policy.body())
-      expect post.chief.put(as_shown("{post.rules}/{id}", shown), policy.body()).status() == 200
       @versions[id - 1].push(policy)
-      shown
+      Change { id, draft: policy.body() }
     }
     :delete(choice) => {
       if @live_ids.is_empty() { return none }
-      id = @live_ids.remove(Int(choice) % @live_ids.size)
-      shown = post.chief.get("{post.rules}/{id}/preview-delete")
-      expect post.chief.delete(as_shown("{post.rules}/{id}", shown)).status() == 200
-      shown
+      Change { id: @live_ids.remove(Int(choice) % @live_ids.size), draft: none }
     }
   }
-}
 
-fn as_shown(path: Str, preview: Reply) -> Text { "{path}?preview={preview.text_at("fingerprint")}" }
+  (shown, _) = change.preview_and_save(post.chief)
+  shown
+}
 
 fn difference(before: Set<Text>, after: Set<Text>) -> List<Text> {
   added = after.difference(before).map(delivery => delivery.replace(" ", " +"))
@@ -250,13 +244,13 @@ fn allowed() -> List<access_test.Exception> {
 fn set_up_saves(name: Str) -> Customer {
   customer = set_up_section(name)
   chief = customer.people[0]
-  rules = "/sections/{chief.get("/me").int_at("chief_of.0")}/rules"
+  section = chief.get("/me").int_at("chief_of.0")
   draft = embassy.rule("false", readers: chiefs).replace("a rule", "The rule of {name}")
-  added = chief.post(as_shown(rules, chief.post("{rules}/preview", draft)), draft)
-  path = "{rules}/{added.int_at("rule_id")}"
+  (_, added) = Change { section, id: none, draft }.preview_and_save(chief)
+  id = added.int_at("rule_id")
 
   // The access test repeats these calls, and an edit with a fingerprint would only work once.
-  expect chief.put(path, draft).status() == 200
-  expect chief.delete(as_shown(path, chief.get("{path}/preview-delete"))).status() == 200
+  expect Change { section, id, draft }.save(chief).status() == 200
+  _ = Change { section, id, draft: none }.preview_and_save(chief)
   customer
 }

@@ -4,9 +4,9 @@ import tasks
 import server/scenarios { TestClient, day, move_clock, wait }
 import server/two_worlds
 import ./embassy {
-  Cable, Office, Embassy, Grants, acknowledge, acknowledged_at, counts_of, references_on,
-  send_two_batches, enroll, grant, listed, open_office, open_embassy, politics_for, queue_of, rule,
-  send_and_wait, with_server,
+  Cable, Change, Office, query_for, Embassy, Grants, acknowledge, acknowledged_at, counts_of,
+  references_on, send_two_batches, enroll, grant, listed, open_office, open_embassy, politics_for,
+  queue_of, rule, send_and_wait, with_server,
 }
 
 with scenarios, Keys, keys.KeyChecks = embassy.server_keys()
@@ -108,8 +108,7 @@ fn pry(junior: TestClient, rules: Str) {
   for condition in conditions {
     draft = rule(condition, readers: ["chief", "comms"], roles: ["DESK"])
     _ = junior.post("{rules}/preview", draft)
-    fingerprint = junior.post("{rules}/1/preview", draft).text_at("fingerprint")
-    expect junior.put("{rules}/1?preview={fingerprint}", draft).status() == 200
+    _ = Change { id: 1, draft }.preview_and_save(junior)
     _ = junior.get("{rules}/1/preview-delete")
   }
 
@@ -117,8 +116,7 @@ fn pry(junior: TestClient, rules: Str) {
   _ = junior.delete("{rules}/1")
 
   // In one world, some hidden deliveries still record that rule.
-  fingerprint = junior.get("{rules}/1/preview-delete").text_at("fingerprint")
-  expect junior.delete("{rules}/1?preview={fingerprint}").status() == 200
+  _ = Change { id: 1, draft: none }.preview_and_save(junior)
 
   _ = junior.post(
     "/password",
@@ -215,7 +213,7 @@ test "an acknowledgement outlasts whatever becomes of its delivery" {
     wait(1m)
 
     expect ann.post("{path}/preview", only_dee).body == shown.body
-    saved = ann.put("{path}?preview={shown.text_at("fingerprint")}", only_dee)
+    saved = ann.put("{path}{query_for(shown)}", only_dee)
     expect saved.json_at("summary") == `{"added":0,"removed":1}`
     expect acknowledge(bob, [1]).body == `{"acknowledged":0,"missing":[1]}`
 

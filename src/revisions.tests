@@ -4,7 +4,7 @@ import server/scenarios { day, kill, move_clock, start, wait }
 import server/test_db
 import ./embassy {
   Cable, Embassy, Grants, Staff, enroll, grant, listed, log_in, open_embassy, open_with_staff,
-  queue_of, rule, send_and_wait, tag_for_bob, with_server,
+  query_for, queue_of, rule, send_and_wait, tag_for_bob, with_server,
 }
 
 with scenarios, Keys, keys.KeyChecks = embassy.server_keys()
@@ -206,12 +206,12 @@ test "a better cleared chief deletes a rule again, and withdraws what the first 
     repeated = ann.delete(stranding_rule)
     expect repeated.status() == 200 and repeated.json_at("summary") == no_change
 
-    expect cy.delete("{stranding_rule}?preview={empty.text_at("fingerprint")}").status() == 409
+    expect cy.delete("{stranding_rule}{query_for(empty)}").status() == 409
     expect queue_of(bob) == ["B 1"]
 
     shown = cy.get("{stranding_rule}/preview-delete")
     expect listed(shown) == ["B 1 -bob"]
-    deleted = cy.delete("{stranding_rule}?preview={shown.text_at("fingerprint")}")
+    deleted = cy.delete("{stranding_rule}{query_for(shown)}")
     expect deleted.status() == 200 and deleted.int_at("version") == 1
     expect deleted.json_at("summary") == `{"added":0,"removed":1}` and queue_of(bob).is_empty()
 

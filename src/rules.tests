@@ -1,8 +1,8 @@
 import keys
 import server/scenarios { Reply }
 import ./embassy {
-  Cable, Embassy, Grants, Staff, add_section, enroll, grant, log_in, open_embassy, open_with_staff,
-  queue_of, rule, rules_and_deliveries, send_and_wait, tag_for_bob, with_server,
+  Cable, Change, Embassy, Grants, Staff, add_section, enroll, grant, log_in, open_embassy,
+  open_with_staff, queue_of, rule, rules_and_deliveries, send_and_wait, tag_for_bob, with_server,
 }
 
 with scenarios, Keys, keys.KeyChecks = embassy.server_keys()
@@ -84,9 +84,8 @@ test "a bad rule isn't saved, nor one too many" {
 
 // Expects the same refusal of a draft's preview and of its save, and returns it.
 fn refusal_of_both(post: Embassy, id: Int?, draft: Str) -> Reply {
-  path = "{post.rules}{id.map(known => "/{known}") else ""}"
-  shown = post.chief.post("{path}/preview", draft)
-  saved = post.chief.call(if id is none { "POST" } else { "PUT" }, "{path}?preview=x", draft)
+  change = Change { id, draft: copy draft }
+  (shown, saved) = (change.preview(post.chief), change.save(post.chief, "?preview=x"))
   expect saved.status() == shown.status() and saved.body == shown.body
   shown
 }
@@ -225,43 +224,37 @@ fn refusal_of(query: Query) -> Int? {
   }
 }
 
-type Save = add | replace | delete
+type Kind = add | replace | delete
 
-fn Save.preview(self, post: Embassy) -> Reply {
+fn Kind.change(self) -> Change {
+  for_comms = rule("true", readers: ["comms"])
   match self {
-    :add => post.chief.post("{post.rules}/preview", rule("true", readers: ["comms"]))
-    :replace => post.chief.post("{post.rules}/1/preview", rule("true", readers: ["comms"]))
-    :delete => post.chief.get("{post.rules}/1/preview-delete")
-  }
-}
-
-fn Save.send(self, post: Embassy, query: Str) -> Reply {
-  match self {
-    :add => post.chief.post("{post.rules}?{query}", rule("true", readers: ["comms"]))
-    :replace => post.chief.put("{post.rules}/1?{query}", rule("true", readers: ["comms"]))
-    :delete => post.chief.delete("{post.rules}/1?{query}")
+    :add => Change { id: none, draft: for_comms }
+    :replace => Change { id: 1, draft: for_comms }
+    :delete => Change { id: 1, draft: none }
   }
 }
 
 test "a save with anything in its query does what was previewed, or changes nothing" (
-  save: Save,
+  kind: Kind,
   drawn: [Query; 20],
 ) {
   set_time_limit(120s)
+  change = kind.change()
   with_server(() => {
     post = open_embassy()
     _ = post.add_rule(rule("true", readers: ["chief"]))
     send_and_wait(post.comms, [Cable { reference: "A" }])
-    stale = save.preview(post).text_at("fingerprint")
+    stale = change.preview(post.chief).text_at("fingerprint")
     send_and_wait(post.comms, [Cable { reference: "B" }])
-    (shown, before) = (save.preview(post), rules_and_deliveries())
+    (shown, before) = (change.preview(post.chief), rules_and_deliveries())
 
     right: List<Query> = [[Pair { name: :preview, value: :fresh }]]
     for query in drawn + right {
       text = query.map(pair => pair.text(shown.text_at("fingerprint"), stale)).join("&")
       if text.is_empty() { continue }  // That's no query, so it would be saved unchecked.
 
-      reply = save.send(post, text)
+      reply = change.save(post.chief, "?{text}")
       status = refusal_of(query) else {
         expect reply.json_at("summary") == shown.json_at("summary")
         return
