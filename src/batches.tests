@@ -7,6 +7,7 @@ import ./embassy {
   Cable, Grants, Staff, enroll, grant, log_in, open_with_staff, send, send_and_wait, tag_for_bob,
   undelivered, with_server,
 }
+import ./locks { lock_officer, lock_turns, while_locked }
 
 with scenarios, Keys, keys.KeyChecks = embassy.server_keys()
 
@@ -98,7 +99,7 @@ fn send_together(comms: TestClient, batches: [Text]) -> List<Reply> {
     insert into cable values (0, 1, 'HELD', 'PARIS', '\{}', 0, 0, '\{}', 'A visit', 'Text.')
     """
 
-  embassy.while_locked(
+  while_locked(
     holder,
     () => tasks.map(batches, batch => send(comms, batch.words()
       .map(reference => Cable { reference }))),
@@ -136,11 +137,8 @@ test "batches that are sent at once are accepted in any order, with each cable n
 test "a batch waits for one that another copy of the server is adding" {
   with_server(() => {
     comms = enroll(log_in("admin"), "comms", Grants { is_communicator: true })
-    receipt = embassy.while_locked(
-      "select from turn where id = 2 for update",
-      () => send(comms, [Cable { reference: "A" }]),
-      () => {},
-    )
+    receipt =
+      while_locked(lock_turns([:intake]), () => send(comms, [Cable { reference: "A" }]), () => {})
 
     expect receipt.int_at("new_cables") == 1
   })
@@ -229,8 +227,8 @@ test "the undelivered cables are listed at once, without work that isn't saved y
     if is_save { send_and_wait(post.comms, [lost, found]) }
 
     // The job has dealt with A by the time that it's held up, and the save has added its rule.
-    embassy.while_locked(
-      "select from officer where name = 'bob' for update",
+    while_locked(
+      lock_officer("bob"),
       () => if is_save {
         expect cy.post(post.rules, tag_for_bob("ECON")).status() == 201
       } else {

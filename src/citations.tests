@@ -6,6 +6,7 @@ import tasks
 import server/scenarios { TestClient }
 import server/test_db
 import ./embassy { Cable, Grants, Office, Staff, grant, rule, send, send_and_wait, with_server }
+import ./locks { lock_cable, lock_officer, while_locked }
 
 with scenarios, Keys, keys.KeyChecks = embassy.server_keys()
 
@@ -217,8 +218,8 @@ test "a cable is opened at once, without the links of a save that isn't done" {
     ])
 
     // The save has added C 1 for Bob by the time that it's held up.
-    embassy.while_locked(
-      "select from cable where reference = 'E 1' for update",
+    while_locked(
+      lock_cable("E 1"),
       () => {
         expect ann.post(post.rules, embassy.tag_for_bob("ECON")).status() == 201
       },
@@ -239,8 +240,8 @@ test "a cable is opened at once, without the links of a distribution that isn't 
 
     // The job has dealt with C 1 by the time that it's held up.
     batch = [about("C 1", ["A 1"]), Cable { ..about("E 1"), tags: ["ECON"] }]
-    embassy.while_locked(
-      "select from officer where name = 'cy' for update",
+    while_locked(
+      lock_officer("cy"),
       () => send_and_wait(post.comms, batch),
       () => {
         expect cites_of(bob, 1) == ["C 1"] and citing(bob, 1).is_empty()

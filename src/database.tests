@@ -2,14 +2,14 @@
 import error
 import keys
 import sql
-import tasks
 import server/db
-import server/scenarios { wait }
+import server/scenarios
 import server/test_db
 import ./embassy {
   Cable, Grants, enroll, grant, open_embassy, queue_of, rule, send, send_and_wait, wait_for_batch,
   with_server,
 }
+import ./locks { lock_officer, while_locked }
 
 with scenarios, Keys, keys.KeyChecks = embassy.server_keys()
 
@@ -137,28 +137,6 @@ test "an acknowledgement is only written for a cable in its reader's queue, and 
   })
 }
 
-// Holds up `writer` just as it writes a delivery to Bo, and calls `meanwhile`.
-fn while_held_up(writer: concurrent fn(), meanwhile: concurrent fn()) {
-  _ = tasks.map_index(2, task => if task == 0 {
-    wait(100ms)
-    writer()
-  } else {
-    with db.Pool = db.new_pool(), db.Db = test_db.of_scene() {
-      db.transaction_no_retry(tx => {
-        _ = tx.all<Text>("select name from officer where name = 'bo' for update")
-        wait(2s)
-        expect test_db.rows("""
-          select 1 from pg_stat_activity
-          where datname = current_database() and wait_event_type = 'Lock'
-          """).size
-          == 1
-
-        meanwhile()
-      })
-    }
-  })
-}
-
 test "a reader who loses a grant during a distribution or a save doesn't get the cable" {
   (is_save, reduced) = (each(false, true), lacking()[each(0..lacking().size)])
   with_server(() => {
@@ -169,13 +147,15 @@ test "a reader who loses a grant during a distribution or a save doesn't get the
     for_desk = rule("true", roles: ["DESK"])
     if is_save { send_and_wait(post.comms, [marked("A")]) } else { _ = post.add_rule(for_desk) }
 
-    while_held_up(
+    while_locked(
+      lock_officer("bo"),
       () => if is_save {
         expect post.chief.post(post.rules, for_desk).int_at("summary.added") == 1
       } else {
         wait_for_batch(post.comms, send(post.comms, [marked("A")]).int_at("id"))
       },
       () => grant(post.admin, "ann", reduced),
+      held_up: 1,
     )
 
     expect queue_of(bo) == ["A"] and test_db.rows("select reader from delivery").size == 1

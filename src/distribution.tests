@@ -9,6 +9,7 @@ import ./embassy {
   with_server,
 }
 import ./envelopes { Precedence }
+import ./locks { lock_officer, lock_turns, while_locked }
 
 with scenarios, Keys, keys.KeyChecks = embassy.server_keys()
 
@@ -181,8 +182,8 @@ test "a flash cable goes ahead of earlier batches' routine cables" {
       Cable { reference: "F 1", precedence: :flash },
     ]
 
-    embassy.while_locked(
-      "select from turn where id = 1 for update",
+    while_locked(
+      lock_turns([:delivery]),
       () => for batch in 0..8 {
         expect send(post.comms, numbered("R{batch}", 30)).status() == 202
       },
@@ -233,12 +234,8 @@ test "waiting cables go highest precedence first, whichever batch brought them" 
     _ = post.add_rule(rule("true", readers: ["bob"]))
 
     // Distribution is held up as a save would hold it, or else as it writes its first delivery.
-    embassy.while_locked(
-      if has_begun {
-        "select from officer where name = 'bob' for update"
-      } else {
-        "select from turn where id = 1 for update"
-      },
+    while_locked(
+      if has_begun { lock_officer("bob") } else { lock_turns([:delivery]) },
       () => for batch in batches {
         cables = batch.map(sent => Cable { reference: sent.reference, precedence: sent.precedence })
         expect send(post.comms, cables).status() == 202

@@ -3,9 +3,8 @@
 import json { Json }
 import keys { FakeKeys }
 import sql
-import tasks
 import server/db { Schema }
-import server/scenarios { Reply, TestClient, anonymous, as_user, becomes_true, wait }
+import server/scenarios { Reply, TestClient, anonymous, as_user, becomes_true }
 import server/test_db
 import ./database
 import ./envelopes { Precedence }
@@ -243,41 +242,4 @@ pub fn rules_and_deliveries() -> List<List<Text?>> {
   test_db.rows("select * from rule")
     + test_db.rows("select * from rule_version")
     + test_db.rows("select * from delivery order by cable_id, reader")
-}
-
-// ## Races
-
-// Starts `work` while another transaction has the locks that `statement` takes. Once that has got
-// as far as it can, this calls `meanwhile`, undoes the statement, and returns what `work` then
-// does.
-pub fn while_locked<R: Owned>(
-  statement: sql.Statement,
-  work: concurrent fn() -> R,
-  meanwhile: concurrent fn(),
-) -> R {
-  (result, _) = tasks.all(
-    () => {
-      wait(100ms)
-      work()
-    },
-    () => with db.Pool = db.new_pool(), db.Db = test_db.of_scene() {
-      db.transaction_no_retry(tx => {
-        _ = tx.execute_and_count(statement)
-        wait(2s)
-        expect not test_db.rows("""
-          select 1 from pg_stat_activity
-          where datname = current_database() and wait_event_type = 'Lock'
-          """)
-          .is_empty()
-
-        // If it waited, the database would end this idle transaction, and so let it through.
-        started = Clock.monotonic()
-        meanwhile()
-        expect Clock.monotonic() - started < 500ms
-        tx.rollback()
-      })
-    },
-  )
-
-  result
 }

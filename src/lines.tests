@@ -4,8 +4,9 @@ import tasks
 import server/scenarios { Reply, TestClient }
 import ./embassy {
   Cable, Embassy, Grants, Office, acknowledge, enroll, grant, open_embassy, queue_of, rule, send,
-  send_and_wait, while_locked, with_server,
+  send_and_wait, with_server,
 }
+import ./locks { lock_turns, while_locked }
 
 with scenarios, Keys, keys.KeyChecks = embassy.server_keys()
 
@@ -21,7 +22,7 @@ test "an officer reads their queue while saves wait for their turn" {
     send_and_wait(post.comms, [Cable { reference: "A" }])
 
     statuses = while_locked(
-      "select from turn for update",
+      lock_turns([:delivery, :intake]),
       () => tasks.map_index(crowd, _ => post.chief.post(post.rules, for_ann).status()),
       () => { expect queue_of(ann) == ["A"] },
     )

@@ -8,6 +8,7 @@ import ./embassy {
   references_on, send_two_batches, enroll, grant, listed, open_office, open_embassy, politics_for,
   queue_of, rule, send_and_wait, with_server,
 }
+import ./locks { while_locked }
 
 with scenarios, Keys, keys.KeyChecks = embassy.server_keys()
 
@@ -248,7 +249,7 @@ test "a cable that's withdrawn just before its acknowledgement is written is mis
   with_server(() => {
     Office { post, ann, bob, rule: path, .. } = open_office()
     send_numbered(post, 1)
-    reply = embassy.while_locked(
+    reply = while_locked(
       "lock table acknowledgement in share mode",
       () => acknowledge(bob, [1]),
       () => { expect ann.put(path, politics_for(["dee"])).status() == 200 },

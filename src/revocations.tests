@@ -5,8 +5,9 @@ import server/scenarios
 import server/test_db
 import ./embassy {
   Cable, Embassy, Grants, enroll, grant, open_embassy, rule, send, send_and_wait, wait_for_batch,
-  while_locked, with_server,
+  with_server,
 }
+import ./locks { lock_cable, lock_deliveries_to, lock_officer, lock_turns, while_locked }
 
 with scenarios, Keys, keys.KeyChecks = embassy.server_keys()
 
@@ -45,7 +46,7 @@ test "a reader who loses their role late in a save doesn't get its first cable" 
     post = open_desk()
     send_and_wait(post.comms, traffic())
     saved = while_locked(
-      "select from cable where reference = 'B' for update",
+      lock_cable("B"),
       () => post.chief.post(post.rules, for_desk()),
       () => grant(post.admin, "ann", Grants { ..ann_grants(), roles: [] }),
     )
@@ -59,7 +60,7 @@ test "a chief who is dismissed while their save waits loses their rights at once
     post = open_desk()
     send_and_wait(post.comms, traffic())
     saved = while_locked(
-      "select from turn for update",
+      lock_turns([:delivery, :intake]),
       () => post.chief.post(post.rules, for_desk()),
       () => grant(post.admin, "chief", Grants { is_active: false }),
     )
@@ -104,9 +105,9 @@ fn Work.is_done(self, post: Embassy) -> Bool {
 
 // Holds the work up before its turn, or once it has dealt with A and has only B left.
 fn Work.stall(self, is_late: Bool) -> sql.Statement {
-  if not is_late { return "select from turn where id = 1 for update" }
-  if self is :delete { return "select from delivery where reader = 'bo' for update" }
-  "select from officer where name = 'bo' for update"
+  if not is_late { return lock_turns([:delivery]) }
+  if self is :delete { return lock_deliveries_to("bo") }
+  lock_officer("bo")
 }
 
 test "a reader who loses any grant before the work is saved doesn't get the cable" {
@@ -163,7 +164,7 @@ test "a reader who regains a grant late in a save keeps the cable" {
 
     // The save has withdrawn A from Ann by the time that it's held up.
     saved = while_locked(
-      "select from delivery where reader = 'bo' for update",
+      lock_deliveries_to("bo"),
       () => post.chief.put(path, for_desk()),
       () => grant(post.admin, "ann", ann_grants()),
     )
