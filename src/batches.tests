@@ -4,8 +4,8 @@ import tasks
 import server/scenarios { Reply, TestClient }
 import server/test_db
 import ./embassy {
-  Cable, Grants, Staff, enroll, grant, log_in, open_with_staff, send, send_and_wait, tag_for_bob,
-  undelivered, with_server,
+  Cable, Grants, StaffedEmbassy, enroll, grant, log_in, open_with_staff, send, send_and_wait,
+  tag_for_bob, undelivered, with_server,
 }
 import ./locks { lock_officer, lock_turns, while_locked }
 
@@ -73,7 +73,7 @@ test "the largest cable is accepted, and a larger one or a larger batch is refus
 
 test "a batch that's refused for a NUL names the cable and its field" {
   with_server(() => {
-    Staff { post, bob, .. } = open_with_staff()
+    StaffedEmbassy { post, bob, .. } = open_with_staff()
     _ = post.add_rule(tag_for_bob("PGOV"))
     for (bad, field) in [
       (Cable { reference: "N 1", body: "a\0b" }, "cables[1].body"),
@@ -148,7 +148,7 @@ test "a batch waits for one that another copy of the server is adding" {
 
 test "a batch lists its new cables that reach nobody, in the order that they were sent" {
   with_server(() => {
-    Staff { post, ann, .. } = open_with_staff()
+    StaffedEmbassy { post, ann, .. } = open_with_staff()
     _ = post.add_rule(tag_for_bob("PGOV"))
     cables = [
       Cable { reference: "C 3", caveats: ["NODISS"] },
@@ -178,7 +178,7 @@ test "neither precedence nor a repeat changes the order of the undelivered cable
 
 test "the undelivered cables follow grants and saves, for any communicator" {
   with_server(() => {
-    Staff { post, cy, .. } = open_with_staff()
+    StaffedEmbassy { post, cy, .. } = open_with_staff()
     clerk = enroll(post.admin, "clerk", Grants { clearance: :unclassified, is_communicator: true })
     path = post.add_rule(tag_for_bob("PGOV"))
     send_and_wait(post.comms, [
@@ -221,7 +221,7 @@ test "a cable is undelivered unless one of its readers has all that it takes to 
 test "the undelivered cables are listed at once, without work that isn't saved yet" {
   is_save = each(true, false)
   with_server(() => {
-    Staff { post, cy, .. } = open_with_staff()
+    StaffedEmbassy { post, cy, .. } = open_with_staff()
     _ = post.add_rule(tag_for_bob("PGOV"))
     (lost, found) = (Cable { reference: "A", tags: ["ECON"] }, Cable { reference: "B" })
     if is_save { send_and_wait(post.comms, [lost, found]) }

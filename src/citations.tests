@@ -5,7 +5,7 @@ import sql
 import tasks
 import server/scenarios { TestClient }
 import server/test_db
-import ./embassy { Cable, Grants, Office, Staff, grant, rule, send, send_and_wait, with_server }
+import ./embassy { Cable, Grants, StaffedEmbassy, grant, rule, send, send_and_wait, with_server }
 import ./locks { lock_cable, lock_officer, while_locked }
 
 with scenarios, Keys, keys.KeyChecks = embassy.server_keys()
@@ -19,7 +19,7 @@ fn numbered(prefix: Str, count: Int) -> List<Text> {
 }
 
 // The only rule sends every cable to Bob.
-fn open_for_bob() -> Staff {
+fn open_for_bob() -> StaffedEmbassy {
   staff = embassy.open_with_staff()
   _ = staff.post.add_rule(rule("true", readers: ["bob"]))
   staff
@@ -35,7 +35,7 @@ fn send_correction(comms: TestClient) {
 
 test "a cable that comes again is only a repeat if it has the same citations in the same order" {
   with_server(() => {
-    Staff { post, bob, .. } = open_for_bob()
+    StaffedEmbassy { post, bob, .. } = open_for_bob()
     comms = post.comms
     send_correction(comms)
     again = send(comms, [about("C 1", ["B 1", "X 9", "A 1"]), about("A 1", [])])
@@ -98,7 +98,7 @@ fn citing(reader: TestClient, id: Int) -> List<Text> { list_of(reader, id, "cite
 
 test "a cable lists what it cites in the order sent, and is found from each that has come" {
   with_server(() => {
-    Staff { post, bob, .. } = open_for_bob()
+    StaffedEmbassy { post, bob, .. } = open_for_bob()
     send_correction(post.comms)
     entries = [
       `{"reference":"B 1","id":2,"subject":"About B 1"}`,
@@ -120,7 +120,7 @@ test "a cable lists what it cites in the order sent, and is found from each that
 
 test "a cable that comes late is linked, and acknowledging makes no difference" {
   with_server(() => {
-    Staff { post, bob, .. } = open_for_bob()
+    StaffedEmbassy { post, bob, .. } = open_for_bob()
     send_correction(post.comms)
     expect embassy.acknowledge(bob, [1, 3]).int_at("acknowledged") == 2
     send_and_wait(post.comms, [about("X 9", ["C 1", "A 1"])])
@@ -134,7 +134,7 @@ test "a cable that comes late is linked, and acknowledging makes no difference" 
 test "two cables are linked in the same way whichever arrives first" {
   (is_old_first, is_one_batch) = (each(true, false), each(true, false))
   with_server(() => {
-    Staff { post, bob, .. } = open_for_bob()
+    StaffedEmbassy { post, bob, .. } = open_for_bob()
     (older, newer) = (about("A 1"), about("C 1", ["A 1"]))
     cables = if is_old_first { [older, newer] } else { [newer, older] }
     for batch in cables.chunks(if is_one_batch { 2 } else { 1 }) {
@@ -149,7 +149,7 @@ test "two cables are linked in the same way whichever arrives first" {
 
 test "the latest hundred that cite a cable are listed, and hidden ones don't take their places" {
   with_server(() => {
-    Staff { post, bob, .. } = open_for_bob()
+    StaffedEmbassy { post, bob, .. } = open_for_bob()
     references = numbered("N", 101)
     send_and_wait(
       post.comms,
@@ -171,7 +171,7 @@ test "the latest hundred that cite a cable are listed, and hidden ones don't tak
 
 test "a cable may cite twenty that never came" {
   with_server(() => {
-    Staff { post, bob, .. } = open_for_bob()
+    StaffedEmbassy { post, bob, .. } = open_for_bob()
     send_and_wait(post.comms, [about("G 1"), about("D 1", numbered("X", 20).reversed())])
     expect cites_of(bob, 2) == numbered("X", 20).reversed()
   })
@@ -179,7 +179,7 @@ test "a cable may cite twenty that never came" {
 
 test "a cable is only linked while it's in the reader's queue" {
   with_server(() => {
-    Office { post, ann, bob, dee, .. } = embassy.open_office()
+    StaffedEmbassy { post, ann, bob, dee, .. } = embassy.open_with_politics_rule()
     grant(post.admin, "bob", Grants { caveats: ["NOFORN"] })
     send_and_wait(post.comms, [
       about("A 1", ["S 1", "N 1", "E 1"]),
@@ -210,7 +210,7 @@ test "a cable is only linked while it's in the reader's queue" {
 
 test "a cable is opened at once, without the links of a save that isn't done" {
   with_server(() => {
-    Office { post, ann, bob, .. } = embassy.open_office()
+    StaffedEmbassy { post, ann, bob, .. } = embassy.open_with_politics_rule()
     send_and_wait(post.comms, [
       about("A 1", ["C 1"]),
       Cable { ..about("C 1", ["A 1"]), tags: ["ECON"] },
@@ -234,7 +234,7 @@ test "a cable is opened at once, without the links of a save that isn't done" {
 
 test "a cable is opened at once, without the links of a distribution that isn't done" {
   with_server(() => {
-    Staff { post, bob, .. } = open_for_bob()
+    StaffedEmbassy { post, bob, .. } = open_for_bob()
     _ = post.add_rule(rule(`tag = "ECON"`, readers: ["cy"]))
     send_and_wait(post.comms, [about("A 1", ["C 1"])])
 
@@ -254,7 +254,7 @@ test "a cable is opened at once, without the links of a distribution that isn't 
 
 test "cables that cite each other are linked when they're sent at once" {
   with_server(() => {
-    Staff { post, bob, .. } = open_for_bob()
+    StaffedEmbassy { post, bob, .. } = open_for_bob()
     references = numbered("N", 4)
     _ = tasks.map(references, own => {
       send_and_wait(post.comms, [about(own, references.filter(other => other != own))])
@@ -282,7 +282,7 @@ const earlier_cable: Sql = """
 
 test "an earlier cable cites nothing, and can be cited however old it is" {
   embassy.with_old_rows(earlier_migrations, [earlier_cable], () => {
-    Staff { post, bob, .. } = open_for_bob()
+    StaffedEmbassy { post, bob, .. } = open_for_bob()
     with db.Pool = db.new_pool(), db.Db = test_db.of_scene() {
       db.transaction(tx => {
         tx.execute("insert into delivery values (1, 'bob', 1, 1, now() - interval '8 days')")

@@ -134,6 +134,9 @@ pub fn counts_of(reader: TestClient) -> List<Int> {
   ["flash", "immediate", "priority", "routine"].map(name => counts.int_at(name))
 }
 
+// ## Embassies to begin with
+
+// Just those who run it. `rules` is the path of its section's rules.
 pub data Embassy { admin: TestClient, comms: TestClient, chief: TestClient, rules: Text }
 
 // An embassy with one section, whose chief is cleared for top secret and NOFORN.
@@ -145,31 +148,30 @@ pub fn open_embassy() -> Embassy {
   Embassy { admin, comms, chief, rules }
 }
 
-pub data Staff { post: Embassy, ann: TestClient, bob: TestClient, cy: TestClient }
-
-// Ann and Cy are chiefs of the section. Ann is cleared to secret, and Bob and Cy to top secret.
-pub fn open_with_staff() -> Staff {
-  post = open_embassy()
-  ann = enroll(post.admin, "ann", Grants { clearance: :secret, chief_of: [1] })
-  (bob, cy) = (enroll(post.admin, "bob"), enroll(post.admin, "cy", Grants { chief_of: [1] }))
-  Staff { post, ann, bob, cy }
-}
-
-pub data Office {
+// An embassy with four more officers. Ann and Cy are chiefs of the section too. Ann is cleared to
+// secret, and the others to top secret.
+pub data StaffedEmbassy {
   post: Embassy,
   ann: TestClient,
   bob: TestClient,
   cy: TestClient,
   dee: TestClient,
-  rule: Text,
 }
 
-// The same staff, and Dee. The only rule, whose path is `rule`, sends PGOV to Bob and Dee.
-pub fn open_office() -> Office {
-  Staff { post, ann, bob, cy } = open_with_staff()
-  dee = enroll(post.admin, "dee")
-  path = post.add_rule(politics_for(["bob", "dee"]))
-  Office { post, ann, bob, cy, dee, rule: path }
+pub fn open_with_staff() -> StaffedEmbassy {
+  post = open_embassy()
+  ann = enroll(post.admin, "ann", Grants { clearance: :secret, chief_of: [1] })
+  (bob, cy) = (enroll(post.admin, "bob"), enroll(post.admin, "cy", Grants { chief_of: [1] }))
+  StaffedEmbassy { post, ann, bob, cy, dee: enroll(post.admin, "dee") }
+}
+
+pub const first_rule = "/sections/1/rules/1"
+
+// Its only rule, `first_rule`, sends PGOV to Bob and Dee.
+pub fn open_with_politics_rule() -> StaffedEmbassy {
+  staff = open_with_staff()
+  _ = staff.post.add_rule(politics_for(["bob", "dee"]))
+  staff
 }
 
 // In the order of their ids, these are R 1 and F 1, and then R 2, I 1 and F 2 in a later batch.

@@ -4,7 +4,7 @@ import keys
 import tasks
 import server/scenarios { Reply, TestClient }
 import ./embassy {
-  Cable, Change, Grants, Staff, query_for, enroll, listed, open_with_staff, queue_of,
+  Cable, Change, Grants, StaffedEmbassy, listed, open_with_staff, query_for, queue_of,
   rules_and_deliveries, send_and_wait, with_server,
 }
 
@@ -25,8 +25,7 @@ fn is_stale(reply: Reply) -> Bool {
 
 test "a checked save doesn't undo a colleague's edit" {
   with_server(() => {
-    Staff { post, ann, bob, cy } = open_with_staff()
-    dee = enroll(post.admin, "dee")
+    StaffedEmbassy { post, ann, bob, cy, dee } = open_with_staff()
     path = post.add_rule(Draft { readers: ["bob", "dee"] }.body())
     renamed = Draft { name: "Political", readers: ["bob", "dee"] }.body()
     early = query_for(ann.post("{path}/preview", renamed))
@@ -47,8 +46,7 @@ test "a checked save doesn't undo a colleague's edit" {
 
 test "an empty preview's fingerprint passes for no other change" {
   with_server(() => {
-    Staff { post, ann, cy, .. } = open_with_staff()
-    _ = enroll(post.admin, "dee")
+    StaffedEmbassy { post, ann, cy, .. } = open_with_staff()
     politics = Draft { condition: `tag = "PGOV"` }
     (first, second) = (post.add_rule(politics.body()), post.add_rule(politics.body()))
     renamed = Draft { ..politics, name: "Political" }
@@ -79,7 +77,7 @@ test "an empty preview's fingerprint passes for no other change" {
 
 test "a colleague's repeated deletion of hidden deliveries doesn't spoil a fingerprint" {
   with_server(() => {
-    Staff { post, ann, cy, .. } = open_with_staff()
+    StaffedEmbassy { post, ann, cy, .. } = open_with_staff()
     path = post.add_rule(Draft {}.body())
     send_and_wait(post.comms, [Cable { reference: "T 1", classification: :top_secret }])
     expect ann.delete(path).status() == 200
@@ -95,7 +93,7 @@ test "a colleague's repeated deletion of hidden deliveries doesn't spoil a finge
 
 test "a new rule's fingerprint passes for any chief, and again while it lists the same" {
   with_server(() => {
-    Staff { post, ann, cy, .. } = open_with_staff()
+    StaffedEmbassy { post, ann, cy, .. } = open_with_staff()
     checked = "{post.rules}{query_for(ann.post("{post.rules}/preview", Draft {}.body()))}"
     for at, chief in [cy, ann] {
       saved = chief.post(checked, Draft {}.body())
@@ -107,7 +105,7 @@ test "a new rule's fingerprint passes for any chief, and again while it lists th
 // A chief may preview before an upgrade, and save after it.
 test "a preview's cables and its fingerprint are the same from one build to the next" {
   with_server(() => {
-    Staff { post, ann, .. } = open_with_staff()
+    StaffedEmbassy { post, ann, .. } = open_with_staff()
     send_and_wait(post.comms, [
       Cable { reference: "A 1", precedence: :flash, classification: :secret },
       Cable { reference: "A 2" },
@@ -133,7 +131,7 @@ test "a preview's cables and its fingerprint are the same from one build to the 
 
 // Rules 1 and 2 are the same, and the chief keeps a second section too. There are no cables, so
 // every preview lists the same.
-fn open_with_twins() -> Staff {
+fn open_with_twins() -> StaffedEmbassy {
   staff = open_with_staff()
   _ = embassy.add_section(staff.post.admin, "Consular")
   embassy.grant(staff.post.admin, "ann", Grants { chief_of: [1, 2] })
@@ -201,7 +199,7 @@ test "a colleague's change only spoils a fingerprint if it gives that rule a ver
   mine = kinds_of_change(1)[each(0..4)]
   theirs = kinds_of_change(each(1, 2))[each(0..4)]
   with_server(() => {
-    Staff { ann, cy, .. } = open_with_twins()
+    StaffedEmbassy { ann, cy, .. } = open_with_twins()
     query = query_for(mine.preview(ann))
     expect theirs.save(cy).status() is 200 | 201
 
@@ -220,7 +218,7 @@ test "a colleague's change only spoils a fingerprint if it gives that rule a ver
 
 test "of the chiefs who previewed one version and save at once, only one succeeds" {
   with_server(() => {
-    Staff { post, ann, cy, .. } = open_with_twins()
+    StaffedEmbassy { post, ann, cy, .. } = open_with_twins()
     (chiefs, names) = ([ann, cy, post.chief], ["ann", "cy", "chief"])
     edits = names.map(name => Change { id: 1, draft: Draft { readers: [name] }.body() })
     queries = List.filled_by(3, at => query_for(edits[at].preview(chiefs[at])))

@@ -3,8 +3,8 @@ import keys
 import tasks
 import server/scenarios { Reply, TestClient }
 import ./embassy {
-  Cable, Embassy, Grants, Office, acknowledge, enroll, grant, open_embassy, queue_of, rule, send,
-  send_and_wait, with_server,
+  Cable, Embassy, Grants, StaffedEmbassy, acknowledge, enroll, first_rule, grant, open_embassy,
+  queue_of, rule, send, send_and_wait, with_server,
 }
 import ./locks { lock_turns, while_locked }
 
@@ -92,7 +92,7 @@ test "however much slow work there is, officers read and grants change, and it's
 // crowd.
 test "a crowd of stalled requests for receipts leaves connections for everyone else" {
   with_server(() => {
-    Office { post, ann, bob, cy, .. } = embassy.open_office()
+    StaffedEmbassy { post, ann, bob, cy, .. } = embassy.open_with_politics_rule()
     send_and_wait(post.comms, [Cable { reference: "A" }])
     chiefs = [ann, cy, post.chief]
     statuses = while_locked(
@@ -107,14 +107,14 @@ test "a crowd of stalled requests for receipts leaves connections for everyone e
 
 test "a cable is acknowledged, counted and traced while a save is withdrawing it" {
   with_server(() => {
-    Office { post, bob, cy, rule: path, .. } = embassy.open_office()
+    StaffedEmbassy { post, bob, cy, .. } = embassy.open_with_politics_rule()
     send_and_wait(post.comms, [Cable { reference: "A 1" }, Cable { reference: "A 2" }])
 
     // Bob saves this himself. It has withdrawn A 1 from him by the time that it's held up.
     grant(post.admin, "bob", Grants { chief_of: [1] })
     saved = while_locked(
       "select from delivery where cable_id = 2 for update",
-      () => with_key(bob).put(path, embassy.politics_for(["dee"])),
+      () => with_key(bob).put(first_rule, embassy.politics_for(["dee"])),
       () => {
         expect acknowledge(bob, [1]).body == `{"acknowledged":1,"missing":[]}`
         expect embassy.counts_of(bob) == [0, 0, 0, 1]

@@ -4,9 +4,9 @@ import tasks
 import server/scenarios { TestClient, day, move_clock, wait }
 import server/two_worlds
 import ./embassy {
-  Cable, Change, Office, query_for, Embassy, Grants, acknowledge, acknowledged_at, counts_of,
-  references_on, send_two_batches, enroll, grant, listed, open_office, open_embassy, politics_for,
-  queue_of, rule, send_and_wait, with_server,
+  Cable, Change, Embassy, Grants, StaffedEmbassy, acknowledge, acknowledged_at, counts_of, enroll,
+  first_rule, grant, listed, open_embassy, open_with_politics_rule, politics_for, query_for,
+  queue_of, references_on, rule, send_and_wait, send_two_batches, with_server,
 }
 import ./locks { while_locked }
 
@@ -165,7 +165,7 @@ fn send_numbered(post: Embassy, count: Int) {
 
 test "an officer acknowledges the cables in their queue, once, and for themselves alone" {
   with_server(() => {
-    Office { post, bob, cy, dee, .. } = open_office()
+    StaffedEmbassy { post, bob, cy, dee, .. } = open_with_politics_rule()
     send_numbered(post, 3)
     send_and_wait(post.comms, [Cable { reference: "E 1", tags: ["ECON"] }])
     expect bob.get("/queue").json_at("items.0.acknowledged_at") == "null"
@@ -188,7 +188,7 @@ test "an officer acknowledges the cables in their queue, once, and for themselve
 
 test "an acknowledgement has 1 to 100 different ids" {
   with_server(() => {
-    Office { post, bob, .. } = open_office()
+    StaffedEmbassy { post, bob, .. } = open_with_politics_rule()
     send_numbered(post, 1)
     hundred = List.filled_by(100, at => at + 1)
     expect acknowledge(bob, []).status() == 400
@@ -205,16 +205,16 @@ test "an acknowledgement has 1 to 100 different ids" {
 
 test "an acknowledgement outlasts whatever becomes of its delivery" {
   with_server(() => {
-    Office { post, ann, bob, rule: path, .. } = open_office()
+    StaffedEmbassy { post, ann, bob, .. } = open_with_politics_rule()
     send_and_wait(post.comms, [Cable { reference: "A 1", classification: :secret }])
     only_dee = politics_for(["dee"])
-    shown = ann.post("{path}/preview", only_dee)
+    shown = ann.post("{first_rule}/preview", only_dee)
     expect acknowledge(bob, [1]).int_at("acknowledged") == 1
     first = acknowledged_at(bob, 1)
     wait(1m)
 
-    expect ann.post("{path}/preview", only_dee).body == shown.body
-    saved = ann.put("{path}{query_for(shown)}", only_dee)
+    expect ann.post("{first_rule}/preview", only_dee).body == shown.body
+    saved = ann.put("{first_rule}{query_for(shown)}", only_dee)
     expect saved.json_at("summary") == `{"added":0,"removed":1}`
     expect acknowledge(bob, [1]).body == `{"acknowledged":0,"missing":[1]}`
 
@@ -235,7 +235,7 @@ test "an acknowledgement outlasts whatever becomes of its delivery" {
 
 test "an acknowledgement that was answered outlasts crashes and lost replies" {
   with_server(() => {
-    Office { post, bob, .. } = open_office()
+    StaffedEmbassy { post, bob, .. } = open_with_politics_rule()
     send_numbered(post, 2)
     expect acknowledge(bob, [1]).status() == 200
     first = acknowledged_at(bob, 1)
@@ -247,12 +247,14 @@ test "an acknowledgement that was answered outlasts crashes and lost replies" {
 
 test "a cable that's withdrawn just before its acknowledgement is written is missing" {
   with_server(() => {
-    Office { post, ann, bob, rule: path, .. } = open_office()
+    StaffedEmbassy { post, ann, bob, .. } = open_with_politics_rule()
     send_numbered(post, 1)
     reply = while_locked(
       "lock table acknowledgement in share mode",
       () => acknowledge(bob, [1]),
-      () => { expect ann.put(path, politics_for(["dee"])).status() == 200 },
+      () => {
+        expect ann.put(first_rule, politics_for(["dee"])).status() == 200
+      },
     )
 
     expect reply.body == `{"acknowledged":0,"missing":[1]}`
@@ -262,7 +264,7 @@ test "a cable that's withdrawn just before its acknowledgement is written is mis
 
 test "acknowledgements that are sent at once count each cable once" {
   with_server(() => {
-    Office { post, bob, dee, .. } = open_office()
+    StaffedEmbassy { post, bob, dee, .. } = open_with_politics_rule()
     send_numbered(post, 4)
     counts = tasks.map_index(8, at => {
       ids = List.filled_by(3, step => (at / 2 + step) % 4 + 1)
@@ -280,7 +282,7 @@ test "acknowledgements that are sent at once count each cable once" {
 
 test "the counts are of the cables that are pending in the officer's own queue" {
   with_server(() => {
-    Office { post, bob, cy, dee, .. } = open_office()
+    StaffedEmbassy { post, bob, cy, dee, .. } = open_with_politics_rule()
     send_two_batches(post.comms)
     expect bob.get("/queue/2").status() == 200
     expect bob.get("/queue/counts").body == `{"flash":2,"immediate":1,"priority":0,"routine":2}`
@@ -300,7 +302,7 @@ test "the counts are of the cables that are pending in the officer's own queue" 
 
 test "a queue is searched by state, condition and reference, in either order" {
   with_server(() => {
-    Office { post, bob, .. } = open_office()
+    StaffedEmbassy { post, bob, .. } = open_with_politics_rule()
     send_two_batches(post.comms)
     for query in ["", "?order=newest", "?state=pending", "?where=true", "?after=&unknown=1"] {
       expect queue_of(bob, query) == ["F 2", "I 1", "R 2", "F 1", "R 1"]
@@ -318,7 +320,7 @@ test "a queue is searched by state, condition and reference, in either order" {
 
 test "acknowledging one page doesn't make the next skip or repeat a cable" {
   with_server(() => {
-    Office { post, bob, .. } = open_office()
+    StaffedEmbassy { post, bob, .. } = open_with_politics_rule()
     send_two_batches(post.comms)
     round = "/queue?state=pending&order=urgent&limit=2"
     first = bob.get(round)
@@ -336,7 +338,7 @@ test "acknowledging one page doesn't make the next skip or repeat a cable" {
 
 test "the earliest delivery is the more urgent, though its cable came later" {
   with_server(() => {
-    Office { post, bob, .. } = open_office()
+    StaffedEmbassy { post, bob, .. } = open_with_politics_rule()
     send_and_wait(post.comms, [
       Cable { reference: "E 1", tags: ["ECON"] },
       Cable { reference: "A 1" },
@@ -349,7 +351,7 @@ test "the earliest delivery is the more urgent, though its cable came later" {
 
 test "a cable delivered eight days ago is still pending, and can be acknowledged" {
   with_server(() => {
-    send_numbered(open_office().post, 1)
+    send_numbered(open_with_politics_rule().post, 1)
     move_clock(day * 8)
     bob = embassy.log_in("bob")
     expect queue_of(bob, "?state=pending") == ["A 1"] and counts_of(bob) == [0, 0, 0, 1]

@@ -1,9 +1,9 @@
 import keys
 import server/scenarios { TestClient, day, move_clock, wait }
 import ./embassy {
-  Cable, Grants, Office, acknowledge, acknowledged_at, counts_of, enroll, grant, open_office,
-  politics_for, queue_of, receipts_of, references_on, rule, send_and_wait, send_two_batches,
-  with_server,
+  Cable, Grants, StaffedEmbassy, acknowledge, acknowledged_at, counts_of, enroll, first_rule, grant,
+  open_with_politics_rule, politics_for, queue_of, receipts_of, references_on, rule, send_and_wait,
+  send_two_batches, with_server,
 }
 
 with scenarios, Keys, keys.KeyChecks = embassy.server_keys()
@@ -12,7 +12,7 @@ fn neglected(chief: TestClient) -> List<Text> { receipts_of(chief, "?state=pendi
 
 test "a receipt has a cable's envelope, and its readers in order of name" {
   with_server(() => {
-    Office { post, ann, bob, dee, .. } = open_office()
+    StaffedEmbassy { post, ann, bob, dee, .. } = open_with_politics_rule()
     send_and_wait(post.comms, [Cable { reference: "A 1" }])
     expect acknowledge(bob, [1]).status() == 200
     at = dee.get("/queue/1").json_at("cable.delivered_at")
@@ -40,7 +40,7 @@ test "a receipt has a cable's envelope, and its readers in order of name" {
 
 test "receipts are for the chief of any section, and nobody else" {
   with_server(() => {
-    Office { post, ann, bob, .. } = open_office()
+    StaffedEmbassy { post, ann, bob, .. } = open_with_politics_rule()
     send_two_batches(post.comms)
     _ = embassy.add_section(post.admin, "Consular")
     eve = enroll(post.admin, "eve", Grants { clearance: :secret, chief_of: [2] })
@@ -55,7 +55,7 @@ test "receipts are for the chief of any section, and nobody else" {
 
 test "receipts are searched and paged as a queue is, by the time of distribution" {
   with_server(() => {
-    Office { post, ann, bob, .. } = open_office()
+    StaffedEmbassy { post, ann, bob, .. } = open_with_politics_rule()
     send_two_batches(post.comms)
     expect receipts_of(ann) == ["F 2", "I 1", "R 2", "F 1", "R 1"]
     from_berlin = `originator = "BERLIN"`.percent_encode()
@@ -75,11 +75,11 @@ test "receipts are searched and paged as a queue is, by the time of distribution
 
 test "a cable is pending again while its only acknowledger's delivery is withdrawn" {
   with_server(() => {
-    Office { post, ann, bob, rule: path, .. } = open_office()
+    StaffedEmbassy { post, ann, bob, .. } = open_with_politics_rule()
     send_and_wait(post.comms, [Cable { reference: "A 1" }])
     expect acknowledge(bob, [1]).status() == 200
     first = acknowledged_at(bob, 1)
-    expect ann.put(path, politics_for(["dee"])).int_at("summary.removed") == 1
+    expect ann.put(first_rule, politics_for(["dee"])).int_at("summary.removed") == 1
 
     pending = ann.get("/receipts?state=pending")
     expect pending.json_at("items.0.readers.0.acknowledged_at") == first
@@ -99,7 +99,7 @@ test "a cable is pending again while its only acknowledger's delivery is withdra
 
 test "receipts follow the chief's clearance, and the acknowledger's grants" {
   with_server(() => {
-    Office { post, ann, bob, cy, dee, .. } = open_office()
+    StaffedEmbassy { post, ann, bob, cy, dee, .. } = open_with_politics_rule()
     send_and_wait(post.comms, [
       Cable { reference: "A 1" },
       Cable { reference: "B 1", precedence: :flash, classification: :top_secret },
@@ -128,7 +128,7 @@ test "receipts follow the chief's clearance, and the acknowledger's grants" {
 
 test "a cable leaves the receipts seven days after its distribution" {
   with_server(() => {
-    send_and_wait(open_office().post.comms, [Cable { reference: "A 1" }])
+    send_and_wait(open_with_politics_rule().post.comms, [Cable { reference: "A 1" }])
     move_clock(day * 7 - 1m)
     cy = embassy.log_in("cy")
     expect receipts_of(cy) == ["A 1"]

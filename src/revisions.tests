@@ -3,8 +3,8 @@ import tasks
 import server/scenarios { day, kill, move_clock, start, wait }
 import server/test_db
 import ./embassy {
-  Cable, Embassy, Grants, Staff, enroll, grant, listed, log_in, open_embassy, open_with_staff,
-  query_for, queue_of, rule, send_and_wait, tag_for_bob, with_server,
+  Cable, Embassy, Grants, StaffedEmbassy, enroll, first_rule, grant, listed, log_in, open_embassy,
+  open_with_staff, query_for, queue_of, rule, send_and_wait, tag_for_bob, with_server,
 }
 
 with scenarios, Keys, keys.KeyChecks = embassy.server_keys()
@@ -157,8 +157,7 @@ test "the longest condition can be saved" {
 
 test "a better cleared chief saves a rule as it is, and withdraws what an edit left behind" {
   with_server(() => {
-    Staff { post, ann, bob, cy } = open_with_staff()
-    dee = enroll(post.admin, "dee")
+    StaffedEmbassy { post, ann, bob, cy, dee } = open_with_staff()
     path = post.add_rule(rule("true", readers: ["bob", "dee"]))
     send_and_wait(post.comms, [Cable { reference: "T 1", classification: :top_secret }])
 
@@ -173,11 +172,10 @@ test "a better cleared chief saves a rule as it is, and withdraws what an edit l
 
 // ## Deleting a rule again
 
-const stranding_rule = "/sections/1/rules/1"
 const no_change = `{"added":0,"removed":0}`
 
 // A rule has sent two cables to Bob, and Ann has deleted it. She isn't cleared for B 1.
-fn with_stranded_delivery(scene: fn(Staff)) {
+fn with_stranded_delivery(scene: fn(StaffedEmbassy)) {
   with_server(() => {
     staff = open_with_staff()
     _ = staff.post.add_rule(tag_for_bob("PGOV"))
@@ -186,7 +184,7 @@ fn with_stranded_delivery(scene: fn(Staff)) {
       Cable { reference: "B 1", classification: :top_secret },
     ])
 
-    expect staff.ann.delete(stranding_rule).int_at("summary.removed") == 1
+    expect staff.ann.delete(first_rule).int_at("summary.removed") == 1
     expect queue_of(staff.bob) == ["B 1"]
     scene(staff)
   })
@@ -197,38 +195,38 @@ fn saved_rules() -> List<List<Text?>> {
 }
 
 test "a better cleared chief deletes a rule again, and withdraws what the first chief couldn't" {
-  with_stranded_delivery(Staff { post, ann, bob, cy } => {
+  with_stranded_delivery(StaffedEmbassy { post, ann, bob, cy, .. } => {
     as_first_deleted = saved_rules()
     wait(1m)
 
-    empty = ann.get("{stranding_rule}/preview-delete")
+    empty = ann.get("{first_rule}/preview-delete")
     expect listed(empty).is_empty() and empty.json_at("summary") == no_change
-    repeated = ann.delete(stranding_rule)
+    repeated = ann.delete(first_rule)
     expect repeated.status() == 200 and repeated.json_at("summary") == no_change
 
-    expect cy.delete("{stranding_rule}{query_for(empty)}").status() == 409
+    expect cy.delete("{first_rule}{query_for(empty)}").status() == 409
     expect queue_of(bob) == ["B 1"]
 
-    shown = cy.get("{stranding_rule}/preview-delete")
+    shown = cy.get("{first_rule}/preview-delete")
     expect listed(shown) == ["B 1 -bob"]
-    deleted = cy.delete("{stranding_rule}{query_for(shown)}")
+    deleted = cy.delete("{first_rule}{query_for(shown)}")
     expect deleted.status() == 200 and deleted.int_at("version") == 1
     expect deleted.json_at("summary") == `{"added":0,"removed":1}` and queue_of(bob).is_empty()
 
     // Ann is told the same now that no hidden delivery is left.
-    expect ann.get("{stranding_rule}/preview-delete").body == empty.body
-    expect ann.delete(stranding_rule).body == repeated.body
+    expect ann.get("{first_rule}/preview-delete").body == empty.body
+    expect ann.delete(first_rule).body == repeated.body
 
-    expect cy.put(stranding_rule, tag_for_bob("PGOV")).status() == 404
+    expect cy.put(first_rule, tag_for_bob("PGOV")).status() == 404
     expect saved_rules() == as_first_deleted
   })
 }
 
 test "deleting a rule again passes a delivery to another rule that admits its reader" {
-  with_stranded_delivery(Staff { post, bob, cy, .. } => {
+  with_stranded_delivery(StaffedEmbassy { post, bob, cy, .. } => {
     expect cy.post(post.rules, rule("true", readers: ["bob"])).int_at("summary.added") == 1
-    expect listed(cy.get("{stranding_rule}/preview-delete")).is_empty()
-    expect cy.delete(stranding_rule).json_at("summary") == no_change
+    expect listed(cy.get("{first_rule}/preview-delete")).is_empty()
+    expect cy.delete(first_rule).json_at("summary") == no_change
     expect queue_of(bob) == ["B 1", "A 1"]
     expect bob.get("/queue/2").json_at("cable.admitted_by") == `{"rule_id":2,"version":1}`
   })
@@ -237,19 +235,19 @@ test "deleting a rule again passes a delivery to another rule that admits its re
 test "deleting a rule again doesn't reach an old cable" {
   with_stranded_delivery(_ => {
     move_clock(day * 8)
-    deleted = log_in("cy").delete(stranding_rule)
+    deleted = log_in("cy").delete(first_rule)
     expect deleted.status() == 200 and deleted.json_at("summary") == no_change
     expect queue_of(log_in("bob")) == ["B 1"]
   })
 }
 
 test "only a rule that the section once had can be deleted again" {
-  with_stranded_delivery(Staff { post, bob, cy, .. } => {
+  with_stranded_delivery(StaffedEmbassy { post, bob, cy, .. } => {
     consular = embassy.add_section(post.admin, "Consular")
     consul = enroll(post.admin, "consul", Grants { chief_of: [2] })
     for (chief, path, status) in [
       (consul, "{consular}/1", 404),
-      (consul, stranding_rule, 403),
+      (consul, first_rule, 403),
       (cy, "{post.rules}/9", 404),
     ] {
       expect chief.get("{path}/preview-delete").status() == status
@@ -261,9 +259,9 @@ test "only a rule that the section once had can be deleted again" {
 }
 
 test "chiefs who delete a rule again at once withdraw each delivery once" {
-  with_stranded_delivery(Staff { post, ann, bob, cy } => {
+  with_stranded_delivery(StaffedEmbassy { post, ann, bob, cy, .. } => {
     (chiefs, as_first_deleted) = ([ann, cy, post.chief], saved_rules())
-    removed = tasks.map(chiefs, chief => chief.delete(stranding_rule).int_at("summary.removed"))
+    removed = tasks.map(chiefs, chief => chief.delete(first_rule).int_at("summary.removed"))
     expect removed[0] == 0 and removed.sum() == 1
     expect queue_of(bob).is_empty() and saved_rules() == as_first_deleted
   })
@@ -276,10 +274,9 @@ fn for_both(name: Str = "a rule") -> Text {
 }
 
 // Rule 1 has sent Bob and Dee three cables. Dee is made inactive, after `first`.
-fn with_dee_away(first: fn(Embassy), scene: fn(Staff, Str)) {
+fn with_dee_away(first: fn(Embassy), scene: fn(StaffedEmbassy, Str)) {
   with_server(() => {
     staff = open_with_staff()
-    _ = enroll(staff.post.admin, "dee")
     path = staff.post.add_rule(for_both())
     send_and_wait(staff.post.comms, [
       Cable { reference: "A 1" },
@@ -296,7 +293,7 @@ fn with_dee_away(first: fn(Embassy), scene: fn(Staff, Str)) {
 test "renaming a rule leaves an inactive officer's cables, and gives them no more" {
   with_dee_away(
     _ => {},
-    (Staff { post, ann, .. }, path) => {
+    (StaffedEmbassy { post, ann, .. }, path) => {
       send_and_wait(post.comms, [Cable { reference: "A 3" }])
       expect listed(ann.post("{path}/preview", for_both("renamed"))).is_empty()
       expect ann.put(path, for_both("renamed")).json_at("summary") == no_change
@@ -321,7 +318,7 @@ test "an inactive officer who's taken off a rule loses its cables, whatever othe
   has_other_rule = each(false, true)
   with_dee_away(
     post => if has_other_rule { _ = post.add_rule(rule("true", readers: ["dee"])) },
-    (Staff { ann, .. }, path) => {
+    (StaffedEmbassy { ann, .. }, path) => {
       saved = ann.put(path, rule("true", readers: ["bob"]))
       expect saved.json_at("summary") == `{"added":0,"removed":3}`
     },
@@ -331,7 +328,7 @@ test "an inactive officer who's taken off a rule loses its cables, whatever othe
 test "an inactive officer only loses the cables that they're no longer cleared for" {
   with_dee_away(
     _ => {},
-    (Staff { post, ann, .. }, path) => {
+    (StaffedEmbassy { post, ann, .. }, path) => {
       grant(post.admin, "dee", Grants { is_active: false, clearance: :unclassified })
       expect listed(ann.post("{path}/preview", for_both("renamed"))) == ["S 1 -dee"]
       expect ann.put(path, for_both("renamed")).json_at("summary") == `{"added":0,"removed":1}`
@@ -341,8 +338,8 @@ test "an inactive officer only loses the cables that they're no longer cleared f
 
 test "an inactive officer loses a role's cables once their grants are sent without it" {
   with_server(() => {
-    Staff { post, ann, .. } = open_with_staff()
-    dee = enroll(post.admin, "dee", Grants { roles: ["DESK"] })
+    StaffedEmbassy { post, ann, dee, .. } = open_with_staff()
+    grant(post.admin, "dee", Grants { roles: ["DESK"] })
     for_desk = rule("true", roles: ["DESK"])
     path = post.add_rule(for_desk)
     send_and_wait(post.comms, [Cable { reference: "A 1" }])

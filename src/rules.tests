@@ -1,7 +1,7 @@
 import keys
 import server/scenarios { Reply }
 import ./embassy {
-  Cable, Change, Embassy, Grants, Staff, add_section, enroll, grant, log_in, open_embassy,
+  Cable, Change, Embassy, Grants, StaffedEmbassy, add_section, enroll, grant, log_in, open_embassy,
   open_with_staff, queue_of, rule, rules_and_deliveries, send_and_wait, tag_for_bob, with_server,
 }
 
@@ -148,7 +148,7 @@ test "a rule's name with a NUL is refused by name, previewed or saved" {
 
 test "a rule isn't added if its query has any name but preview" {
   with_server(() => {
-    Staff { post, ann, bob, .. } = open_with_staff()
+    StaffedEmbassy { post, ann, bob, .. } = open_with_staff()
     draft = tag_for_bob("PGOV")
     send_and_wait(post.comms, [Cable { reference: "A 1" }])
     stale = ann.post("{post.rules}/preview", draft).text_at("fingerprint")
@@ -171,7 +171,7 @@ test "a rule isn't added if its query has any name but preview" {
 
 test "a rule isn't edited or deleted if its query has any name but preview" {
   with_server(() => {
-    Staff { post, ann, bob, .. } = open_with_staff()
+    StaffedEmbassy { post, ann, bob, .. } = open_with_staff()
     path = post.add_rule(tag_for_bob("PGOV"))
     send_and_wait(post.comms, [Cable { reference: "A 1" }])
 

@@ -1,6 +1,6 @@
 import keys
 import server/scenarios
-import ./embassy { open_office, with_server }
+import ./embassy { open_with_politics_rule, with_server }
 
 with scenarios, Keys, keys.KeyChecks = embassy.server_keys()
 
@@ -29,11 +29,11 @@ fn bad_queries() -> List<Text> {
 
 test "a bad or empty option is refused" {
   with_server(() => {
-    office = open_office()
+    staff = open_with_politics_rule()
     longest = "tag in (" + "'X',".repeat(497) + "'Y')"
     for list in ["/queue", "/receipts"] {
-      for query in bad_queries() { expect office.ann.get("{list}?{query}").status() == 400 }
-      expect office.ann.get("{list}?{where_is(longest)}").status() == 200
+      for query in bad_queries() { expect staff.ann.get("{list}?{query}").status() == 400 }
+      expect staff.ann.get("{list}?{where_is(longest)}").status() == 200
     }
   })
 }
