@@ -4,8 +4,8 @@ import tasks
 import server/scenarios { Reply, TestClient }
 import server/test_db
 import ./embassy {
-  Cable, Grants, StaffedEmbassy, enroll, grant, log_in, open_with_staff, send, send_and_wait,
-  tag_for_bob, undelivered, with_server,
+  Cable, Grants, StaffedEmbassy, enroll, grant, log_in, numbered_cables, open_with_staff, send,
+  send_and_wait, tag_for_bob, undelivered, with_server,
 }
 import ./locks { lock_officer, lock_turns, while_locked }
 
@@ -59,7 +59,7 @@ test "the largest cable is accepted, and a larger one or a larger batch is refus
       ([Cable { ..largest, subject: largest.subject + "é" }], "cables[0].subject"),
       ([Cable { ..largest, body: largest.body + "a" }], "cables[0].body"),
       ([Cable { ..largest, tags: tags + ["T100"] }], "cables[0].tags"),
-      (List.filled_by(1_001, at => Cable { reference: "A {at}" }), "cables"),
+      (numbered_cables("A", 1_001), "cables"),
     ]
 
     for (cables, field) in too_large {

@@ -5,17 +5,15 @@ import sql
 import tasks
 import server/scenarios { TestClient }
 import server/test_db
-import ./embassy { Cable, Grants, StaffedEmbassy, grant, rule, send, send_and_wait, with_server }
+import ./embassy {
+  Cable, Grants, StaffedEmbassy, grant, numbered_references, rule, send, send_and_wait, with_server,
+}
 import ./locks { lock_cable, lock_officer, while_locked }
 
 with scenarios, Keys, keys.KeyChecks = embassy.server_keys()
 
 fn about(reference: Str, cites: List<Text>? = none) -> Cable {
   Cable { reference, subject: "About {reference}", cites }
-}
-
-fn numbered(prefix: Str, count: Int) -> List<Text> {
-  List.filled_by(count, at => "{prefix} {at + 1}")
 }
 
 // The only rule sends every cable to Bob.
@@ -57,7 +55,7 @@ test "too many citations, or a misspelled, repeated or own one, refuse the whole
   with_server(() => {
     comms = open_for_bob().post.comms
     wrong: List<List<Text>> = [
-      numbered("X", 21),
+      numbered_references("X", 21),
       ["a 1"],
       [""],
       ["A 1", "A 1"],
@@ -75,7 +73,9 @@ test "too many citations, or a misspelled, repeated or own one, refuse the whole
     }
 
     expect test_db.rows("select id from cable").is_empty()
-    expect send(comms, [about("G 1"), about("D 1", numbered("X", 20))]).int_at("new_cables") == 2
+    expect send(comms, [about("G 1"), about("D 1", numbered_references("X", 20))])
+        .int_at("new_cables")
+      == 2
   })
 }
 
@@ -150,7 +150,7 @@ test "two cables are linked in the same way whichever arrives first" {
 test "the latest hundred that cite a cable are listed, and hidden ones don't take their places" {
   with_server(() => {
     StaffedEmbassy { post, bob, .. } = open_for_bob()
-    references = numbered("N", 101)
+    references = numbered_references("N", 101)
     send_and_wait(
       post.comms,
       references.map(reference => about(reference, ["A 1"])) + [about("A 1")],
@@ -172,8 +172,8 @@ test "the latest hundred that cite a cable are listed, and hidden ones don't tak
 test "a cable may cite twenty that never came" {
   with_server(() => {
     StaffedEmbassy { post, bob, .. } = open_for_bob()
-    send_and_wait(post.comms, [about("G 1"), about("D 1", numbered("X", 20).reversed())])
-    expect cites_of(bob, 2) == numbered("X", 20).reversed()
+    send_and_wait(post.comms, [about("G 1"), about("D 1", numbered_references("X", 20).reversed())])
+    expect cites_of(bob, 2) == numbered_references("X", 20).reversed()
   })
 }
 
@@ -255,7 +255,7 @@ test "a cable is opened at once, without the links of a distribution that isn't 
 test "cables that cite each other are linked when they're sent at once" {
   with_server(() => {
     StaffedEmbassy { post, bob, .. } = open_for_bob()
-    references = numbered("N", 4)
+    references = numbered_references("N", 4)
     _ = tasks.map(references, own => {
       send_and_wait(post.comms, [about(own, references.filter(other => other != own))])
     })

@@ -5,8 +5,8 @@ import server/db
 import server/scenarios { TestClient, wait }
 import server/test_db
 import ./embassy {
-  Cable, Grants, enroll, grant, open_embassy, queue_of, rule, send, send_and_wait, wait_for_batch,
-  with_server,
+  Cable, Grants, enroll, grant, numbered_cables, open_embassy, queue_of, rule, send, send_and_wait,
+  wait_for_batch, with_server,
 }
 import ./envelopes { Precedence }
 import ./locks { lock_officer, lock_turns, while_locked }
@@ -60,15 +60,15 @@ test "markings exclude a reader on delivery, and again on reading" {
   })
 }
 
-fn numbered(prefix: Str, count: Size) -> List<Cable> {
-  List.filled_by(count, at => Cable { reference: "{prefix} {at}" })
-}
-
 test "overlapping batches that are sent at once deliver each cable once" {
   with_server(() => {
     post = open_embassy()
     _ = post.add_rule(rule("true", readers: ["chief"]))
-    batches = [numbered("A", 30), numbered("B", 30) + numbered("A", 10), numbered("A", 30)]
+    batches = [
+      numbered_cables("A", 30),
+      numbered_cables("B", 30) + numbered_cables("A", 10),
+      numbered_cables("A", 30),
+    ]
     ids = tasks.map_index(3, at => send(post.comms, batches[at]).int_at("id"))
     for id in ids { wait_for_batch(post.comms, id) }
 
@@ -85,7 +85,7 @@ test "whatever fails, an accepted batch is delivered, and only once" {
   with_server(() => {
     post = open_embassy()
     _ = post.add_rule(rule("true", readers: ["chief", "comms"]))
-    cables = numbered("A", 2)
+    cables = numbered_cables("A", 2)
     is_accepted = simulate(() => {
       reply = send(post.comms, cables)
       wait(1s)
@@ -96,7 +96,7 @@ test "whatever fails, an accepted batch is delivered, and only once" {
     if not is_accepted { expect send(post.comms, cables).status() == 202 }
     expect scenarios.becomes_true(15m, () => queue_of(post.chief).size >= 2)
     wait(1m)
-    for reader in [post.chief, post.comms] { expect queue_of(reader) == ["A 1", "A 0"] }
+    for reader in [post.chief, post.comms] { expect queue_of(reader) == ["A 2", "A 1"] }
   })
 }
 
@@ -104,7 +104,7 @@ test "a batch that's accepted just before a crash and a long outage is still del
   with_server(() => {
     post = open_embassy()
     _ = post.add_rule(rule("true", readers: ["chief"]))
-    id = send(post.comms, numbered("A", 60)).int_at("id")
+    id = send(post.comms, numbered_cables("A", 60)).int_at("id")
     scenarios.kill()
     wait(scenarios.day * 10)
     scenarios.start([])
@@ -121,13 +121,13 @@ test "two chiefs' changes that race a batch leave no delivery behind, and miss n
     (ann, bo) = (enroll(post.admin, "ann"), enroll(post.admin, "bo", Grants { chief_of: [1] }))
     first = post.add_rule(rule("true", readers: ["ann"]))
     second = post.add_rule(rule("true", readers: ["ann"]))
-    send_and_wait(post.comms, numbered("A", 1))
+    send_and_wait(post.comms, numbered_cables("A", 1))
 
     delay = each(0ms, 1ms, 2ms, 5ms, 250ms, 500ms)
     statuses = tasks.map_index(3, task => {
       if task > 0 { wait(delay) }
       match task {
-        0 => send(post.comms, numbered("B", 30)).status()
+        0 => send(post.comms, numbered_cables("B", 30)).status()
         1 => post.chief.delete(first).status()
         else => bo.put(second, rule("true", readers: ["bo"])).status()
       }
@@ -143,7 +143,7 @@ test "the database refuses a second delivery, and a change to what a delivery re
   with_server(() => {
     post = open_embassy()
     _ = post.add_rule(rule("true", readers: ["chief"]))
-    send_and_wait(post.comms, numbered("A", 1))
+    send_and_wait(post.comms, numbered_cables("A", 1))
     with db.Pool = db.new_pool(), db.Db = test_db.of_scene() {
       expect db.transaction(tx => {
         tx.execute("insert into delivery values (1, 'chief', 1, 1)")
@@ -185,7 +185,7 @@ test "a flash cable goes ahead of earlier batches' routine cables" {
     while_locked(
       lock_turns([:delivery]),
       () => for batch in 0..8 {
-        expect send(post.comms, numbered("R{batch}", 30)).status() == 202
+        expect send(post.comms, numbered_cables("R{batch}", 30)).status() == 202
       },
       () => { expect send(post.comms, urgent).status() == 202 },
     )

@@ -68,9 +68,14 @@ pub fn add_section(admin: TestClient, name: Str) -> Text {
   "/sections/{id}/rules"
 }
 
-pub fn rule(condition: Str, readers: [Text] = [], roles: [Text] = []) -> Text {
+pub fn rule(
+  condition: Str,
+  readers: [Text] = [],
+  roles: [Text] = [],
+  name: Str = "a rule",
+) -> Text {
   json.object()
-    .put("name", "a rule")
+    .put("name", name)
     .put("condition", condition)
     .put("readers", readers)
     .put("roles", roles)
@@ -87,6 +92,15 @@ pub data Cable is Json {
   subject: Text = "The minister's visit",
   body: Text = "The minister arrives on Tuesday.",
   cites: List<Text>? = none,  // None leaves it out.
+}
+
+// These are "PREFIX 1", "PREFIX 2" and so on.
+pub fn numbered_references(prefix: Str, count: Size) -> List<Text> {
+  List.filled_by(count, at => "{prefix} {at + 1}")
+}
+
+pub fn numbered_cables(prefix: Str, count: Size) -> List<Cable> {
+  numbered_references(prefix, count).map(reference => Cable { reference })
 }
 
 pub fn send(communicator: TestClient, cables: [Cable]) -> Reply {

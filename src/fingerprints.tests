@@ -1,5 +1,4 @@
 // Tests that a preview's fingerprint is good for just the change that was previewed.
-import json { Json }
 import keys
 import tasks
 import server/scenarios { Reply, TestClient }
@@ -10,14 +9,14 @@ import ./embassy {
 
 with scenarios, Keys, keys.KeyChecks = embassy.server_keys()
 
-data Draft is Json {
+data Draft {
   name: Text = "Politics",
   condition: Text = "true",
   readers: List<Text> = ["bob"],
   roles: List<Text> = [],
 }
 
-fn Draft.body(self) -> Text { json.encode(self) }
+fn Draft.body(self) -> Text { embassy.rule(@condition, @readers, @roles, @name) }
 
 fn is_stale(reply: Reply) -> Bool {
   reply.status() == 409 and reply.text_at("code") == "stale_preview"

@@ -245,7 +245,7 @@ fn set_up_saves(name: Str) -> Customer {
   customer = set_up_section(name)
   chief = customer.people[0]
   section = chief.get("/me").int_at("chief_of.0")
-  draft = embassy.rule("false", readers: chiefs).replace("a rule", "The rule of {name}")
+  draft = embassy.rule("false", readers: chiefs, name: "The rule of {name}")
   (_, added) = Change { section, id: none, draft }.preview_and_save(chief)
   id = added.int_at("rule_id")
 

@@ -4,9 +4,9 @@ import tasks
 import server/scenarios { TestClient, day, move_clock, wait }
 import server/two_worlds
 import ./embassy {
-  Cable, Change, Embassy, Grants, StaffedEmbassy, acknowledge, acknowledged_at, counts_of, enroll,
-  first_rule, grant, listed, open_embassy, open_with_politics_rule, politics_for, query_for,
-  queue_of, references_on, rule, send_and_wait, send_two_batches, with_server,
+  Cable, Change, Grants, StaffedEmbassy, acknowledge, acknowledged_at, counts_of, enroll,
+  first_rule, grant, listed, numbered_cables, open_embassy, open_with_politics_rule, politics_for,
+  query_for, queue_of, references_on, rule, send_and_wait, send_two_batches, with_server,
 }
 import ./locks { while_locked }
 
@@ -159,14 +159,10 @@ test "a chief is sent the same replies, whatever the cables that are hidden from
 
 // ## Acknowledging
 
-fn send_numbered(post: Embassy, count: Int) {
-  send_and_wait(post.comms, List.filled_by(count, at => Cable { reference: "A {at + 1}" }))
-}
-
 test "an officer acknowledges the cables in their queue, once, and for themselves alone" {
   with_server(() => {
     StaffedEmbassy { post, bob, cy, dee, .. } = open_with_politics_rule()
-    send_numbered(post, 3)
+    send_and_wait(post.comms, numbered_cables("A", 3))
     send_and_wait(post.comms, [Cable { reference: "E 1", tags: ["ECON"] }])
     expect bob.get("/queue").json_at("items.0.acknowledged_at") == "null"
     expect acknowledged_at(bob, 1) == "null"
@@ -189,7 +185,7 @@ test "an officer acknowledges the cables in their queue, once, and for themselve
 test "an acknowledgement has 1 to 100 different ids" {
   with_server(() => {
     StaffedEmbassy { post, bob, .. } = open_with_politics_rule()
-    send_numbered(post, 1)
+    send_and_wait(post.comms, numbered_cables("A", 1))
     hundred = List.filled_by(100, at => at + 1)
     expect acknowledge(bob, []).status() == 400
     expect acknowledge(bob, hundred + [101]).status() == 400
@@ -236,7 +232,7 @@ test "an acknowledgement outlasts whatever becomes of its delivery" {
 test "an acknowledgement that was answered outlasts crashes and lost replies" {
   with_server(() => {
     StaffedEmbassy { post, bob, .. } = open_with_politics_rule()
-    send_numbered(post, 2)
+    send_and_wait(post.comms, numbered_cables("A", 2))
     expect acknowledge(bob, [1]).status() == 200
     first = acknowledged_at(bob, 1)
     is_answered = simulate(() => acknowledge(bob, [1, 2]).end is :status(200))
@@ -248,7 +244,7 @@ test "an acknowledgement that was answered outlasts crashes and lost replies" {
 test "a cable that's withdrawn just before its acknowledgement is written is missing" {
   with_server(() => {
     StaffedEmbassy { post, ann, bob, .. } = open_with_politics_rule()
-    send_numbered(post, 1)
+    send_and_wait(post.comms, numbered_cables("A", 1))
     reply = while_locked(
       "lock table acknowledgement in share mode",
       () => acknowledge(bob, [1]),
@@ -265,7 +261,7 @@ test "a cable that's withdrawn just before its acknowledgement is written is mis
 test "acknowledgements that are sent at once count each cable once" {
   with_server(() => {
     StaffedEmbassy { post, bob, dee, .. } = open_with_politics_rule()
-    send_numbered(post, 4)
+    send_and_wait(post.comms, numbered_cables("A", 4))
     counts = tasks.map_index(8, at => {
       ids = List.filled_by(3, step => (at / 2 + step) % 4 + 1)
       acknowledge(if at % 2 == 0 { bob } else { dee }, ids).int_at("acknowledged")
@@ -351,7 +347,7 @@ test "the earliest delivery is the more urgent, though its cable came later" {
 
 test "a cable delivered eight days ago is still pending, and can be acknowledged" {
   with_server(() => {
-    send_numbered(open_with_politics_rule().post, 1)
+    send_and_wait(open_with_politics_rule().post.comms, numbered_cables("A", 1))
     move_clock(day * 8)
     bob = embassy.log_in("bob")
     expect queue_of(bob, "?state=pending") == ["A 1"] and counts_of(bob) == [0, 0, 0, 1]

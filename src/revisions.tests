@@ -3,8 +3,9 @@ import tasks
 import server/scenarios { day, kill, move_clock, start, wait }
 import server/test_db
 import ./embassy {
-  Cable, Embassy, Grants, StaffedEmbassy, enroll, first_rule, grant, listed, log_in, open_embassy,
-  open_with_staff, query_for, queue_of, rule, send_and_wait, tag_for_bob, with_server,
+  Cable, Embassy, Grants, StaffedEmbassy, enroll, first_rule, grant, listed, log_in,
+  numbered_cables, open_embassy, open_with_staff, query_for, queue_of, rule, send_and_wait,
+  tag_for_bob, with_server,
 }
 
 with scenarios, Keys, keys.KeyChecks = embassy.server_keys()
@@ -137,7 +138,7 @@ test "a save is refused if it would no longer do what its preview showed" {
 test "a save reaches every recent cable, however many reads that takes" {
   with_server(() => {
     post = open_embassy()
-    send_and_wait(post.comms, List.filled_by(120, at => Cable { reference: "A {at}" }))
+    send_and_wait(post.comms, numbered_cables("A", 120))
     path = post.add_rule(rule("true", readers: ["chief"]))
     expect test_db.rows("select reader from delivery").size == 120
     expect post.chief.delete(path).int_at("summary.removed") == 120
@@ -269,9 +270,7 @@ test "chiefs who delete a rule again at once withdraw each delivery once" {
 
 // ## An officer who's away
 
-fn for_both(name: Str = "a rule") -> Text {
-  rule("true", readers: ["bob", "dee"]).replace("a rule", name)
-}
+fn for_both(name: Str = "a rule") -> Text { rule("true", readers: ["bob", "dee"], name: name) }
 
 // Rule 1 has sent Bob and Dee three cables. Dee is made inactive, after `first`.
 fn with_dee_away(first: fn(Embassy), scene: fn(StaffedEmbassy, Str)) {

@@ -116,7 +116,7 @@ test "a rule's name has up to 100 characters, and its readers up to 500 entries"
   with_server(() => {
     post = open_with_staff().post
     for (letters, readers, field) in [(101, 500, "name"), (100, 501, "readers"), (100, 500, "")] {
-      draft = rule("true", List.filled(readers, "bob")).replace("a rule", "é".repeat(letters))
+      draft = rule("true", List.filled(readers, "bob"), name: "é".repeat(letters))
       reply = post.chief.post(post.rules, draft)
       if field.is_empty() {
         expect reply.status() == 201
@@ -130,8 +130,8 @@ test "a rule's name has up to 100 characters, and its readers up to 500 entries"
 test "a rule's name with a NUL is refused by name, previewed or saved" {
   with_server(() => {
     post = open_embassy()
-    draft = rule("true", roles: ["DESK"])
-    (path, bad) = (post.add_rule(draft), draft.replace("a rule", `a\u0000b`))
+    path = post.add_rule(rule("true", roles: ["DESK"]))
+    bad = rule("true", roles: ["DESK"], name: "a\0b")
     for refusal in [
       post.chief.post(post.rules, bad),
       post.chief.post("{post.rules}/preview", bad),
