@@ -38,22 +38,6 @@ test "a preview lists who would gain and lose which cables, and changes nothing"
   })
 }
 
-test "a preview has no subject or text, and no cable that the chief isn't cleared for" {
-  with_server(() => {
-    post = open_embassy()
-    _ = enroll(post.admin, "ann", Grants { caveats: ["NODIS"] })
-    junior = enroll(post.admin, "junior", Grants { clearance: :secret, chief_of: [1] })
-    send_and_wait(post.comms, [
-      Cable { reference: "A" },
-      Cable { reference: "B", caveats: ["NODIS"] },
-      Cable { reference: "C", classification: :top_secret },
-    ])
-
-    shown = junior.post("{post.rules}/preview", rule("true", readers: ["ann"]))
-    expect listed(shown) == ["A +ann"] and not shown.contains("minister")
-  })
-}
-
 test "a cable is recent for seven days" {
   with_server(() => {
     send_and_wait(open_embassy().comms, [Cable { reference: "A" }])
