@@ -14,7 +14,7 @@ import server/tables
 import server/verbs
 import ./envelopes { Envelope, Precedence }
 import ./markings { Classification, Clearance }
-import ./routing { RuleVersion }
+import ./routing { Reader, Readers, RuleVersion }
 
 // ## Sections
 
@@ -106,7 +106,7 @@ pub fn cables_for_intake(_: Communicator) -> sql.Rows<Cables> { Cables.rows().re
 pub fn cables_to_add(_: Communicator, edit tx: Tx) -> sql.Writable<Cables, sql.Everyone> {
   from constants
 
-  _ = row.required(tx.find_for_update<Turns>(Turns.rows(), intake_turn))
+  wait_for_turn(edit tx, intake_turn)
   Cables.rows()
 }
 
@@ -147,6 +147,8 @@ Acknowledgements is tables.Shared { name = "acknowledgement" }
 
 // ## For deciding who gets a cable
 // These have no caller. package.stet says which modules may use each.
+
+pub data NamedReader is Row { name: Text, reader: Reader }
 
 pub fn all_officers() -> sql.Rows<Officers> { Officers.rows().read_only() }
 

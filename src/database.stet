@@ -170,9 +170,8 @@ pub Migrations is db.Schema {
     db_rules.on_delete("delivery_is_kept", "delivery", "false"),
     // Batches lock this row (see `access.cables_to_add`).
     db.step("add_intake_turn", "insert into turn values (2)").ignorable(),
-    // A turn can't be committed if any officer has lost a grant since it began, and so is run
-    // again. `access.take_turn` notes how many revocations there have been, and the commit compares
-    // that. A revocation only waits from that comparison until the commit is done.
+    // A turn can't be committed if any officer has lost a grant since it began (see
+    // access/turns.stet). A revocation only waits from the commit's comparison until that's done.
     db.step(
       "turn_outlasts_no_revocation",
       """

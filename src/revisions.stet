@@ -133,8 +133,7 @@ pub fn save(editor: Editor, edit tx: Tx, change: Change, previewed: Text?) -> Sa
     fail error.conflict("saving would no longer do what the preview showed", code: "stale_preview")
   }
 
-  // A turn only notices grants that are taken away, but one that's given may let them keep a cable.
-  book.confirm_readers(editor.turn, edit tx, losers.keys())
+  access.confirm_grants(editor.turn, edit tx, losers.keys(), book.readers)
   Saved { rule_id, version, summary: tally.summary }
 }
 

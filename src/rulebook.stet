@@ -1,9 +1,8 @@
 // Loads what routing.stet decides by.
-import sql { Row }
 import server/db { Tx }
-import ./access { SavedRule, Turn }
+import ./access { NamedReader, SavedRule }
 import ./conditions
-import ./routing { Reader, Readers, Rule, Terms }
+import ./routing { Readers, Rule, Terms }
 
 // Every section's current rules, and all of the officers. Only `load` can make one.
 pub check Rulebook { pub readonly rules: List<Rule>, pub readonly readers: Readers }
@@ -28,23 +27,9 @@ pub fn Rulebook.rules_except(self, rule_id: Int?) -> List<Rule> {
   @rules.filter(rule => some(rule.saved_as.rule_id) != rule_id)
 }
 
-data NamedReader is Row { name: Text, reader: Reader }
-
 fn load_readers(edit tx: Tx) -> Readers {
   rows = tx.all<NamedReader>("select * from {access.all_officers()} order by name")
   Map.of(rows, row => (row.name, row.reader))
-}
-
-// Runs the transaction again if any of these officers' grants have changed since they were loaded.
-// A later change waits for the commit, so call this last.
-pub fn Rulebook.confirm_readers(self, turn: Turn, edit tx: Tx, names: [Text]) {
-  if names.is_empty() { return }
-
-  access.hold_grants(turn, edit tx, names)
-  rows = tx.all<NamedReader>("select * from {access.all_officers()} where name = any({names})")
-  if rows.any(row => row.reader != @readers[row.name]) {
-    tx.execute("do $$ begin raise serialization_failure using message = 'grants changed'; end $$")
-  }
 }
 
 fn load_rules(edit tx: Tx) -> List<Rule> {
