@@ -4,6 +4,7 @@
 part access/callers, access/turns, access/queues, access/citations, access/tracing
 
 import error
+import format { Flat }
 import json { Json }
 import sql { Row }
 import server/db { Tx }
@@ -12,8 +13,8 @@ import server/row
 import server/row_ids
 import server/tables
 import server/verbs
-import ./envelopes { Envelope, Precedence }
-import ./markings { Classification, Clearance }
+import ./envelopes { CableEnvelope, Heading, envelope_columns }
+import ./markings { Clearance }
 import ./routing { Reader, Readers, RuleVersion }
 
 // ## Sections
@@ -122,15 +123,10 @@ fn cables_in_reach(clearance: Clearance) -> sql.Rows<Cables> {
   cleared_cables(clearance).where("distributed_at > now() - {recent}")
 }
 
-pub data RecentCable is Row { id: Int, reference: Text, envelope: Envelope }
-
-// The cables that a chief's change reaches back to. A chief sees only their envelopes, and nothing
+// The cables that a chief's change reaches back to. A chief sees only their headings, and nothing
 // at all of a cable that they aren't cleared for.
-pub fn recent_cables(chief: Chief) -> sql.Rows<RecentCable> {
-  """
-    select id, reference, originator, tags, precedence, classification, caveats
-    from {cables_in_reach(chief.clearance)}
-    """
+pub fn recent_cables(chief: Chief) -> sql.Rows<Heading> {
+  "select id, reference, {envelope_columns} from {cables_in_reach(chief.clearance)}"
 }
 
 // ## Deliveries

@@ -46,11 +46,11 @@ type NewCables = List<NewCable> where 1 <= it.size <= 1_000
 
 data NewBatch is Json { cables: NewCables }
 data CableInBatch is Row { batch_id: Int, cable: NewCable }
-data Receipt is Json { id: Int, new_cables: Int, repeats: Int }
+data AcceptedBatch is Json { id: Int, new_cables: Int, repeats: Int }
 
 // The batch is saved whole or not at all. A cable that has come before is skipped, so it's always
 // safe to send a batch again.
-fn add_batch(sender: Communicator, edit tx: Tx, batch: NewBatch) -> Accepted<Receipt> {
+fn add_batch(sender: Communicator, edit tx: Tx, batch: NewBatch) -> Accepted<AcceptedBatch> {
   if batch.cables.find_where(cable => cable.cites.has(cable.reference)) is some(at) {
     fail error.bad_request("cables[{at}] cites itself")
   }
@@ -67,7 +67,7 @@ fn add_batch(sender: Communicator, edit tx: Tx, batch: NewBatch) -> Accepted<Rec
   for at in repeats { check_repeat(sender, edit tx, batch.cables[at], at) }
 
   distribution.schedule(edit tx, id)
-  Accepted(Receipt { id, new_cables: rows.size - repeats.size, repeats: repeats.size })
+  Accepted(AcceptedBatch { id, new_cables: rows.size - repeats.size, repeats: repeats.size })
 }
 
 // To skip a cable that differs would lose it, or lose a correction to its markings.

@@ -108,8 +108,8 @@ fn send_together(comms: TestClient, batches: [Text]) -> List<Reply> {
 }
 
 // A batch that has to be run again uses up another id.
-fn expect_no_retry(receipts: [Reply]) {
-  for receipt in receipts { expect receipt.int_at("id") <= 1 + receipts.size }
+fn expect_no_retry(replies: [Reply]) {
+  for reply in replies { expect reply.int_at("id") <= 1 + replies.size }
 }
 
 test "two batches with the same cables in opposite orders don't deadlock" {
@@ -126,9 +126,9 @@ test "batches that are sent at once are accepted in any order, with each cable n
   batches: List<Text> = [each(orders), "C {each(orders)}", "B HELD C"]
   with_server(() => {
     comms = enroll(log_in("admin"), "comms", Grants { is_communicator: true })
-    receipts = send_together(comms, batches)
-    expect_no_retry(receipts)
-    expect receipts.sum(receipt => receipt.int_at("new_cables")) == 4
+    replies = send_together(comms, batches)
+    expect_no_retry(replies)
+    expect replies.sum(reply => reply.int_at("new_cables")) == 4
   })
 }
 
@@ -137,10 +137,10 @@ test "batches that are sent at once are accepted in any order, with each cable n
 test "a batch waits for one that another copy of the server is adding" {
   with_server(() => {
     comms = enroll(log_in("admin"), "comms", Grants { is_communicator: true })
-    receipt =
+    reply =
       while_locked(lock_turns([:intake]), () => send(comms, [Cable { reference: "A" }]), () => {})
 
-    expect receipt.int_at("new_cables") == 1
+    expect reply.int_at("new_cables") == 1
   })
 }
 

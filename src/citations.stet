@@ -41,7 +41,7 @@ const max_cited_by = 100
 
 pub fn cited_by(me: Officer, edit tx: Tx, cable: QueuedCable) -> List<Link> {
   tx.all<Link>("""
-    select * from {access.links_citing(me, cable.item.reference)} linked
+    select * from {access.links_citing(me, cable.item.heading.value.reference)} linked
     order by id desc limit {max_cited_by}
     """)
 }

@@ -3,11 +3,9 @@
 import sql { Row }
 import server/db { Tx }
 import ./access { Turn }
-import ./envelopes { Envelope }
+import ./envelopes { CableEnvelope, Envelope }
 import ./routing { RuleVersion, is_due }
 import ./rulebook { Rulebook }
-
-pub data Cable is Row { id: Int, envelope: Envelope }
 
 // The readers who are to have a cable, each with the rule to record.
 pub type Admitted = Map<Text, RuleVersion>
@@ -18,7 +16,7 @@ pub spec fn are_due(admitted: Admitted, envelope: Envelope, book: Rulebook) -> B
 
 data Delivery is Row { cable_id: Int, reader: Text, admitted_by: RuleVersion }
 
-fn rows_for(book: Rulebook, cable: Cable, admitted: Admitted) -> List<Delivery> {
+fn rows_for(book: Rulebook, cable: CableEnvelope, admitted: Admitted) -> List<Delivery> {
   proved require are_due(admitted, cable.envelope, book)
 
   claim every row in result {
@@ -37,7 +35,14 @@ fn rows_for(book: Rulebook, cable: Cable, admitted: Admitted) -> List<Delivery> 
 data DatedDelivery is Row { delivery: Delivery, delivered_at: Moment }
 
 // For a cable that nobody has had yet.
-pub fn add(turn: Turn, edit tx: Tx, book: Rulebook, cable: Cable, admitted: Admitted, at: Moment) {
+pub fn add(
+  turn: Turn,
+  edit tx: Tx,
+  book: Rulebook,
+  cable: CableEnvelope,
+  admitted: Admitted,
+  at: Moment,
+) {
   proved require are_due(admitted, cable.envelope, book)
 
   rows =
@@ -46,7 +51,13 @@ pub fn add(turn: Turn, edit tx: Tx, book: Rulebook, cable: Cable, admitted: Admi
 }
 
 // A reader who has the cable, or once had it, keeps that delivery under the rule that's given.
-pub fn add_or_renew(turn: Turn, edit tx: Tx, book: Rulebook, cable: Cable, admitted: Admitted) {
+pub fn add_or_renew(
+  turn: Turn,
+  edit tx: Tx,
+  book: Rulebook,
+  cable: CableEnvelope,
+  admitted: Admitted,
+) {
   proved require are_due(admitted, cable.envelope, book)
 
   _ = tx.insert_all(access.all_deliveries(turn), rows_for(book, cable, admitted), on_conflict: """

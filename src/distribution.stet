@@ -6,6 +6,7 @@ import server/jobs_sql
 import server/row
 import ./access
 import ./deliveries
+import ./envelopes { CableEnvelope, envelope_columns }
 import ./routing
 import ./rulebook
 
@@ -47,8 +48,8 @@ fn deliver_some(edit tx: Tx) -> Bool {
   claim before rulebook.load(_) { access.take_turn returned _ }
 
   turn = access.take_turn(edit tx)
-  waiting = tx.all<deliveries.Cable>("""
-    select id, originator, tags, precedence, classification, caveats from {access.all_cables(turn)}
+  waiting = tx.all<CableEnvelope>("""
+    select id, {envelope_columns} from {access.all_cables(turn)}
     where distributed_at is null order by precedence desc, id limit {cables_per_transaction}
     """)
 

@@ -135,12 +135,12 @@ test "a save or a batch that's repeated under one idempotency key is only done o
     post = open_embassy()
     (chief, comms) = (with_key(post.chief), with_key(post.comms))
     saves = tasks.map_index(3, _ => chief.post(post.rules, rule("true", readers: ["chief"])))
-    receipts = tasks.map_index(3, _ => send(comms, [Cable { reference: "A" }]))
+    batches = tasks.map_index(3, _ => send(comms, [Cable { reference: "A" }]))
     for saved in saves {
       expect saved.status() == 201 and saved.int_at("rule_id") == 1
     }
 
-    for receipt in receipts { expect receipt.int_at("new_cables") == 1 }
+    for batch in batches { expect batch.int_at("new_cables") == 1 }
     expect chief.post(post.rules, rule("false", readers: ["chief"])).contains("key_reused")
   })
 }

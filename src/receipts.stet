@@ -1,13 +1,13 @@
 // Chiefs see who has had each recent cable, and who has acknowledged it.
+import format { Flat }
 import json { Json }
 import sql { Row }
 import server/db { Page, Tx }
 import server/http
 import server/owned { Wanted }
 import ./access { AnyChief, Recipient, TracedCable, TracedDelivery }
-import ./envelopes { Precedence }
+import ./envelopes { Heading }
 import ./lines
-import ./markings { Classification }
 import ./searches { Search }
 
 pub fn add_routes(edit router: http.Router<Text>) {
@@ -17,19 +17,9 @@ pub fn add_routes(edit router: http.Router<Text>) {
   })
 }
 
-data Receipt is Json {
-  id: Int,
-  reference: Text,
-  originator: Text,
-  tags: List<Text>,
-  precedence: Precedence,
-  classification: Classification,
-  caveats: List<Text>,
-  distributed_at: Moment,
-  readers: List<Recipient>,
-}
+data Receipt is Json { heading: Flat<Heading>, distributed_at: Moment, readers: List<Recipient> }
 
-data Listed is Row { cable: access.RecentCable, distributed_at: Moment, urgency: Int }
+data Listed is Row { heading: Heading, distributed_at: Moment, urgency: Int }
 
 fn list_receipts(
   chief: AnyChief,
@@ -46,7 +36,7 @@ fn list_receipts(
   }
 
   page = tx.page<Listed>(cables, order, wanted.page())
-  var receipts = Map.of(page.items, listed => (listed.cable.id, without_readers(listed)))
+  var receipts = Map.of(page.items, listed => (listed.heading.id, without_readers(listed)))
   deliveries = tx.all<TracedDelivery>("""
     select * from {access.traced_deliveries(chief)} traced
     where cable_id = any({receipts.keys()}) order by cable_id, name
@@ -57,16 +47,5 @@ fn list_receipts(
 }
 
 fn without_readers(listed: Listed) -> Receipt {
-  envelope = listed.cable.envelope
-  Receipt {
-    id: listed.cable.id,
-    reference: listed.cable.reference,
-    originator: envelope.originator,
-    tags: envelope.tags,
-    precedence: envelope.precedence,
-    classification: envelope.markings.classification,
-    caveats: envelope.markings.caveats,
-    distributed_at: listed.distributed_at,
-    readers: [],
-  }
+  Receipt { heading: Flat(listed.heading), distributed_at: listed.distributed_at, readers: [] }
 }

@@ -1,33 +1,22 @@
 // What a change to one rule does to the deliveries of recent cables.
 import codec
 import error
+import format { Flat }
 import json { Json }
 import sha256 { Sha256 }
 import sql { Row }
 import server/db { Tx }
-import ./access { Chief, Editor, RecentCable }
+import ./access { Chief, Editor }
 import ./changes { Change }
 import ./deliveries { Admitted }
-import ./envelopes { Envelope, Precedence }
-import ./markings { Classification }
+import ./envelopes { CableEnvelope, Envelope, Heading }
 import ./routing { Holders, Rule, RuleVersion, Step, Terms }
 import ./rulebook { Rulebook }
 import ./searches
 
 // ## Previewing
 
-pub data CableChange is Json {
-  id: Int,
-  reference: Text,
-  originator: Text,
-  tags: List<Text>,
-  precedence: Precedence,
-  classification: Classification,
-  caveats: List<Text>,
-  added: List<Text>,
-  removed: List<Text>,
-}
-
+pub data CableChange is Json { heading: Flat<Heading>, added: List<Text>, removed: List<Text> }
 pub data Preview is Json { summary: Summary, fingerprint: Text, cables: List<CableChange> }
 pub data Summary is Json { added: Int = 0, removed: Int = 0 }
 
@@ -62,13 +51,13 @@ fn Tally.count(edit self, listed: CableChange) {
 fn Tally.fingerprint(self) -> Text { codec.hex(@hash.digest()) }
 
 // Returns none if nobody gains or loses the cable.
-fn listing(cable: RecentCable, steps: Map<Text, Step>) -> CableChange? {
+fn listing(cable: Heading, steps: Map<Text, Step>) -> CableChange? {
   claim if result is none {
     every _, step in steps { step is :pass_to(_) }
   }
 
   claim if result is some(listed) {
-    listed.id == cable.id and every name: Text {
+    listed.heading.value.id == cable.id and every name: Text {
       listed.added.has(name) == (steps.get(name) is some(:add))
         and listed.removed.has(name) == (steps.get(name) is some(:remove))
     }
@@ -76,19 +65,7 @@ fn listing(cable: RecentCable, steps: Map<Text, Step>) -> CableChange? {
 
   (added, removed) = (readers_with(steps, :add), readers_with(steps, :remove))
   if added.is_empty() and removed.is_empty() { return none }
-
-  envelope = cable.envelope
-  CableChange {
-    id: cable.id,
-    reference: cable.reference,
-    originator: envelope.originator,
-    tags: envelope.tags,
-    precedence: envelope.precedence,
-    classification: envelope.markings.classification,
-    caveats: envelope.markings.caveats,
-    added,
-    removed,
-  }
+  CableChange { heading: Flat(cable), added, removed }
 }
 
 fn readers_with(steps: Map<Text, Step>, wanted: Step) -> List<Text> {
@@ -121,8 +98,8 @@ pub fn save(editor: Editor, edit tx: Tx, change: Change, previewed: Text?) -> Sa
   each_revision(editor.chief, edit tx, book, rule_id, terms, (same, cable, steps) => {
     if listing(cable, steps) is some(listed) { tally.count(listed) }
 
-    target = deliveries.Cable { id: cable.id, envelope: cable.envelope }
-    admitted = admitted_by(steps, saved, cable.envelope, book)
+    target = CableEnvelope { id: cable.id, envelope: cable.envelope() }
+    admitted = admitted_by(steps, saved, target.envelope, book)
     deliveries.add_or_renew(editor.turn, edit same, book, target, admitted)
     removed = readers_with(steps, :remove)
     deliveries.withdraw(editor.turn, edit same, cable.id, removed)
@@ -178,7 +155,7 @@ const cables_per_read = 50
 // for 3.
 const time_between_statements = 1s
 
-data HeldCable is Row { cable: RecentCable, holders: Holders }
+data HeldCable is Row { cable: Heading, holders: Holders }
 
 // Calls `visit` with each recent cable that the change may affect, in order, and its steps. A
 // rule that isn't saved yet has no id, and one that's being deleted has no terms.
@@ -188,7 +165,7 @@ fn each_revision(
   book: Rulebook,
   rule_id: Int?,
   terms: Terms?,
-  visit: fn(edit Tx, RecentCable, Map<Text, Step>) fails error.Error,
+  visit: fn(edit Tx, Heading, Map<Text, Step>) fails error.Error,
 ) {
   others = book.rules_except(rule_id)
   for ids in affected_ids(chief, edit tx, rule_id, terms).chunks(cables_per_read) {
@@ -225,11 +202,11 @@ fn steps_for(
 ) -> Map<Text, Step> {
   proved require book.are_all_but(others, rule_id)
 
-  claim routing.are_justified(result, held.cable.envelope, terms, book.rules, book.readers)
+  claim routing.are_justified(result, held.cable.envelope(), terms, book.rules, book.readers)
   claim every name, reader in book.readers {
     routing.is_right_step(
       result.get(name),
-      held.cable.envelope,
+      held.cable.envelope(),
       terms,
       others,
       held.holders,
@@ -238,7 +215,7 @@ fn steps_for(
     )
   }
 
-  routing.revise(held.cable.envelope, terms, others, book.readers, held.holders)
+  routing.revise(held.cable.envelope(), terms, others, book.readers, held.holders)
 }
 
 // The recent cables that the terms match, and those that the rule has delivered.

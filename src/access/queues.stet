@@ -6,13 +6,7 @@ pub fn own_acknowledgements(me: Officer) -> sql.Writable<Acknowledgements, sql.E
 }
 
 pub data QueueItem is Row {
-  id: Int,
-  reference: Text,
-  originator: Text,
-  tags: List<Text>,
-  precedence: Precedence,
-  classification: Classification,
-  caveats: List<Text>,
+  heading: Flat<Heading>,
   subject: Text,
   delivered_at: Moment,
   admitted_by: RuleVersion,
@@ -28,9 +22,8 @@ pub data QueuedCable is Row { item: QueueItem, body: Text, cites: List<Text> }
 pub fn queue(me: Officer) -> sql.Rows<QueuedCable> {
   // With a plain join, Postgres may go through the whole queue once for each cable.
   """
-    select delivery.cable_id as id, cable.reference, cable.originator, cable.tags, cable.precedence,
-      cable.classification, cable.caveats, cable.subject, cable.body, cable.cites,
-      delivery.delivered_at, delivery.rule_id, delivery.version, (
+    select delivery.cable_id as id, cable.reference, {envelope_columns}, cable.subject, cable.body,
+      cable.cites, delivery.delivered_at, delivery.rule_id, delivery.version, (
         select acknowledgement.acknowledged_at from {own_acknowledgements(me)}
         where acknowledgement.cable_id = delivery.cable_id
       ) as acknowledged_at
@@ -40,12 +33,7 @@ pub fn queue(me: Officer) -> sql.Rows<QueuedCable> {
     """
 }
 
-pub data ClearedEnvelope is Row { id: Int, envelope: Envelope }
-
 // These are for testing a condition on the cables in `queue`. They include others too.
-pub fn cleared_envelopes(me: Officer) -> sql.Rows<ClearedEnvelope> {
-  """
-    select id, originator, tags, precedence, classification, caveats
-    from {cleared_cables(me.clearance)}
-    """
+pub fn cleared_envelopes(me: Officer) -> sql.Rows<CableEnvelope> {
+  "select id, {envelope_columns} from {cleared_cables(me.clearance)}"
 }

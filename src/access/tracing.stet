@@ -25,7 +25,7 @@ pub fn undelivered_cables(_: Communicator) -> sql.Rows<UndeliveredCable> {
 
 // ## Receipts
 
-pub data TracedCable is Row { cable: RecentCable, distributed_at: Moment, is_acknowledged: Bool }
+pub data TracedCable is Row { heading: Heading, distributed_at: Moment, is_acknowledged: Bool }
 
 // The same cables as `recent_cables`. One is acknowledged while someone who has acknowledged it is
 // active, and has it in their `queue`.
@@ -33,7 +33,7 @@ pub fn traced_cables(chief: AnyChief) -> sql.Rows<TracedCable> {
   // This reads a cable's rows together. A join may look up each of a week's deliveries by itself,
   // and even by going through its reader's whole queue.
   """
-    select id, reference, originator, tags, precedence, classification, caveats, distributed_at,
+    select id, reference, {envelope_columns}, distributed_at,
       exists (select from {Acknowledgements.rows()} where acknowledgement.cable_id = cable.id)
       and exists (
         select from {Officers.rows()}
