@@ -10,7 +10,7 @@ import server/verbs { Verbs }
 import ./access { Link, Officer, QueueItem, QueuedCable }
 import ./citations { Citation }
 import ./envelopes { Precedence }
-import ./searches { Search }
+import ./searches { Ranked, Search }
 
 pub fn add_routes(edit router: http.Router<Text>) {
   router.query("GET /queue", list_queue)
@@ -19,23 +19,19 @@ pub fn add_routes(edit router: http.Router<Text>) {
   router.change("POST /queue/acknowledge", acknowledge_cables)
 }
 
-// A page's order runs one way, so `urgency` is lowest for flash.
-data Listed is Row { item: QueueItem, is_acknowledged: Bool, urgency: Int }
+data ItemWithState is Row { item: QueueItem, is_acknowledged: Bool }
 
 fn list_queue(me: Officer, edit tx: Tx, search: Search, wanted: Wanted<100>) -> Page<QueueItem> {
-  queue: sql.Rows<Listed> = """
-    select *, acknowledged_at is not null as is_acknowledged, -precedence as urgency
-    from {access.queue(me)} queued
-    """
+  queue: sql.Rows<ItemWithState> =
+    "select *, acknowledged_at is not null as is_acknowledged from {access.queue(me)} queued"
 
-  order: sql.Order<Listed> = match search.order {
+  order: sql.Order<Ranked<QueueItem>> = match search.order {
     :newest => "delivered_at desc, id desc"
     :urgent => "urgency, delivered_at, id"
   }
 
   found = search.narrow(edit tx, queue, access.cleared_envelopes(me))
-  page = tx.page<Listed>(found, order, wanted.page())
-  Page { items: page.items.map(listed => listed.item), next: page.next }
+  searches.page(edit tx, found, order, wanted.page())
 }
 
 data Counts is Json, Row { flash: Int, immediate: Int, priority: Int, routine: Int }

@@ -1,14 +1,14 @@
 // Chiefs see who has had each recent cable, and who has acknowledged it.
 import format { Flat }
 import json { Json }
-import sql { Row }
+import sql
 import server/db { Page, Tx }
 import server/http
 import server/owned { Wanted }
-import ./access { AnyChief, Recipient, TracedCable, TracedDelivery }
+import ./access { AnyChief, DistributedCable, Recipient, TracedDelivery }
 import ./envelopes { Heading }
 import ./lines
-import ./searches { Search }
+import ./searches { Ranked, Search }
 
 pub fn add_routes(edit router: http.Router<Text>) {
   // This may go through a week's deliveries.
@@ -19,24 +19,24 @@ pub fn add_routes(edit router: http.Router<Text>) {
 
 data Receipt is Json { heading: Flat<Heading>, distributed_at: Moment, readers: List<Recipient> }
 
-data Listed is Row { heading: Heading, distributed_at: Moment, urgency: Int }
-
 fn list_receipts(
   chief: AnyChief,
   edit tx: Tx,
   search: Search,
   wanted: Wanted<100>,
 ) -> Page<Receipt> {
-  traced = access.traced_cables(chief)
-  found = search.narrow(edit tx, traced, traced)
-  cables: sql.Rows<Listed> = "select *, -precedence as urgency from {found} found"
-  order: sql.Order<Listed> = match search.order {
+  order: sql.Order<Ranked<DistributedCable>> = match search.order {
     :newest => "distributed_at desc, id desc"
     :urgent => "urgency, distributed_at, id"
   }
 
-  page = tx.page<Listed>(cables, order, wanted.page())
-  var receipts = Map.of(page.items, listed => (listed.heading.id, without_readers(listed)))
+  traced = access.traced_cables(chief)
+  found = search.narrow(edit tx, traced, traced)
+  page = searches.page(edit tx, found, order, wanted.page())
+  var receipts = Map.of(page.items, DistributedCable { heading, distributed_at } => {
+    (heading.id, Receipt { heading: Flat(heading), distributed_at, readers: [] })
+  })
+
   deliveries = tx.all<TracedDelivery>("""
     select * from {access.traced_deliveries(chief)} traced
     where cable_id = any({receipts.keys()}) order by cable_id, name
@@ -44,8 +44,4 @@ fn list_receipts(
 
   for delivery in take deliveries { receipts[delivery.cable_id].readers.push(delivery.recipient) }
   Page { items: receipts.values(), next: page.next }
-}
-
-fn without_readers(listed: Listed) -> Receipt {
-  Receipt { heading: Flat(listed.heading), distributed_at: listed.distributed_at, readers: [] }
 }

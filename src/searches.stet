@@ -1,7 +1,7 @@
 // Finds cables in SQL.
 import filters
 import sql { Row }
-import server/db { Tx }
+import server/db { Page, Tx }
 import server/db_query
 import server/http
 import ./conditions { Condition, ConditionText }
@@ -46,6 +46,24 @@ pub fn Search.narrow<T: sql.Named + Row + record of Row, C: sql.Named>(
 
   // With `in` or a join, Postgres may search all of the cables once for each.
   "select * from {found} listed where (select true from {picked} picked where picked.id = listed.id)"
+}
+
+// A page's order runs one way, and the most urgent go earliest first. So `urgency` is lowest for
+// flash.
+pub data Ranked<T> { item: T, urgency: Int }
+
+pub Ranked<T: Row> is Row
+
+// Each of `found` has a precedence, and the columns of a T.
+pub fn page<T: Row + Owned + Copy, F: sql.Named>(
+  edit tx: Tx,
+  found: sql.Rows<F>,
+  order: sql.Order<Ranked<T>>,
+  wanted: db.PageRequest,
+) -> Page<T> {
+  rows: sql.Rows<Ranked<T>> = "select *, -precedence as urgency from {found} found"
+  ranked = tx.page<Ranked<T>>(rows, order, wanted)
+  Page { items: ranked.items.map(row => row.item), next: ranked.next }
 }
 
 // ## By a condition

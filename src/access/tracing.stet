@@ -25,7 +25,8 @@ pub fn undelivered_cables(_: Communicator) -> sql.Rows<UndeliveredCable> {
 
 // ## Receipts
 
-pub data TracedCable is Row { heading: Heading, distributed_at: Moment, is_acknowledged: Bool }
+pub data DistributedCable is Row { heading: Heading, distributed_at: Moment }
+pub data TracedCable is Row { cable: DistributedCable, is_acknowledged: Bool }
 
 // The same cables as `recent_cables`. One is acknowledged while someone who has acknowledged it is
 // active, and has it in their `queue`.
