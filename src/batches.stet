@@ -66,7 +66,7 @@ fn add_batch(sender: Communicator, edit tx: Tx, batch: NewBatch) -> Accepted<Acc
   repeats = tx.insert_all_new(cables, "reference", rows)
   for at in repeats { check_repeat(sender, edit tx, batch.cables[at], at) }
 
-  distribution.schedule(edit tx, id)
+  distribution.schedule(edit tx)
   Accepted(AcceptedBatch { id, new_cables: rows.size - repeats.size, repeats: repeats.size })
 }
 

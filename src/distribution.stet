@@ -1,4 +1,5 @@
 // The background job that delivers the waiting cables.
+import json { Json }
 import tasks
 import server/db { Tx }
 import server/jobs
@@ -10,26 +11,37 @@ import ./envelopes { CableEnvelope, envelope_columns }
 import ./routing
 import ./rulebook
 
-data BatchJobs {}
+data DistributionJobs {}
+data NoValue is Json {}
 
 // Each batch adds a job, which goes on until no cable of any batch is waiting. So whichever job has
 // the turn takes the most urgent, and a new batch needn't wait for its own job to start.
-BatchJobs is jobs_sql.Queue<Text> {
-  name = "distribute_batch"
-  Value = Int
+DistributionJobs is jobs_sql.Queue<Text> {
+  name = "distribute_batch"  // Renaming it would leave the saved jobs behind.
+  Value = NoValue
+
+  // An earlier build's job holds a batch's id, and still has to run.
+  fn read(_saved: jobs.SavedJson) -> NoValue { NoValue {} }
 }
 
-pub fn schedule(edit tx: Tx, batch_id: Int) { BatchJobs {}.add(edit tx, "{batch_id}", batch_id) }
+// The library needs an owner for each job, and they all have this one.
+const owner = "embassy"
+
+// This leaves most of the database's connections to readers.
+const jobs_at_once = 4
+
+pub fn schedule(edit tx: Tx) { DistributionJobs {}.add(edit tx, owner, NoValue {}) }
 
 pub fn run() {
   options = jobs.Options {
     waits: jobs.doubling(1s, 1m),
     give_up: :not_ever,
-    max_concurrent: 4,  // This leaves most of the database's connections to readers.
+    max_concurrent: jobs_at_once,
+    max_concurrent_per_owner: jobs_at_once,
     limits: tasks.Limits { cpu: :between_waits(10s) },  // A whole backlog may need much more.
   }
 
-  BatchJobs {}.run_calls(:exact, (_: Text, _: jobs.Job<Int>) => deliver_all(), options)
+  DistributionJobs {}.run_calls(:exact, (_: Text, _: jobs.Job<NoValue>) => deliver_all(), options)
 }
 
 // Each transaction is short, and marks the cables that it has dealt with. So a try that's cut short

@@ -113,6 +113,34 @@ test "a batch that's accepted just before a crash and a long outage is still del
   })
 }
 
+// The queue as it was when each job belonged to a batch.
+data EarlierJobs {}
+
+EarlierJobs is jobs_sql.Queue<Text> {
+  name = "distribute_batch"
+  Value = Int
+}
+
+test "a cable that an earlier build left waiting is delivered by that build's job" {
+  with_server(() => {
+    post = open_embassy()
+    _ = post.add_rule(rule("true", readers: ["chief"]))
+    with db.Pool = db.new_pool(), db.Db = test_db.of_scene() {
+      db.transaction(tx => {
+        tx.execute("insert into batch values (1, 'comms')")
+        tx.execute("""
+          insert into cable values (1, 1, 'A 1', 'PARIS', '\{}', 0, 0, '\{}', 'A visit', 'Text.')
+          """)
+
+        EarlierJobs {}.add(edit tx, "1", 1)
+      })
+    }
+
+    wait_for_batch(post.comms, 1)
+    expect queue_of(post.chief) == ["A 1"]
+  })
+}
+
 // Whichever comes first, the queues end as the last rules say.
 test "two chiefs' changes that race a batch leave no delivery behind, and miss none" {
   set_time_limit(120s)
