@@ -14,9 +14,14 @@ pub spec fn are_due(admitted: Admitted, envelope: Envelope, book: Rulebook) -> B
   every name, recorded in admitted { is_due(recorded, envelope, book.rules, book.readers, name) }
 }
 
-data Delivery is Row { cable_id: Int, reader: Text, admitted_by: RuleVersion }
+data Delivery is Row { cable_id: Int, reader: Text, admitted_by: RuleVersion, delivered_at: Moment }
 
-fn rows_for(book: Rulebook, cable: CableEnvelope, admitted: Admitted) -> List<Delivery> {
+fn rows_for(
+  book: Rulebook,
+  cable: CableEnvelope,
+  admitted: Admitted,
+  at: Moment,
+) -> List<Delivery> {
   proved require are_due(admitted, cable.envelope, book)
 
   claim every row in result {
@@ -29,10 +34,10 @@ fn rows_for(book: Rulebook, cable: CableEnvelope, admitted: Admitted) -> List<De
     any row in result { row.reader == name and row.admitted_by == recorded }
   }
 
-  admitted.map((reader, admitted_by) => Delivery { cable_id: cable.id, reader, admitted_by })
+  admitted.map((reader, admitted_by) => {
+    Delivery { cable_id: cable.id, reader, admitted_by, delivered_at: at }
+  })
 }
-
-data DatedDelivery is Row { delivery: Delivery, delivered_at: Moment }
 
 // For a cable that nobody has had yet.
 pub fn add(
@@ -45,22 +50,23 @@ pub fn add(
 ) {
   proved require are_due(admitted, cable.envelope, book)
 
-  rows =
-    rows_for(book, cable, admitted).map(delivery => DatedDelivery { delivery, delivered_at: at })
-  _ = tx.insert_all(access.all_deliveries(turn), rows)
+  _ = tx.insert_all(access.all_deliveries(turn), rows_for(book, cable, admitted, at))
 }
 
-// A reader who has the cable, or once had it, keeps that delivery under the rule that's given.
+// A reader who has the cable, or once had it, keeps that delivery and its time, under the rule
+// that's given.
 pub fn add_or_renew(
   turn: Turn,
   edit tx: Tx,
   book: Rulebook,
   cable: CableEnvelope,
   admitted: Admitted,
+  at: Moment,
 ) {
   proved require are_due(admitted, cable.envelope, book)
 
-  _ = tx.insert_all(access.all_deliveries(turn), rows_for(book, cable, admitted), on_conflict: """
+  rows = rows_for(book, cable, admitted, at)
+  _ = tx.insert_all(access.all_deliveries(turn), rows, on_conflict: """
     (cable_id, reader) do update
     set rule_id = excluded.rule_id, version = excluded.version, withdrawn_at = null
     """)

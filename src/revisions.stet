@@ -6,6 +6,7 @@ import json { Json }
 import sha256 { Sha256 }
 import sql { Row }
 import server/db { Tx }
+import server/row
 import ./access { Chief, Editor }
 import ./changes { Change }
 import ./deliveries { Admitted }
@@ -94,13 +95,16 @@ pub fn save(editor: Editor, edit tx: Tx, change: Change, previewed: Text?) -> Sa
   saved: read Rule? = book.rules.first_where(rule => rule.saved_as.rule_id == rule_id)
   terms = copy saved?.terms
 
+  // A save's deliveries have the same time as its rule's version, from before it waited for its
+  // turn.
+  began_at = row.required(tx.one<Moment>("select now()"))
   var tally = Tally(change), losers = Set<Text>()
   each_revision(editor.chief, edit tx, book, rule_id, terms, (same, cable, steps) => {
     if listing(cable, steps) is some(listed) { tally.count(listed) }
 
     target = CableEnvelope { id: cable.id, envelope: cable.envelope() }
     admitted = admitted_by(steps, saved, target.envelope, book)
-    deliveries.add_or_renew(editor.turn, edit same, book, target, admitted)
+    deliveries.add_or_renew(editor.turn, edit same, book, target, admitted, began_at)
     removed = readers_with(steps, :remove)
     deliveries.withdraw(editor.turn, edit same, cable.id, removed)
     losers.extend(removed)

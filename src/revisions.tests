@@ -7,6 +7,7 @@ import ./embassy {
   numbered_cables, open_embassy, open_with_staff, query_for, queue_of, rule, send_and_wait,
   tag_for_bob, with_server,
 }
+import ./locks { lock_turns, while_locked }
 
 with scenarios, Keys, keys.KeyChecks = embassy.server_keys()
 
@@ -76,6 +77,21 @@ test "a save withdraws a delivery, and a later one brings the same delivery back
     for id in 1..=3 {
       expect ann.get("/queue/{id}").int_at("cable.admitted_by.rule_id") == 2
     }
+  })
+}
+
+test "a save's deliveries are dated from when it began, though it had to wait" {
+  with_server(() => {
+    post = open_embassy()
+    send_and_wait(post.comms, [Cable { reference: "A" }])
+    path = while_locked(
+      lock_turns([:delivery]),
+      () => post.add_rule(rule("true", readers: ["chief"])),
+      () => {},
+    )
+
+    expect post.chief.get("/queue/1").text_at("cable.delivered_at")
+      == post.chief.get("{path}/versions").text_at("items.0.saved_at")
   })
 }
 
