@@ -155,7 +155,7 @@ These are **only tested**:
 - Who may call each route, that a queue has only its own officer's deliveries, and that it hides a cable once its reader loses the level or a caveat.
 - That a chief's previews, fingerprints, summaries, queue, citations, counts, acknowledgements and receipts are the same whatever the cables hidden from them say, even when they delete a rule again. That's for two versions of one small batch. NOTES.md says what ids and delivery times can still reveal.
 - That an accepted batch is delivered despite crashes, lost replies, and saves or changes of grants that race it.
-- That waiting cables go highest precedence first, and that equals keep their order within a batch. That's tried on generated batches. Behind 8,000 routine cables for 301 readers each, a flash cable took under a second. That's slow/backlog.py, which is run by hand.
+- That waiting cables go highest precedence first, and that equals keep their order within a batch. That's tried on generated batches. Behind 8,000 routine cables for 301 readers each, a flash cable took under a second. That's slow/flash_behind_backlog.py, which is run by hand.
 - That a reader or a chief who loses a grant, early or late in a save or a distribution, gets nothing by it, and that a reader who regains one late in a save keeps the cable.
 - That reading and changes of grants go on however many batches, previews, saves and requests for a batch's progress or for receipts are waiting. With 500 officers and 200 rules, 1,000 cables for 25 readers each were distributed in about 2 s, and no read took over 0.2 s.
 - That distribution, previews and saves finish under 1,600 of the longest rules, for cables with 100 of the longest tags. That takes about 0.1 s a cable.

@@ -88,7 +88,7 @@ test "however much slow work there is, officers read and grants change, and it's
   })
 }
 
-// Any lock that stalls receipts stalls queues too, so test/busiest.py reads a queue in such a
+// Any lock that stalls receipts stalls queues too, so test/busy_week.py reads a queue in such a
 // crowd.
 test "a crowd of stalled requests for receipts leaves connections for everyone else" {
   with_server(() => {

@@ -4,7 +4,7 @@
 The backlog takes about two minutes to clear, so the gate doesn't run this. After `stet build`:
 
     DATA=$(mktemp -d) PROGRAM=tmp/main URL=http://127.0.0.1:8080 \\
-        sh kit/bin/with-database slow/backlog.py
+        sh kit/bin/with-database slow/flash_behind_backlog.py
 """
 import os
 import sys
