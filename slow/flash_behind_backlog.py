@@ -12,36 +12,28 @@ import time
 
 sys.path.insert(0, os.path.join(os.path.dirname(os.path.abspath(__file__)), "..", "test"))
 from embassy import (
-    call, enroll, invite, log_in, rule, timed, wait_for_batch, wait_until, with_server)
+    add_rule, cable, call, enroll, invite, open_embassy, rule, send, timed, wait_for_batch,
+    wait_until, with_server)
 
 BATCHES = 8
 OTHERS = 300
 
 
-def cable(reference, precedence="routine"):
-    return {"reference": reference, "originator": "PARIS", "tags": ["PGOV"],
-            "precedence": precedence, "classification": "unclassified", "caveats": [],
-            "subject": "A visit", "body": "Text."}
-
-
 def run():
-    admin = log_in("admin")
-    call(admin, "POST", "/sections", {"name": "Political"}, 201)
-    comms = enroll(admin, "comms", is_communicator=True)
-    chief, bob = enroll(admin, "chief", chief_of=[1]), enroll(admin, "bob")
+    admin, comms, chief = open_embassy()
+    bob = enroll(admin, "bob")
     for at in range(OTHERS):
         invite(admin, f"officer{at}", roles=["DESK"])
-    call(chief, "POST", "/sections/1/rules", rule("true", readers=["bob"], roles=["DESK"]), 201)
-
-    def send(cables):
-        return call(comms, "POST", "/batches", {"cables": cables}, 202)["id"]
+    add_rule(chief, rule("true", readers=["bob"], roles=["DESK"]))
 
     def most_urgent():
         return call(bob, "GET", "/queue?order=urgent&limit=2")["items"]
 
-    ids = [send([cable(f"R {batch}-{at}") for at in range(1000)]) for batch in range(BATCHES)]
+    ids = [send(comms, [cable(f"R {batch}-{at}") for at in range(1000)])["id"]
+           for batch in range(BATCHES)]
     started = time.monotonic()
-    ids.append(send([cable("P 1", "priority"), cable("F 1", "flash")]))
+    urgent = [cable("P 1", precedence="priority"), cable("F 1", precedence="flash")]
+    ids.append(send(comms, urgent)["id"])
     wait_until(lambda: [item["reference"] for item in most_urgent()] == ["F 1", "P 1"])
     took = time.monotonic() - started
     waiting = sum(call(comms, "GET", f"/batches/{batch}")["waiting"] for batch in ids)

@@ -6,13 +6,13 @@ Each should take under a second. The gate runs scripts side by side, perhaps on 
 it allows more. Set LIMIT=1 to check the second on a quiet one. READERS and TAGS are each cable's.
 """
 import os
-import threading
 import time
 from concurrent.futures import ThreadPoolExecutor
 from urllib.parse import urlencode
 
 from embassy import (
-    call, enroll, invite, keep_reading, log_in, rule, sql, wait_for_batch, with_server)
+    RULES, add_rule, cable, call, enroll, invite, keep_reading, longest_codes, open_embassy, rule,
+    send, sql, wait_for_batch, with_server)
 
 LIMIT = float(os.environ.get("LIMIT", 5))
 READERS = int(os.environ.get("READERS", 100))
@@ -23,13 +23,12 @@ PRECEDENCES = ["routine", "priority", "immediate", "flash"]
 LONGEST = "tag in (" + ",".join(f"'{at}'" for at in range(349)) + ")"
 
 
-def cable(at):
+def citing_cable(at):
     """Each cites the first cable, and the 19 before itself."""
     cited = [0, *range(max(1, at - 19), at)] if at else []
-    return {"reference": f"PARIS {at}", "originator": "PARIS" if at else "ROME",
-            "tags": [f"{tag:040}" for tag in range(TAGS)], "precedence": PRECEDENCES[at % 4],
-            "classification": "secret", "caveats": [], "subject": "A visit", "body": "Text.",
-            "cites": [f"PARIS {earlier}" for earlier in cited]}
+    return cable(f"PARIS {at}", originator="PARIS" if at else "ROME", tags=longest_codes(TAGS),
+                 precedence=PRECEDENCES[at % 4], classification="secret",
+                 cites=[f"PARIS {earlier}" for earlier in cited])
 
 
 def quickly(token, method, path, body=None):
@@ -69,24 +68,17 @@ def time_openings(reader):
 
 
 def read_in_a_crowd(reader, chiefs):
-    stop, waits = threading.Event(), []
-    reading = threading.Thread(target=keep_reading, args=(reader, stop, waits), daemon=True)
-    reading.start()
-    with ThreadPoolExecutor(CROWD) as pool:
+    print("A crowd of chiefs ask for receipts")
+    with keep_reading(reader, LIMIT), ThreadPoolExecutor(CROWD) as pool:
         path = "/receipts?state=acknowledged&order=urgent"
         pages = pool.map(lambda at: call(chiefs[at % 2], "GET", path), range(CROWD))
         assert all(len(page["items"][99]["readers"]) == READERS for page in pages)
-    stop.set()
-    reading.join()
-    assert waits[-1] == 0, "a read failed"
-    print(f"The slowest of {len(waits)} reads in a crowd of receipts took {max(waits):.2f} s")
-    assert max(waits) < LIMIT, "a reader was held up"
 
 
 def acknowledge_during_a_save(latecomer, chief):
     print("A save is withdrawing every delivery, from the first cable on")
     with ThreadPoolExecutor() as pool:
-        saving = pool.submit(call, chief, "DELETE", "/sections/1/rules/1")
+        saving = pool.submit(call, chief, "DELETE", f"{RULES}/1")
         time.sleep(1)
         done = quickly(latecomer, "POST", "/queue/acknowledge", {"cables": [1]})
         assert done == {"acknowledged": 1, "missing": []}
@@ -101,18 +93,15 @@ def acknowledge_during_a_save(latecomer, chief):
 
 
 def run():
-    admin = log_in("admin")
-    call(admin, "POST", "/sections", {"name": "Political"}, 201)
-    comms = enroll(admin, "comms", is_communicator=True)
-    chief = enroll(admin, "chief", chief_of=[1])
+    admin, comms, chief = open_embassy()
     reader = enroll(admin, "reader", roles=["DESK"])
     latecomer = enroll(admin, "latecomer", roles=["DESK"])
     for at in range(READERS - 2):
         invite(admin, f"officer{at}", roles=["DESK"])
-    call(chief, "POST", "/sections/1/rules", rule("true", roles=["DESK"]), 201)
+    add_rule(chief, rule("true", roles=["DESK"]))
     for first in range(0, CABLES, 1000):
-        batch = {"cables": [cable(at) for at in range(first, first + 1000)]}
-        wait_for_batch(comms, call(comms, "POST", "/batches", batch, 202)["id"])
+        batch = send(comms, [citing_cable(at) for at in range(first, first + 1000)])
+        wait_for_batch(comms, batch["id"])
 
     time_lists("Nothing is acknowledged", reader, chief, "pending", "pending")
     time_openings(reader)
@@ -132,7 +121,7 @@ def run():
     time_lists("Every delivery is withdrawn", reader, chief, None, "pending")
 
     # Every cable that cites the first then has to be tried.
-    call(chief, "POST", "/sections/1/rules", rule("originator = 'ROME'", readers=["reader"]), 201)
+    add_rule(chief, rule("originator = 'ROME'", readers=["reader"]))
     print("Only the cable that they all cite is in the queue")
     assert quickly(reader, "GET", "/queue/1")["cited_by"] == []
 

@@ -1,12 +1,16 @@
 """Helpers for the scripts that run the built server."""
+import contextlib
 import json
 import os
 import subprocess
+import threading
 import time
 import urllib.error
 import urllib.request
+from concurrent.futures import ThreadPoolExecutor
 
 PASSWORD = "a long password for the test"
+RULES = "/sections/1/rules"
 
 
 def call(token, method, path, body=None, expect=200):
@@ -38,8 +42,8 @@ def timed(what, work):
     return result
 
 
-def wait_until(is_done):
-    deadline = time.monotonic() + 300
+def wait_until(is_done, seconds=300):
+    deadline = time.monotonic() + seconds
     while not is_done():
         assert time.monotonic() < deadline, "gave up waiting"
         time.sleep(0.1)
@@ -69,21 +73,77 @@ def enroll(admin, name, **grants):
     return log_in(name)
 
 
-def wait_for_batch(comms, batch_id):
-    wait_until(lambda: call(comms, "GET", f"/batches/{batch_id}")["waiting"] == 0)
+def open_embassy(sections=1):
+    """Returns the tokens of the administrator, a communicator and the first section's chief."""
+    admin = log_in("admin")
+    for at in range(sections):
+        call(admin, "POST", "/sections", {"name": f"Section {at + 1}"}, 201)
+    return admin, enroll(admin, "comms", is_communicator=True), enroll(admin, "chief", chief_of=[1])
+
+
+def cable(reference, **fields):
+    return {"reference": reference, "originator": "PARIS", "tags": ["PGOV"],
+            "precedence": "routine", "classification": "unclassified", "caveats": [],
+            "subject": "A visit", "body": "Text.", **fields}
+
+
+def longest_codes(count):
+    return [f"{at:040}" for at in range(1, count + 1)]
+
+
+def send(comms, cables):
+    return call(comms, "POST", "/batches", {"cables": cables}, 202)
+
+
+def wait_for_batch(comms, batch_id, seconds=300):
+    wait_until(lambda: call(comms, "GET", f"/batches/{batch_id}")["waiting"] == 0, seconds)
 
 
 def rule(condition, **whom):
     return {"name": "a rule", "condition": condition, **whom}
 
 
-def keep_reading(reader, stop, waits):
-    while not stop.is_set():
-        started = time.monotonic()
-        call(reader, "GET", "/queue")
-        waits.append(time.monotonic() - started)
-        time.sleep(0.02)
-    waits.append(0)  # Shows that no read failed.
+def add_rule(chief, draft):
+    """Returns the new rule's path."""
+    return f"{RULES}/{call(chief, 'POST', RULES, draft, 201)['rule_id']}"
+
+
+def preview_and_save(chief, path, draft=None):
+    """Adds a rule if the path is RULES, and deletes one if there's no draft."""
+    if draft:
+        method, status = ("POST", 201) if path == RULES else ("PUT", 200)
+        preview = timed("preview", lambda: call(chief, "POST", path + "/preview", draft))
+    else:
+        method, status = "DELETE", 200
+        preview = timed("preview", lambda: call(chief, "GET", path + "/preview-delete"))
+    checked = f"{path}?preview={preview['fingerprint']}"
+    saved = timed("save", lambda: call(chief, method, checked, draft, status))
+    assert saved["summary"] == preview["summary"], (saved["summary"], preview["summary"])
+    return saved
+
+
+@contextlib.contextmanager
+def keep_reading(reader, seconds):
+    """Reads a queue over and over during a block. No read may fail, or take that many seconds."""
+    stop, waits = threading.Event(), []
+
+    def read():
+        while not stop.is_set():
+            started = time.monotonic()
+            call(reader, "GET", "/queue")
+            waits.append(time.monotonic() - started)
+            time.sleep(0.02)
+
+    with ThreadPoolExecutor(1) as pool:
+        reading = pool.submit(read)
+        try:
+            yield
+        finally:
+            stop.set()
+    reading.result()
+    waits.sort()
+    print(f"{len(waits)} reads: median {waits[len(waits) // 2]:.3f} s, slowest {waits[-1]:.3f} s")
+    assert waits[-1] < seconds, "a reader was held up"
 
 
 def with_server(run):
@@ -95,7 +155,8 @@ def with_server(run):
         run()
     except BaseException:
         with open("server.log") as log:
-            print("".join(line for line in log if "audit" not in line and " 200 " not in line)[-4000:])
+            unusual = [line for line in log if "audit" not in line and " 200 " not in line]
+        print("".join(unusual)[-4000:])
         raise
     finally:
         server.terminate()

@@ -4,15 +4,13 @@
 Eight sections have all the rules that they may, each with the longest condition, and each cable has
 the most and longest tags. Matching them all takes longer than a transaction may be idle.
 """
-import os
-import subprocess
-
-from embassy import call, enroll, log_in, rule, timed, wait_for_batch, with_server
+from embassy import (
+    RULES, add_rule, cable, call, longest_codes, open_embassy, rule, send, sql, timed,
+    wait_for_batch, with_server)
 
 SECTIONS = 8
 CABLES = 25
 FROM_ROME = 16
-RULES = "/sections/1/rules"
 
 
 def fill_sections(chief):
@@ -20,32 +18,23 @@ def fill_sections(chief):
     model = call(chief, "POST", RULES, longest, 201)["rule_id"]
 
     # Each save reads every rule, so saving these one at a time would take minutes.
-    subprocess.run(["psql", "-q", os.environ["DATABASE_URL"], "-c", f"""
+    sql(f"""
         with added as (
           insert into rule (section_id)
           select section.id from section, generate_series(1, 198) returning id)
         insert into rule_version (rule_id, version, name, condition, readers, roles, saved_by)
         select added.id, 1, name, condition, readers, roles, saved_by
-        from added, rule_version where rule_id = {model}"""], check=True)
-
-
-def cable(at):
-    return {"reference": f"CABLE {at}", "originator": "ROME" if at < FROM_ROME else "PARIS",
-            "tags": [f"{tag:040}" for tag in range(100)], "precedence": "routine",
-            "classification": "secret", "caveats": [], "subject": "A visit", "body": "Text."}
+        from added, rule_version where rule_id = {model}""")
 
 
 def run():
-    admin = log_in("admin")
-    for at in range(SECTIONS):
-        call(admin, "POST", "/sections", {"name": f"Section {at}"}, 201)
-    comms = enroll(admin, "comms", is_communicator=True)
-    chief = enroll(admin, "chief", chief_of=[1])
+    _, comms, chief = open_embassy(SECTIONS)
     from_rome = rule("originator = 'ROME'", readers=["chief"])
-    path = f"{RULES}/{call(chief, 'POST', RULES, from_rome, 201)['rule_id']}"
+    path = add_rule(chief, from_rome)
     fill_sections(chief)
 
-    call(comms, "POST", "/batches", {"cables": [cable(at) for at in range(CABLES)]}, 202)
+    send(comms, [cable(f"CABLE {at}", originator="ROME" if at < FROM_ROME else "PARIS",
+                       tags=longest_codes(100), classification="secret") for at in range(CABLES)])
     timed("distribute", lambda: wait_for_batch(comms, 1))
     assert len(call(chief, "GET", "/queue")["items"]) == FROM_ROME
 

@@ -4,15 +4,15 @@ match and each name 100 roles.
 
 To try every officer's roles on every rule would take longer than a transaction may be idle.
 """
-import time
 from concurrent.futures import ThreadPoolExecutor
 
-from embassy import call, enroll, log_in, rule, sql, timed, with_server
+from embassy import (
+    add_rule, cable, call, enroll, longest_codes, open_embassy, preview_and_save, rule, send, sql,
+    timed, wait_for_batch, with_server)
 
 OFFICERS = 3000
 SECTIONS = 8
 CROWD = 1585
-RULES = "/sections/1/rules"
 
 # The size of the pool that roles are drawn from, so that many rules name an officer, or a few, or
 # seldom any. Then how many readers each rule has, and how many caveats each cable.
@@ -42,21 +42,10 @@ def add_crowd(roles, readers="'{}'"):
         from (select id, row_number() over (order by id) as number from added) numbered""")
 
 
-def add_rule(chief, **whom):
-    return f"{RULES}/{call(chief, 'POST', RULES, rule('true', **whom), 201)['rule_id']}"
-
-
 def distribute(comms, chief, reference, caveats=()):
     """Sends one cable, and returns its `readers_of`."""
-    cable = {"reference": reference, "originator": "PARIS", "tags": ["PGOV"],
-             "precedence": "routine", "classification": "unclassified", "caveats": caveats,
-             "subject": "A visit", "body": "Text."}
-    batch = call(comms, "POST", "/batches", {"cables": [cable]}, 202)["id"]
-    started = time.monotonic()
-    while call(comms, "GET", f"/batches/{batch}")["waiting"]:
-        assert time.monotonic() - started < 30, "the cable wasn't distributed"
-        time.sleep(0.1)
-    print(f"distribute: {time.monotonic() - started:.2f} s", flush=True)
+    batch = send(comms, [cable(reference, caveats=caveats)])
+    timed("distribute", lambda: wait_for_batch(comms, batch["id"], seconds=30))
     return readers_of(chief, reference)
 
 
@@ -83,18 +72,13 @@ def oldest_rules():
 
 def change(chief, path, draft=None):
     """Previews and saves an edit, or else a deletion. Returns how many it added and removed."""
-    method, asking = ("PUT", ("POST", path + "/preview", draft)) if draft else (
-        "DELETE", ("GET", path + "/preview-delete"))
-    preview = timed("preview", lambda: call(chief, *asking))
-    checked = f"{path}?preview={preview['fingerprint']}"
-    summary = timed("save", lambda: call(chief, method, checked, draft))["summary"]
-    assert summary == preview["summary"], (summary, preview["summary"])
+    summary = preview_and_save(chief, path, draft)["summary"]
     return summary["added"], summary["removed"]
 
 
 def try_drawn_crowd(comms, chief, seed, pool, readers, caveats):
     print(f"Roles from a pool of {pool}, {readers} readers and {caveats} caveats")
-    marked = [f"{at:040}" for at in range(1, caveats + 1)]
+    marked = longest_codes(caveats)
     sql(f"""update cable set distributed_at = now() - interval '8 days';
             update officer set caveats = {codes("lpad(at::text, 40, '0')", caveats)}""")
 
@@ -104,7 +88,7 @@ def try_drawn_crowd(comms, chief, seed, pool, readers, caveats):
 
     # This is the oldest rule, so deleting it has every reader look for another.
     sql("update rule set deleted_at = now() where deleted_at is null")
-    path = add_rule(chief, roles=["ALL"])
+    path = add_rule(chief, rule("true", roles=["ALL"]))
     give_roles(draw("officer"))
     add_crowd(codes(draw("rule"), 100), codes("'officer' || at + number / 2", readers))
     assert len(distribute(comms, chief, f"B{seed}", marked)) == OFFICERS
@@ -117,18 +101,14 @@ def try_drawn_crowd(comms, chief, seed, pool, readers, caveats):
 
 
 def run():
-    admin = log_in("admin")
-    for at in range(SECTIONS):
-        call(admin, "POST", "/sections", {"name": f"Section {at}"}, 201)
-    comms = enroll(admin, "comms", is_communicator=True)
-    chief = enroll(admin, "chief", chief_of=[1])
+    admin, comms, chief = open_embassy(SECTIONS)
     enroll(admin, "bob")
     with ThreadPoolExecutor(4) as pool:
         list(pool.map(lambda at: call(admin, "POST", "/officers", {"name": f"officer{at}"}, 201),
                       range(1, OFFICERS + 1)))
 
     print("Nobody holds the roles that the crowd of rules names")
-    path = add_rule(chief, readers=["bob"])
+    path = add_rule(chief, rule("true", readers=["bob"]))
     give_roles("'HELD ' || at")
     add_crowd(codes("'NAMED ' || number || '-' || at", 100))
     assert distribute(comms, chief, "A") == {"bob": 1}
